@@ -1,0 +1,74 @@
+// The piano before anything is put in it: its notes, its strings and what its hammers strike.
+
+// The keys run for two octaves, from C3 to C5, and each has three strings.
+pub const note_count = 25
+pub const string_count = 75
+
+// Both are counted from the bass end.
+pub type Note = Int where 0 <= it < note_count
+pub type StringId = Int where 0 <= it < string_count
+
+// Distances along a string are in centimeters from the end that's nearest the keys.
+pub const hammer_distance = 10
+pub const longest_string = 120
+pub const shortest_string = 60
+
+pub type Length = Int where shortest_string <= it <= longest_string
+
+const lengths: List<Length> = [
+  120, 120, 120, 118, 116, 114, 110, 106, 102, 96, 90, 84, 78,
+  74, 72, 70, 68, 66, 66, 64, 64, 62, 62, 60, 60,
+]
+
+const letters: List<Text> = ["C", "C#", "D", "D#", "E", "F", "F#", "G", "G#", "A", "A#", "B"]
+
+pub type SoftPedal = up | down
+
+pub fn note_of(string: StringId) -> Note { string / 3 }
+pub fn first_string(note: Note) -> StringId { note * 3 }
+pub fn last_string(note: Note) -> StringId { note * 3 + 2 }
+pub fn length_of(string: StringId) -> Length { lengths[note_of(string)] }
+
+// The soft pedal slides every hammer toward the bass, so that it misses its note's third string.
+pub fn struck_strings(note: Note, pedal: SoftPedal) -> List<StringId> {
+  claim if pedal == :up { result == [3 * note, 3 * note + 1, 3 * note + 2] }
+  claim if pedal == :down { result == [3 * note, 3 * note + 1] }
+
+  // A shifted hammer never clips the note next door.
+  claim every string in result { note_of(string) == note }
+
+  first = first_string(note)
+  match pedal {
+    :up => [first, first + 1, first + 2]
+    :down => [first, first + 1]
+  }
+}
+
+// In hertz, with A4 at 440.
+pub fn pitch_of(note: Note) -> F64 {
+  a4 = 21
+  440.0 * (F64(note - a4) / 12.0).exp2()
+}
+
+pub fn is_black(note: Note) -> Bool { note % 12 is 1 | 3 | 6 | 8 | 10 }
+
+pub fn note_name(note: Note) -> Text { "{letters[note % 12]}{3 + note / 12}" }
+
+// Middle C's strings are C4.1, C4.2 and C4.3.
+pub fn string_name(string: StringId) -> Text { "{note_name(note_of(string))}.{string % 3 + 1}" }
+
+pub fn note_named(name: Str) -> Note? {
+  for note in 0..note_count {
+    if note_name(note).equals_no_case_ascii(name) { return note }
+  }
+
+  none
+}
+
+pub fn string_named(name: Str) -> StringId? {
+  for string in 0..string_count {
+    if string_name(string).equals_no_case_ascii(name) { return string }
+  }
+
+  none
+}
