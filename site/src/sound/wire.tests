@@ -37,3 +37,16 @@ test "a string that's stopped is silent, even under the hammer" {
   wire.stop()
   for _ in 0..1000 { expect wire.advance() == 0.0 }
 }
+
+test "the hardest blow swings the middle of any string by about 1" {
+  var wire = Wire(each(0, 37, 74))
+  middle = wire.point_at(wire.length / 2.0)
+  wire.strike(1.0)
+  var widest = 0.0
+  for _ in 0..1000 {
+    _ = wire.advance()
+    widest = max(widest, wire.swing(middle).abs())
+  }
+
+  expect 0.7 < widest < 1.1
+}

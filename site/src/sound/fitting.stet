@@ -1,0 +1,124 @@
+// How an object pushes back on the strings that it touches. It can store energy, pass it from one
+// string to another or lose it, but it never adds any, so no arrangement of objects can run away.
+import ../rules/things { Kind, Thing }
+import ./wire { Point, Wire, sample_rate }
+
+// - `grip`: how tightly it holds each string, where 1 is rigid.
+// - `weight`: its mass, as a share of the mass of its strings.
+// - `soak`: how fast it drains strings that move together, per second.
+// - `drag`: how fast it drains them wherever it is, since it isn't really a single point.
+// - `ring`: how loudly it sounds by itself.
+data Material { grip: F64, weight: F64, soak: F64, drag: F64, ring: F64 }
+
+table material_of(kind: Kind) -> Material {
+  :bolt   => Material { grip: 0.9985, weight: 0.8, soak: 0.0, drag: 0.0, ring: 0.7 }
+  :rubber => Material { grip: 0.96, weight: 0.1, soak: 22.0, drag: 3.0, ring: 0.6 }
+  :paper  => Material { grip: 0.04, weight: 0.0, soak: 0.6, drag: 0.0, ring: 0.3 }
+}
+
+// A string has to swing this far to touch paper.
+pub const paper_gap = 0.22
+
+type Contact { point: Point, swing: F64 }
+
+// An object that has been fitted to its strings.
+pub type Fitting {
+  pub readonly thing: Thing,
+  material: Material,
+  contacts: List<Contact>,
+  inertia: F64,
+  resistance: F64,
+  // How fast it would move next if nothing pushed it.
+  coasting: F64 = 0.0,
+  noise: Int = 1,
+  is_touched: Bool = false,
+}
+  claim @contacts.size == @thing.width()
+
+pub fn Fitting.new(thing: Thing, wires: [Wire]) -> Fitting {
+  material = material_of(thing.kind)
+  held = wires[thing.first..=thing.last]
+  periods = held.sum(wire => wire.period)
+  Fitting {
+    thing,
+    material,
+    contacts: held.map(wire => {
+      point = wire.point_at(F64(thing.distance))
+      Contact { point, swing: wire.swing(point) }
+    }),
+    inertia: material.weight * periods,
+    resistance: material.soak * periods / sample_rate,
+  }
+}
+
+pub fn drag_of(kind: Kind) -> F64 { material_of(kind).drag }
+
+spec fn moves_only_its_own(thing: Thing, before: [Wire], after: [Wire]) -> Bool {
+  after.size == before.size and every string in 0..after.size {
+    thing.first <= string <= thing.last or identical(after[string], before[string])
+  }
+}
+
+// Acts for one sample, and returns the sound that the object itself makes.
+pub fn Fitting.act(edit self, edit wires: [Wire]) -> F64 {
+  claim moves_only_its_own(old @thing, old wires, wires)
+
+  if @thing.kind == :paper { @buzz(edit wires) } else { @hold(edit wires) * @material.ring }
+}
+
+// The object moves at the speed where its strings' pulls balance, and drags each of them along.
+// Returns how hard they rock it.
+fn Fitting.hold(edit self, edit wires: [Wire]) -> F64 {
+  grip = @material.grip
+  count = F64(@contacts.size)
+  var pull = 0.0
+  for i, contact in @contacts { pull += wires[@thing.first + i].velocity(contact.point) }
+  speed = (2.0 * grip * pull + @inertia * @coasting) / (2.0 * grip * count + @inertia + @resistance)
+  if @inertia > 0.0 { @coasting = 2.0 * speed - @coasting }
+
+  var rocking = 0.0
+  for i, contact in @contacts {
+    edit wire = wires[@thing.first + i]
+    push = grip * (speed - wire.velocity(contact.point))
+    wire.push(contact.point, push)
+    leverage = 2.0 - F64(2 * i + 1) / count
+    rocking -= leverage * push
+  }
+
+  rocking
+}
+
+// Paper lies a little way off its strings, and does nothing until one of them swings into it.
+fn Fitting.buzz(edit self, edit wires: [Wire]) -> F64 {
+  claim moves_only_its_own(old @thing, old wires, wires)
+  claim if not @is_reached() { result == 0.0 and identical(wires, old wires) }
+
+  var slap = 0.0
+  for i, edit contact in @contacts {
+    wire = wires[@thing.first + i]
+    velocity = wire.velocity(contact.point)
+    contact.swing += velocity / wire.period
+    if contact.swing.abs() > paper_gap { slap += velocity.abs() + contact.swing.abs() }
+  }
+
+  if not @is_reached() { return 0.0 }
+  @is_touched = true
+  _ = @hold(edit wires)
+  slap * (0.4 + @crackle()) * @material.ring
+}
+
+fn Fitting.is_reached(self) -> Bool { @contacts.any(contact => contact.swing.abs() > paper_gap) }
+
+// White noise, from -1 to 1.
+fn Fitting.crackle(edit self) -> F64 {
+  @noise = @noise * 16_807 % 2_147_483_647
+  F64(@noise) / 1_073_741_824.0 - 1.0
+}
+
+// Whether it's paper that a string has touched since this was last asked.
+pub fn Fitting.has_buzzed(edit self) -> Bool { replace(edit @is_touched, false) }
+
+pub fn Fitting.stop(edit self) {
+  @coasting = 0.0
+  for edit contact in @contacts { contact.swing = 0.0 }
+}

@@ -1,0 +1,118 @@
+// The whole piano, making sound. Each voice is worked out by itself, and only while it's ringing.
+import ../rules/piano { Note, SoftPedal }
+import ../rules/preparation { Preparation }
+import ../rules/things { Thing }
+import ../rules/voices { Voice }
+import ./fitting { Fitting }
+import ./wire { Wire }
+
+// A voice is stopped once it has been under this level for a tenth of a second.
+const inaudible = 0.002
+const patience = 4800
+
+const volume = 0.035
+
+type Part { voice: Voice, fittings: List<Fitting>, samples_left: Int }
+
+pub type Instrument { wires: List<Wire>, parts: List<Part> = [] }
+
+pub fn Instrument.new() -> Instrument {
+  var wires = List<Wire>()
+  for string in 0..piano.string_count { wires.push(Wire(string)) }
+  var instrument = Instrument { wires }
+  instrument.prepare(Preparation())
+  instrument
+}
+
+// Strings go on ringing as objects come and go, and so do the objects that haven't moved.
+pub fn Instrument.prepare(edit self, prepared: Preparation) {
+  @parts = voices.voices(prepared).map(voice => Part {
+    voice,
+    fittings: voice.things.map(thing => @fitting_for(thing)),
+    samples_left: @samples_left_in(voice),
+  })
+
+  for string in 0..piano.string_count {
+    touching = prepared.things.filter(thing => thing.touches(string))
+    @wires[string].set_drag(touching.sum(thing => fitting.drag_of(thing.kind)))
+  }
+}
+
+fn Instrument.fitting_for(self, thing: Thing) -> Fitting {
+  for part in @parts {
+    if part.fittings.first_where(fitted => fitted.thing == thing) is some(fitted) { return fitted }
+  }
+
+  Fitting(thing, @wires)
+}
+
+fn Instrument.samples_left_in(self, voice: Voice) -> Int {
+  var most = 0
+  for part in @parts {
+    shares_a_string = part.voice.first <= voice.last and voice.first <= part.voice.last
+    if shares_a_string { most = max(most, part.samples_left) }
+  }
+
+  most
+}
+
+// `strength` is from 0 to 1.
+pub fn Instrument.strike(edit self, note: Note, pedal: SoftPedal, strength: F64) {
+  for string in piano.struck_strings(note, pedal) {
+    @wires[string].strike(strength)
+    for edit part in @parts {
+      if part.voice.has(string) { part.samples_left = patience }
+    }
+  }
+}
+
+pub fn Instrument.hush(edit self) {
+  for edit part in @parts { part.stop(edit @wires) }
+}
+
+pub fn Instrument.is_sounding(self) -> Bool { @parts.any(part => part.samples_left > 0) }
+
+// The paper that has buzzed since this was last asked.
+pub fn Instrument.buzzed(edit self) -> List<Thing> {
+  var papers = List<Thing>()
+  for edit part in @parts {
+    for edit fitted in part.fittings {
+      if fitted.has_buzzed() { papers.push(fitted.thing) }
+    }
+  }
+
+  papers
+}
+
+// Adds the next stretch of sound to `block`, whose samples go left, right, left, right.
+pub fn Instrument.play(edit self, edit block: [F32]) {
+  for edit part in @parts {
+    if part.samples_left > 0 { part.play(edit @wires, edit block) }
+  }
+}
+
+fn Part.play(edit self, edit wires: [Wire], edit block: [F32]) {
+  // The bass is on the player's left.
+  right = 0.25 + 0.25 * F64(@voice.first + @voice.last) / F64(piano.string_count - 1)
+  for frame in 0..block.size / 2 {
+    sample = @next_sample(edit wires)
+    block[2 * frame] += F32(sample * volume * (1.0 - right))
+    block[2 * frame + 1] += F32(sample * volume * right)
+    @samples_left = if sample.abs() > inaudible { patience } else { @samples_left - 1 }
+  }
+
+  if @samples_left <= 0 { @stop(edit wires) }
+}
+
+fn Part.next_sample(edit self, edit wires: [Wire]) -> F64 {
+  var sample = 0.0
+  for edit fitted in @fittings { sample += fitted.act(edit wires) }
+  for string in @voice.first..=@voice.last { sample += wires[string].advance() }
+  sample
+}
+
+fn Part.stop(edit self, edit wires: [Wire]) {
+  @samples_left = 0
+  for edit fitted in @fittings { fitted.stop() }
+  for string in @voice.first..=@voice.last { wires[string].stop() }
+}

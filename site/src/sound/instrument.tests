@@ -1,0 +1,150 @@
+import ../rules/piano { StringId }
+import ../rules/samples { Drop, prepared_by, thing }
+import ../rules/things { Kind }
+import ./ear { between, harmonic_share, hiss, loudness, strength_at }
+
+const middle_c = 12
+const pitch = 261.63
+
+fn with_things(things: [Thing]) -> Instrument {
+  var instrument = Instrument()
+  instrument.prepare(Preparation.of(things))
+  instrument
+}
+
+// Both channels, mixed.
+fn listen(edit instrument: Instrument, seconds: F64) -> List<F64> {
+  frames = (seconds * 48_000.0).to_int_clamped()
+  var block = List.filled(2 * frames, F32(0.0))
+  instrument.play(edit block)
+  List.filled_by(frames, i => F64(block[2 * i]) + F64(block[2 * i + 1]))
+}
+
+fn middle_c_with(things: [Thing], pedal: SoftPedal = :up, strength: F64 = 0.7) -> List<F64> {
+  var instrument = with_things(things)
+  instrument.strike(middle_c, pedal, strength)
+  listen(edit instrument, 0.6)
+}
+
+fn moving_strings(instrument: Instrument) -> List<Int> {
+  var moving = List<Int>()
+  for string, wire in instrument.wires {
+    if wire.swing(wire.point_at(12.0)) != 0.0 { moving.push(string) }
+  }
+
+  moving
+}
+
+test "a key moves its three strings, or the first two with the soft pedal down" {
+  for note in 0..piano.note_count {
+    var instrument = Instrument()
+    instrument.strike(note, :down, 0.7)
+    _ = listen(edit instrument, 0.02)
+    expect moving_strings(instrument) == [3 * note, 3 * note + 1]
+    instrument.strike(note, :up, 0.7)
+    _ = listen(edit instrument, 0.02)
+    expect moving_strings(instrument) == [3 * note, 3 * note + 1, 3 * note + 2]
+  }
+}
+
+test "a bolt's note rings on, with a low hum and overtones that aren't the note's" {
+  plain = between(middle_c_with([]), 0.0, 0.2).list()
+  gong = middle_c_with([thing(:bolt, 36, 38, 24)])
+  expect harmonic_share(plain, pitch) > 0.5
+  expect harmonic_share(between(gong, 0.0, 0.2), pitch) < 0.1
+  expect loudness(between(gong, 0.5, 0.6)) > 0.25 * loudness(between(gong, 0.0, 0.1))
+
+  var hum = 0.0
+  for hertz in 140..220 by 4 {
+    hum = max(hum, strength_at(between(gong, 0.0, 0.2), F64(hertz)))
+  }
+
+  expect hum > 0.3 * loudness(gong)
+}
+
+test "rubber deadens a note, wherever it's put" {
+  dead = middle_c_with([thing(:rubber, 36, 38, each(16, 30, 39, 70))])
+  expect loudness(between(dead, 0.5, 0.6)) < 0.2 * loudness(between(middle_c_with([]), 0.5, 0.6))
+}
+
+test "rubber halfway along leaves the octave ringing" {
+  sound = middle_c_with([thing(:rubber, 36, 38, 39)])
+  late = between(sound, 0.3, 0.5)
+  expect strength_at(late, 2.0 * pitch) > 100.0 * strength_at(late, pitch)
+}
+
+test "paper buzzes after a hard blow, and stops while the string is still ringing" {
+  paper = thing(:paper, 36, 38, 39)
+  var instrument = with_things([paper])
+  instrument.strike(middle_c, :up, 0.7)
+  early = listen(edit instrument, 1.0)
+  expect instrument.buzzed() == [paper]
+  late = listen(edit instrument, 0.3)
+  expect instrument.buzzed().is_empty() and loudness(late) > 0.01
+  expect hiss(early) / loudness(early) > 20.0 * hiss(late) / loudness(late)
+}
+
+test "a blow too gentle to reach the paper sounds just as if there were none" {
+  papered = middle_c_with([thing(:paper, 34, 40, 39)], strength: 0.15)
+
+  // One voice is rounded to an F32 here, where three are without the paper.
+  for i, sample in middle_c_with([], strength: 0.15) { expect papered[i].is_near(sample, 1e-7) }
+}
+
+test "an object across two notes sets its own strings moving, and no others" {
+  var instrument = with_things([thing(each(Kind.bolt, Kind.rubber, Kind.paper), 38, 40, 30)])
+  instrument.strike(middle_c, :up, 0.7)
+  _ = listen(edit instrument, 0.05)
+  expect moving_strings(instrument) == [36, 37, 38, 39, 40]
+}
+
+test "with the soft pedal down, an object on the third string isn't heard at all" {
+  bolt = thing(:bolt, 38, 40, 30)
+  expect middle_c_with([bolt], pedal: :down) == middle_c_with([], pedal: :down)
+  expect middle_c_with([bolt]) != middle_c_with([])
+}
+
+test "an object dropped into a ringing piano changes no string that it isn't linked to" (
+  drops: List<Drop>,
+  extra: Drop,
+) {
+  var prepared = prepared_by(drops)
+  var without = with_things(prepared.things)
+  for note in 0..piano.note_count { without.strike(note, :up, 1.0) }
+  _ = listen(edit without, 0.005)
+
+  prepared.place(extra.thing()) catch _ { return }
+  var with_it = copy without
+  with_it.prepare(prepared)
+  _ = listen(edit without, 0.01)
+  _ = listen(edit with_it, 0.01)
+  linked = voices.voice_of(prepared, extra.thing().first)
+  for string in 0..piano.string_count {
+    expect linked.has(string) or with_it.wires[string] == without.wires[string]
+  }
+}
+
+test "a piano that's packed with objects still dies away" {
+  kinds = each(1, 3)
+  var packed = List<Thing>()
+  for i in 0..48 {
+    packed.push(Thing.near(Kind.all[i % kinds], i / 6 * 9 + i % 6 / 2, 9, 16 + i % 6 * 7))
+  }
+
+  var instrument = with_things(packed)
+  for note in 0..piano.note_count { instrument.strike(note, :down, 1.0) }
+  sound = listen(edit instrument, 1.0)
+  expect loudness(between(sound, 0.9, 1.0)) < 0.5 * loudness(between(sound, 0.0, 0.1))
+}
+
+test "the piano falls silent by itself, or at once when it's hushed" {
+  var instrument = with_things([thing(:rubber, 36, 38, 30)])
+  instrument.strike(middle_c, :up, 1.0)
+  _ = listen(edit instrument, 3.0)
+  expect not instrument.is_sounding()
+
+  instrument.strike(0, :up, 1.0)
+  _ = listen(edit instrument, 0.1)
+  instrument.hush()
+  expect loudness(listen(edit instrument, 0.1)) == 0.0
+}
