@@ -1,0 +1,98 @@
+// The chart that records a setup. Its text has the same columns as the printed sheet, so a chart
+// that exists only on paper can be typed back in.
+import ./piano { StringId }
+import ./preparation { Preparation, Refusal }
+import ./things { Kind, Thing }
+
+const heading = "Things in the Piano"
+const columns = ["Object", "From", "To", "Distance"]
+
+pub data Chart { title: Text = "Untitled", preparation: Preparation = Preparation() }
+
+pub type Problem =
+  | not_a_row
+  | unknown_object(Text)
+  | unknown_string(Text)
+  | backward
+  | too_wide
+  | off_the_string(farthest: Int)
+  | refused(Refusal)
+
+pub type Unreadable = blank | line(number: Int, problem: Problem)
+
+// A title is one line, with single spaces.
+pub fn tidy_title(typed: Str) -> Text {
+  if typed.is_blank() { "Untitled" } else { typed.words().list().join(" ") }
+}
+
+pub fn write(chart: Chart) -> Text {
+  var text = "{heading}\nTitle: {tidy_title(chart.title)}\n\n"
+  text.add(row(columns[0], columns[1], columns[2], columns[3]))
+  for thing in chart.preparation.things {
+    (from, to) = (piano.string_name(thing.first), piano.string_name(thing.last))
+    text.add(row(thing.kind.label, from, to, "{thing.distance} cm"))
+  }
+
+  text
+}
+
+fn row(kind: Str, from: Str, to: Str, distance: Str) -> Text {
+  "{kind.pad_end(8)}{from.pad_end(8)}{to.pad_end(8)}{distance}\n"
+}
+
+// A chart is read whole or not at all, so no object is ever dropped or nudged to make it fit.
+pub fn parse(text: Str) -> Chart fails Unreadable {
+  if text.is_blank() { fail Unreadable.blank }
+  var chart = Chart {}
+  for index, line in text.lines() {
+    chart.add_line(line.trim()) catch problem { fail Unreadable.line(index + 1, problem) }
+  }
+
+  chart
+}
+
+fn Chart.add_line(edit self, line: Str) fails Problem {
+  words = line.words().list()
+  if words.is_empty() or line == heading or words == columns { return }
+  if line.strip_prefix("Title:") is some(title) {
+    @title = tidy_title(title)
+  } else {
+    thing = parse_thing(words)
+    @preparation.place(thing) catch refusal { fail Problem.refused(refusal) }
+  }
+}
+
+fn parse_thing(words: [Str]) -> Thing fails Problem {
+  [name, from, to, number, "cm"] = words else fail Problem.not_a_row
+  kind = Kind.from_name(name.lower_ascii()) else fail Problem.unknown_object(name)
+  (first, last) = (parse_string(from), parse_string(to))
+  distance = number.to_int() else fail Problem.not_a_row
+  if last < first { fail Problem.backward }
+  if last - first >= things.max_width { fail Problem.too_wide }
+  farthest = things.farthest(last)
+  if not (things.nearest <= distance <= farthest) { fail Problem.off_the_string(farthest) }
+  Thing { kind, first, last, distance }
+}
+
+fn parse_string(name: Str) -> StringId fails Problem {
+  piano.string_named(name) else fail Problem.unknown_string(name)
+}
+
+pub fn Unreadable.reason(self) -> Text {
+  match self {
+    :blank => "That chart is blank."
+    :line(number, problem) => "Line {number}: {problem.reason()}"
+  }
+}
+
+fn Problem.reason(self) -> Text {
+  match self {
+    :not_a_row => "A row should look like “Bolt C4.1 C4.3 40 cm”."
+    :unknown_object(name) => "“{name}” isn't a bolt, rubber or paper."
+    :unknown_string(name) => "There's no string “{name}”. They run from C3.1 to C5.3."
+    :backward => "The lower string comes first."
+    :too_wide => "No object reaches across more than {things.max_width} strings."
+    :off_the_string(farthest) => "Those strings have room from {things.nearest} to {farthest} cm."
+    :refused(refusal) => refusal.reason()
+  }
+}

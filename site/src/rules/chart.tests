@@ -1,0 +1,65 @@
+import ./samples { Drop, prepared_by, thing }
+
+const duet = """
+  Things in the Piano
+  Title: Duet
+
+  Object  From    To      Distance
+  Bolt    C4.1    C#4.2   40 cm
+  Paper   C3.2    C3.2    112 cm
+
+  """
+
+fn complaint(text: Str) -> Text {
+  _ = parse(text) catch unreadable { return unreadable.reason() }
+  "none"
+}
+
+test "a chart is a table that a person can read" {
+  preparation = Preparation.of([thing(:bolt, 36, 40, 40), thing(:paper, 1, 1, 112)])
+  expect write(Chart { title: "Duet", preparation }) == duet
+  expect parse(duet) == Chart { title: "Duet", preparation }
+}
+
+test "every object that there can be comes back with its kind, strings and position" {
+  set_time_limit(120s)
+  kind = each(Kind.bolt, Kind.rubber, Kind.paper)
+  for first in 0..75 {
+    for last in first..min(first + 9, 75) {
+      for distance in 16..=things.farthest(last) {
+        chart = Chart { preparation: Preparation.of([thing(kind, first, last, distance)]) }
+        expect parse(write(chart)) == chart
+      }
+    }
+  }
+}
+
+test "any setup comes back whole, whatever its title" (title: Text, drops: List<Drop>) {
+  chart = Chart { title: tidy_title(title), preparation: prepared_by(drops) }
+  expect parse(write(chart)) == chart
+}
+
+test "a title can't smuggle in a row" {
+  expect parse(write(Chart { title: "x\nBolt C4.1 C4.3 40 cm" })).preparation.things.is_empty()
+}
+
+test "rows that are typed or copied by hand need no heading" {
+  typed = "  RUBBER\tc4.1 c4.3   20 cm\r\n\r\n"
+  expect parse(typed).preparation.things == [thing(:rubber, 36, 38, 20)]
+}
+
+expect complaint(duet + "Rubber C#4.2 D4.1 45 cm")
+  == "Line 7: That would overlap the bolt on C4.1 to C#4.2 at 40 cm."
+
+expect complaint(" \n") == "That chart is blank."
+expect complaint("Fork C4.1 C4.3 40 cm") == "Line 1: “Fork” isn't a bolt, rubber or paper."
+expect complaint("Bolt C5.1 C5.3 53 cm") == "Line 1: Those strings have room from 16 to 52 cm."
+expect parse("Bolt C5.1 C5.3 15 cm") fails :line(1, :off_the_string(52))
+expect parse("Bolt C4.1 D5.1 40 cm") fails :line(1, :unknown_string("D5.1"))
+expect parse("Bolt C4.3 C4.1 40 cm") fails :line(1, :backward)
+expect parse("Bolt C4.1 D#4.1 40 cm") fails :line(1, :too_wide)
+
+expect parse(each("Bolt C4.1 C4.3 40 in", "Bolt C4.1 C4.3 4.5 cm", "hello")) fails :line(
+  1,
+  :not_a_row,
+)
