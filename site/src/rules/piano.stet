@@ -16,8 +16,8 @@ pub const shortest_string = 60
 pub type Length = Int where shortest_string <= it <= longest_string
 
 const lengths: List<Length> = [
-  120, 120, 120, 118, 116, 114, 110, 106, 102, 96, 90, 84, 78,
-  74, 72, 70, 68, 66, 66, 64, 64, 62, 62, 60, 60,
+  120, 120, 119, 118, 116, 113, 109, 104, 98, 92, 86, 81, 78,
+  75, 73, 71, 69, 67, 66, 65, 64, 63, 62, 61, 60,
 ]
 
 const letters: List<Text> = ["C", "C#", "D", "D#", "E", "F", "F#", "G", "G#", "A", "A#", "B"]
