@@ -72,6 +72,20 @@ pub fn Instrument.hush(edit self) {
 
 pub fn Instrument.is_sounding(self) -> Bool { @parts.any(part => part.samples_left > 0) }
 
+// The shape of each string that's moving.
+pub fn Instrument.shapes(self) -> Map<Int, List<F64>> {
+  var moving = Map<Int, List<F64>>()
+  for part in @parts {
+    if part.samples_left <= 0 { continue }
+    for string in part.voice.first..=part.voice.last {
+      shape = @wires[string].shape()
+      if shape.any(swing => swing != 0.0) { moving[string] = shape }
+    }
+  }
+
+  moving
+}
+
 // The paper that has buzzed since this was last asked.
 pub fn Instrument.buzzed(edit self) -> List<Thing> {
   var papers = List<Thing>()

@@ -109,6 +109,14 @@ pub fn Wire.swing(self, point: Point) -> F64 {
   total / @period
 }
 
+// The swing at evenly spaced points, from the end by the keys to the bridge.
+pub fn Wire.shape(self) -> List<F64> {
+  steps = 20
+  List.filled_by(steps + 1, step => {
+    if step == steps { 0.0 } else { @swing(@point_at(@length * F64(step) / F64(steps))) }
+  })
+}
+
 // `strength` is from 0 to 1. Felt stiffens as it's squeezed, so a harder blow is brighter too.
 pub fn Wire.strike(edit self, strength: F64) {
   brightness = 52.0 * (sample_rate / @period).sqrt() * (0.6 + 0.9 * strength)

@@ -1,18 +1,40 @@
-// The strings.
+// The strings, in the shapes that the sound's own model gives them.
 import ../rules/layout { bridge_y, distance_y, string_x }
-import ../rules/piano
+import ../rules/piano { StringId }
+import ../state/playing
 
 // The strings below this one are wound with copper.
 const first_steel = 21
 
 pub view Strings() {
   <svg viewBox="0 0 {layout.width} {layout.height}" aria-hidden="true">
-    for string in 0..piano.string_count {
-      <path
-        class="string"
-        class.copper={string < first_steel}
-        d="M{string_x(string)} {distance_y(0)}V{bridge_y(string)}"
-      />
-    }
+    for string in 0..piano.string_count { <OneString string={string}/> }
   </svg>
 }
+
+view OneString(string: StringId) {
+  live shape = playing.report.shapes.get(string) else [0.0, 0.0]
+  live reach = @shape.map(swing => swing.abs()).max() else 0.0
+
+  <path
+    class="string"
+    class.copper={string < first_steel}
+    class.moving={@reach > 0.002}
+    data-string={string}
+    d={outline(string, @shape)}
+  />
+}
+
+fn outline(string: StringId, shape: [F64]) -> Text {
+  rise = (bridge_y(string) - distance_y(0)) / F64(shape.size - 1)
+  var path = "M"
+  for i, swing in shape {
+    // Small swings are magnified, and large ones are kept from crossing the next string.
+    x = string_x(string) + 6.5 * (3.0 * swing).tanh()
+    path.add(" {x.round_to(1)} {(distance_y(0) + rise * F64(i)).round_to(1)}")
+  }
+
+  path
+}
+
+expect outline(0, [0.0, 0.1, -9.0, 0.0]) == "M 70 484 71.9 344 63.5 204 70 64"

@@ -1,0 +1,47 @@
+// The piano's keys, and the computer's keys that play them.
+import ../rules/layout
+import ../rules/piano { Note }
+import ../state/playing
+
+// The bottom two rows play the lower octave, and the top two play the upper.
+const letters = "ZSXDCVGBHNJMQ2W3ER5T6Y7UI"
+
+fn letter_of(note: Note) -> Str { letters[note..note + 1] }
+
+// This goes by where a key is, so the layout is piano-shaped in any language.
+pub fn play_letter(event: KeyEvent) {
+  if event.in_text_field or event.ctrl or event.meta or event.alt { return }
+  for note in 0..piano.note_count {
+    if event.code == "Key{letter_of(note)}" or event.code == "Digit{letter_of(note)}" {
+      event.prevent_default()
+      if not event.repeat { playing.strike(note) }
+    }
+  }
+}
+
+pub view Keyboard() {
+  <div class="keyboard" role="group" aria-label="Keys">
+    for note in 0..piano.note_count { <PianoKey note={note}/> }
+  </div>
+}
+
+view PianoKey(note: Note) {
+  live is_down = playing.report.keys_down.has(note)
+
+  span = layout.key_span(note)
+
+  <button
+    class="key plain"
+    class.black={piano.is_black(note)}
+    class.down={@is_down}
+    style.left="{100.0 * span.left / layout.width}%"
+    style.width="{100.0 * span.width() / layout.width}%"
+    aria-label="Play {piano.note_name(note)}"
+    on.pointerdown={if event.button == 0 { playing.strike(note) }}
+    // Enter, Space and screen readers click without a pointer.
+    on.click={if event.click_count == 0 { playing.strike(note) }}
+  >
+    <span class="letter">{letter_of(note)}</span>
+    <span class="name">{piano.note_name(note)}</span>
+  </button>
+}
