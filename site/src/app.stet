@@ -3,14 +3,25 @@ import ./state/setup
 import ./state/speakers { BrowserSpeakers, Speakers }
 import ./views/keyboard { Keyboard }
 import ./rules/layout
+import ./views/console { Controls, Pedal }
 import ./views/frame { Frame }
 import ./views/objects { Placed }
 import ./views/strings { Strings }
 
 with Speakers = BrowserSpeakers {}
 
+fn press(event: KeyEvent) {
+  playing.hold_pedal(event.shift and not event.in_text_field)
+  keyboard.play_letter(event)
+}
+
 view Page() {
-  <main class="light" on.keydown={keyboard.play_letter(event)} on.pointerup={speakers.resume()}>
+  <main
+    class="light"
+    on.keydown={press(event)}
+    on.keyup={playing.hold_pedal(event.shift and not event.in_text_field)}
+    on.pointerup={speakers.resume()}
+  >
     <header class="masthead"><h1>"Things in the Piano"</h1></header>
     <div class="layers">
       <Frame/>
@@ -20,6 +31,11 @@ view Page() {
       </svg>
     </div>
     <Keyboard/>
+    <div class="console">
+      <div></div>
+      <Pedal/>
+      <Controls/>
+    </div>
     if playing.is_mute {
       <p class="alert warning" role="alert">
         "This browser won't play the piano's sound here, so you can only watch the strings."

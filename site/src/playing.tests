@@ -40,3 +40,45 @@ test "the page says so if it can't make sound" {
   tab.press("z")
   expect tab.has_text(role(:alert), "won't play the piano's sound")
 }
+
+test "the soft pedal shifts the hammers off each note's third string" {
+  tab = open_tab("/")
+  tab.click("Soft pedal")
+  expect tab.count(css(".hammers.shifted")) == 1 and tab.count(css(".missed")) == 25
+  tab.press("g")
+  tab.press("2")
+  expect moving_strings(tab) == [18, 19, 39, 40]
+
+  tab.click("Soft pedal")
+  tab.press("g")
+  expect moving_strings(tab) == [18, 19, 20, 39, 40]
+}
+
+test "Shift holds the pedal down until it's let go" {
+  tab = open_tab("/")
+  tab.key_down("shift")
+  tab.press("g")
+  expect tab.attribute("Soft pedal", "aria-pressed") == "true"
+  expect moving_strings(tab) == [18, 19]
+  tab.key_up("shift")
+  expect tab.attribute("Soft pedal", "aria-pressed") == "false"
+}
+
+test "a key shows what it will sound, which the soft pedal can change" {
+  tab = open_tab("/")
+  expect tab.attribute("Play A3", "aria-description") == "Bolt and Rubber"
+  tab.click("Soft pedal")
+  expect tab.attribute("Play A3", "aria-description") == "Rubber"
+  expect tab.count(css("[aria-label='Play A3'] .emblem")) == 1
+  tab.click("Play A3")
+  expect moving_strings(tab) == [27, 28]
+}
+
+test "Hush stops every string, but not the next note" {
+  tab = open_tab("/")
+  tab.click("Hush")
+  tab.press("g")
+  expect moving_strings(tab) == [18, 19, 20]
+  tab.click("Hush")
+  expect moving_strings(tab).is_empty()
+}

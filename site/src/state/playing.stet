@@ -1,7 +1,7 @@
 // Playing the piano, and what it's doing as a result.
 import browser
 import sound
-import ../rules/piano { Note }
+import ../rules/piano { Note, SoftPedal }
 import ../sound/player { Player, Report, Request }
 import ../sound/wire { sample_rate }
 import ./setup
@@ -10,13 +10,40 @@ import ./speakers
 pub var report = Report {}
 pub var is_mute = false
 
+// How hard the keys are struck, in percent.
+pub var touch = 70
+
+// A click latches the pedal. Shift holds it down only for as long as the key is held.
+var is_pedal_latched = false
+var is_pedal_held = false
+pub live pedal = if @is_pedal_latched or @is_pedal_held { SoftPedal.down } else { SoftPedal.up }
+
 var has_begun = false
 var is_request_due = false
 var notes: List<Note> = []
+var hushes = false
 
 pub fn strike(note: Note) {
   if not @notes.has(note) { @notes.push(note) }
   wake()
+}
+
+pub fn hush() {
+  @notes.clear()
+  @hushes = true
+  @is_request_due = true
+}
+
+pub fn set_touch(percent: Int) { @touch = percent }
+pub fn toggle_pedal() { @is_pedal_latched = not @is_pedal_latched }
+pub fn hold_pedal(is_held: Bool) { @is_pedal_held = is_held }
+
+// A key that's let go in another window is never reported.
+task release_pedal {
+  loop {
+    await Window.wait_for(["blur"])
+    @is_pedal_held = false
+  }
 }
 
 fn wake() {
@@ -28,7 +55,13 @@ fn wake() {
 fn next_request() -> Request {
   await until @is_request_due
   @is_request_due = false
-  Request { preparation: setup.preparation, notes: replace(edit @notes, []) }
+  Request {
+    preparation: setup.preparation,
+    pedal: @pedal,
+    strength: F64(@touch) / 100.0,
+    hushes: replace(edit @hushes, false),
+    notes: replace(edit @notes, []),
+  }
 }
 
 task perform {

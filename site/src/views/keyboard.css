@@ -44,3 +44,4 @@
 .black .name { display: none; }
 .letter { font-weight: 700; }
 .name { color: #756b5c; font-size: 0.68rem; }
+.heard { --emblem-width: 1.3rem; display: flex; flex-wrap: wrap; justify-content: center; width: 100%; }

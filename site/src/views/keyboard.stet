@@ -1,7 +1,11 @@
 // The piano's keys, and the computer's keys that play them.
 import ../rules/layout
 import ../rules/piano { Note }
+import ../rules/things { Kind }
+import ../rules/voices
 import ../state/playing
+import ../state/setup
+import ./objects { Emblem }
 
 // The bottom two rows play the lower octave, and the top two play the upper.
 const letters = "ZSXDCVGBHNJMQ2W3ER5T6Y7UI"
@@ -27,6 +31,8 @@ pub view Keyboard() {
 
 view PianoKey(note: Note) {
   live is_down = playing.report.keys_down.has(note)
+  live heard = voices.things_heard(setup.preparation, note, playing.pedal)
+  live kinds = Kind.all.filter(kind => @heard.any(thing => thing.kind == kind))
 
   span = layout.key_span(note)
 
@@ -37,10 +43,14 @@ view PianoKey(note: Note) {
     style.left="{100.0 * span.left / layout.width}%"
     style.width="{100.0 * span.width() / layout.width}%"
     aria-label="Play {piano.note_name(note)}"
+    aria-description={@kinds.map(kind => kind.label).join(" and ")}
     on.pointerdown={if event.button == 0 { playing.strike(note) }}
     // Enter, Space and screen readers click without a pointer.
     on.click={if event.click_count == 0 { playing.strike(note) }}
   >
+    <span class="heard">
+      for kind in @kinds { <Emblem kind={kind}/> }
+    </span>
     <span class="letter">{letter_of(note)}</span>
     <span class="name">{piano.note_name(note)}</span>
   </button>

@@ -1,0 +1,43 @@
+// The pedal and the controls under the keyboard.
+import icons { Icon }
+import ../state/playing
+
+pub view Pedal() {
+  live is_down = playing.pedal == :down
+
+  <button
+    class="pedal plain"
+    aria-label="Soft pedal"
+    aria-pressed={@is_down}
+    on.click={playing.toggle_pedal()}
+  >
+    <svg viewBox="0 0 44 72" aria-hidden="true">
+      <path class="brass" d="M15 0H29V20C29 34 42 36 42 52A20 19 0 0 1 2 52C2 36 15 34 15 20Z"/>
+      <path class="glint" d="M19 2V20C19 36 8 40 8 52"/>
+    </svg>
+    <span>
+      <strong>"Soft pedal"</strong>
+      <small>
+        if @is_down { "Two strings a note" } else { "Click, or hold Shift" }
+      </small>
+    </span>
+  </button>
+}
+
+pub view Controls() {
+  <div class="controls">
+    <label>
+      <i aria-hidden="true">"pp"</i>
+      <input
+        type="range"
+        aria-label="Touch"
+        min="10"
+        max="100"
+        value={playing.touch}
+        on.input={playing.set_touch(value)}
+      />
+      <i aria-hidden="true">"ff"</i>
+    </label>
+    <button on.click={playing.hush()}><Icon name={icons.hand}/>"Hush"</button>
+  </div>
+}
