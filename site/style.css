@@ -19,7 +19,11 @@ main { max-width: clamp(1120px, (100dvh - 160px) * 2.02, 1700px); margin: 0 auto
 h1 { margin: 0 auto 0 0; font-size: 1.9rem; font-style: italic; font-weight: 500; }
 
 /* The picture is in layers, so that the strings can move without the rest being painted again. */
-.layers { display: grid; user-select: none; }
+.layers { position: relative; display: grid; user-select: none; }
 .layers > svg { grid-area: 1 / 1; width: 100%; will-change: transform; }
 
 .console { display: grid; grid-template-columns: 1fr auto 1fr; align-items: center; gap: 0.75rem 1.5rem; }
+
+.stage { position: relative; }
+#scroller { overflow: auto hidden; }
+.piano { min-width: 960px; }

@@ -1,11 +1,12 @@
+import widgets/toasts
+import ./views/contents { Contents }
+import ./views/tray { Tray }
 import ./state/playing
 import ./state/setup
 import ./state/speakers { BrowserSpeakers, Speakers }
 import ./views/keyboard { Keyboard }
-import ./rules/layout
 import ./views/console { Controls, Pedal }
 import ./views/frame { Frame }
-import ./views/objects { Placed }
 import ./views/strings { Strings }
 
 with Speakers = BrowserSpeakers {}
@@ -23,14 +24,15 @@ view Page() {
     on.pointerup={speakers.resume()}
   >
     <header class="masthead"><h1>"Things in the Piano"</h1></header>
-    <div class="layers">
-      <Frame/>
-      <Strings/>
-      <svg viewBox="0 0 {layout.width} {layout.height}" role="img" aria-label="Inside the piano">
-        for i, thing in setup.preparation.things key i { <Placed thing={thing}/> }
-      </svg>
+    <div class="stage">
+      <Tray/>
+      <div id="scroller">
+        <div class="piano">
+          <div id="inside" class="layers"><Frame/><Strings/><Contents/></div>
+          <Keyboard/>
+        </div>
+      </div>
     </div>
-    <Keyboard/>
     <div class="console">
       <div></div>
       <Pedal/>
@@ -41,5 +43,6 @@ view Page() {
         "This browser won't play the piano's sound here, so you can only watch the strings."
       </p>
     }
+    <toasts.ToastList/>
   </main>
 }

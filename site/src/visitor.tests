@@ -1,5 +1,7 @@
 // What the page tests share.
-import test_tabs { BrowserTab, css }
+import test_tabs { BrowserTab, css, open_tab }
+import ./rules/layout
+import ./rules/piano { StringId }
 import ./state/speakers { Speakers }
 
 // A test's browser never runs the audio thread. With no speakers, the page runs the same piano
@@ -18,4 +20,15 @@ pub fn moving_strings(tab: BrowserTab) -> List<Int> {
   }
 
   moving
+}
+
+pub const picture = css("#contents")
+
+pub fn point_at(tab: BrowserTab, string: StringId, distance: Int) {
+  tab.point_at(picture, layout.string_x(string), layout.distance_y(distance))
+}
+
+// What the objects in the piano are called, in the order that they went in.
+pub fn objects(tab: BrowserTab) -> List<Text> {
+  List.filled_by(tab.count(css(".object")), i => tab.name_of(css("#object-{i}")))
 }

@@ -1,7 +1,7 @@
 // Where everything is in the picture of the piano, which is seen from above with the keys at the
 // bottom.
 import ./piano { Note, StringId }
-import ./things { Thing }
+import ./things { Kind, Thing, Width }
 
 pub const width = 1320.0
 pub const height = 530.0
@@ -36,6 +36,32 @@ pub fn span_of(thing: Thing) -> Span {
     left: string_x(thing.first) - string_gap / 2.0,
     right: string_x(thing.last) + string_gap / 2.0,
   }
+}
+
+// The first of the `count` neighboring strings whose middle is nearest to `x`.
+pub fn strings_around(x: F64, count: Width) -> StringId {
+  var best: StringId = 0
+  for first in 1..=(piano.string_count - count) {
+    if (middle_x(first, count) - x).abs() < (middle_x(best, count) - x).abs() { best = first }
+  }
+
+  best
+}
+
+fn middle_x(first: StringId, count: Width) -> F64 {
+  (string_x(first) + string_x(first + count - 1)) / 2.0
+}
+
+// The object that's centered as nearly as it can be on a spot.
+pub fn thing_at(spot: Spot, kind: Kind, count: Width) -> Thing {
+  distance = ((near_end - spot.y) / centimeter).round().to_int_clamped()
+  Thing.near(kind, strings_around(spot.x, count), count, distance)
+}
+
+// This takes in the plate round the strings, so that a drop needn't be exact.
+pub fn is_inside(spot: Spot) -> Bool {
+  rim = 30.0
+  rim <= spot.x <= width - rim and bridge_y(strings_around(spot.x, 1)) - rim <= spot.y <= height
 }
 
 // The back of each key is under its strings. At the front, as on a real piano, C, D and E share the

@@ -53,6 +53,11 @@ pub fn Preparation.move(edit self, from: Thing, to: Thing) fails Refusal {
   @things[position] = to
 }
 
+// Puts down an object that's either new, or was `lifted` from elsewhere in the piano.
+pub fn Preparation.put(edit self, thing: Thing, lifted: Thing?) fails Refusal {
+  if lifted is some(from) { @move(from, thing) } else { @place(thing) }
+}
+
 pub fn Preparation.remove(edit self, thing: Thing) {
   claim not @things.has(thing)
   claim every other: Thing {
@@ -65,6 +70,22 @@ pub fn Preparation.remove(edit self, thing: Thing) {
 // The object that's in the way of `thing`, if any. One that has been `lifted` isn't in the way.
 pub fn Preparation.obstacle(self, thing: Thing, lifted: Thing? = none) -> Thing? {
   @things.first_where(other => other != lifted and other.overlaps(thing))
+}
+
+// The same object, slid along its strings to the nearest place that's free, if there is one.
+pub fn Preparation.room_for(self, wanted: Thing) -> Thing? {
+  claim if result is some(found) {
+    every other in @things { not other.overlaps(found) }
+  }
+
+  for shift in 0..piano.longest_string {
+    for distance in [wanted.distance + shift, wanted.distance - shift] {
+      slid = Thing.near(wanted.kind, wanted.first, wanted.width(), distance)
+      if @obstacle(slid) is none { return slid }
+    }
+  }
+
+  none
 }
 
 pub fn Refusal.reason(self) -> Text {

@@ -34,3 +34,9 @@ test "the tray runs out after 48 objects" {
   for string in 0..48 { prepared.place(thing(:bolt, string, string, 20)) }
   expect prepared.place(thing(:bolt, 60, 60, 20)) fails :tray_is_empty
 }
+
+test "the nearest free place is found, until the strings are full" {
+  expect Preparation.of([bolt]).room_for(thing(:paper, 38, 39, 38)) == thing(:paper, 38, 39, 34)
+  full = Preparation.of([20, 30, 40, 50].map(distance => thing(:bolt, 74, 74, distance)))
+  expect full.room_for(thing(:paper, 72, 74, 30)) is none
+}

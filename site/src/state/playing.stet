@@ -9,6 +9,7 @@ import ./speakers
 
 pub var report = Report {}
 pub var is_mute = false
+pub var latest_note: Note = 12
 
 // How hard the keys are struck, in percent.
 pub var touch = 70
@@ -25,6 +26,7 @@ var hushes = false
 
 pub fn strike(note: Note) {
   if not @notes.has(note) { @notes.push(note) }
+  @latest_note = note
   wake()
 }
 
@@ -56,7 +58,7 @@ fn next_request() -> Request {
   await until @is_request_due
   @is_request_due = false
   Request {
-    preparation: setup.preparation,
+    preparation: setup.prepared,
     pedal: @pedal,
     strength: F64(@touch) / 100.0,
     hushes: replace(edit @hushes, false),

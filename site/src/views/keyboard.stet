@@ -31,7 +31,7 @@ pub view Keyboard() {
 
 view PianoKey(note: Note) {
   live is_down = playing.report.keys_down.has(note)
-  live heard = voices.things_heard(setup.preparation, note, playing.pedal)
+  live heard = voices.things_heard(setup.prepared, note, playing.pedal)
   live kinds = Kind.all.filter(kind => @heard.any(thing => thing.kind == kind))
 
   span = layout.key_span(note)

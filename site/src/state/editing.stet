@@ -1,0 +1,28 @@
+// Putting objects in, moving them and taking them out. Each change is heard at once, and each
+// refusal is explained.
+import widgets/toasts
+import ../rules/piano
+import ../rules/things { Kind, Thing, Width }
+import ./playing
+import ./setup
+
+// What the tray will supply next.
+pub var kind = Kind.bolt
+pub var width: Width = 3
+
+pub fn choose_kind(chosen: Kind) { @kind = chosen }
+pub fn choose_width(chosen: Width) { @width = chosen }
+
+pub fn put(thing: Thing, lifted: Thing? = none) {
+  var prepared = copy setup.prepared
+  prepared.put(thing, lifted) catch refusal { return toasts.show(refusal.reason(), kind: :warning) }
+  setup.prepare(prepared)
+  setup.select(thing)
+  playing.strike(thing.note())
+}
+
+pub fn add_to_latest_note() {
+  first = piano.first_string(playing.latest_note)
+  wanted = Thing.near(@kind, first, @width, piano.length_of(first) * 2 / 5)
+  put(setup.prepared.room_for(wanted) else wanted)
+}

@@ -1,0 +1,15 @@
+.aiming { cursor: copy; }
+.ghostly { opacity: 0.8; }
+.halo { fill: none; stroke: var(--glow); stroke-width: 1.5; }
+.refused .halo { fill: rgb(255 40 30 / 0.35); stroke: #ff7b6e; }
+
+text {
+  fill: #fff6dd;
+  stroke: #1d1108;
+  stroke-width: 5;
+  stroke-linejoin: round;
+  paint-order: stroke;
+  font-size: 14px;
+  font-weight: 600;
+  text-anchor: middle;
+}

@@ -1,0 +1,16 @@
+import ../state/hand
+
+// A button that the hand follows once its `on.grab` has begun a gesture.
+pub view Grip(on.grab: PointerEvent, children: view(), ...button) {
+  <button
+    class="plain"
+    style.touch-action="none"
+    on.pointerdown={on.grab(event)}
+    on.pointermove={hand.drag(event)}
+    on.pointerup={hand.release(event)}
+    on.pointercancel={hand.cancel()}
+    ...
+  >
+    children()
+  </button>
+}
