@@ -26,4 +26,4 @@ h1 { margin: 0 auto 0 0; font-size: 1.9rem; font-style: italic; font-weight: 500
 
 .stage { position: relative; }
 #scroller { overflow: auto hidden; }
-.piano { min-width: 960px; }
+.piano { container-type: inline-size; min-width: 960px; }

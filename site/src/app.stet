@@ -4,6 +4,7 @@ import ./views/tray { Tray }
 import ./state/playing
 import ./state/setup
 import ./state/speakers { BrowserSpeakers, Speakers }
+import ./views/handles { Handles }
 import ./views/keyboard { Keyboard }
 import ./views/console { Controls, Pedal }
 import ./views/frame { Frame }
@@ -28,7 +29,7 @@ view Page() {
       <Tray/>
       <div id="scroller">
         <div class="piano">
-          <div id="inside" class="layers"><Frame/><Strings/><Contents/></div>
+          <div id="inside" class="layers"><Frame/><Strings/><Contents/><Handles/></div>
           <Keyboard/>
         </div>
       </div>

@@ -17,6 +17,16 @@ pub fn put(thing: Thing, lifted: Thing? = none) {
   var prepared = copy setup.prepared
   prepared.put(thing, lifted) catch refusal { return toasts.show(refusal.reason(), kind: :warning) }
   setup.prepare(prepared)
+  listen_to(thing)
+}
+
+pub fn remove(thing: Thing) {
+  var prepared = copy setup.prepared
+  prepared.remove(thing)
+  setup.prepare(prepared)
+}
+
+pub fn listen_to(thing: Thing) {
   setup.select(thing)
   playing.strike(thing.note())
 }

@@ -2,6 +2,8 @@
 import page
 import ../rules/gestures { Gesture }
 import ../rules/layout { Spot }
+import ../rules/preparation { Preparation }
+import ../rules/things { Thing }
 import ./editing
 import ./setup
 
@@ -20,7 +22,29 @@ var spot: Spot? = none
 // A pointer that's only hovering shows what a click would add.
 live gesture = @press?.gesture else Gesture.adding(editing.kind, editing.width)
 pub live landing = if @spot is some(spot) { @gesture.landing(spot) } else { none }
-pub live obstacle = if @landing is some(thing) { setup.prepared.obstacle(thing) } else { none }
+pub live lifted = if @is_dragging { @gesture.lifted() } else { none }
+pub live obstacle = find_obstacle()
+
+// The piano as it would be after this drag, which is how it sounds meanwhile.
+pub live preview = try_out()
+
+fn find_obstacle() -> Thing? { setup.prepared.obstacle(try @landing, lifted: @lifted) }
+
+fn try_out() -> Preparation {
+  var prepared = copy setup.prepared
+  if @is_dragging and @landing is some(thing) {
+    prepared.put(thing, @lifted) catch _ {}
+  }
+
+  prepared
+}
+
+// A key or another tab may change the piano in the middle of a drag.
+task let_go_on_change {
+  restart on setup.prepared
+
+  cancel()
+}
 
 pub fn spot_of(event: PointerEvent) -> Spot {
   picture = page.rect("#inside") else panic("the piano is always drawn")
@@ -63,7 +87,12 @@ pub fn drag(event: PointerEvent) {
 
 pub fn release(event: PointerEvent) {
   if @press?.pointer != event.id { return }
-  if @landing is some(thing) { editing.put(thing) }
+  if @landing is some(thing) {
+    editing.put(thing, lifted: @lifted)
+  } else if @gesture.lifted() is some(thing) {
+    if @is_dragging { editing.remove(thing) } else { editing.listen_to(thing) }
+  }
+
   cancel()
 }
 

@@ -4,7 +4,7 @@ import sound
 import ../rules/piano { Note, SoftPedal }
 import ../sound/player { Player, Report, Request }
 import ../sound/wire { sample_rate }
-import ./setup
+import ./hand
 import ./speakers
 
 pub var report = Report {}
@@ -58,7 +58,7 @@ fn next_request() -> Request {
   await until @is_request_due
   @is_request_due = false
   Request {
-    preparation: setup.prepared,
+    preparation: hand.preview,
     pedal: @pedal,
     strength: F64(@touch) / 100.0,
     hushes: replace(edit @hushes, false),

@@ -13,3 +13,8 @@ text {
   font-weight: 600;
   text-anchor: middle;
 }
+
+.lifted { opacity: 0.25; }
+.linked { stroke: rgb(255 224 138 / 0.14); stroke-width: 12; }
+.node { stroke: var(--glow); stroke-opacity: 0.7; stroke-dasharray: 3 2; }
+.fraction { fill: var(--glow); stroke-width: 3; font-size: 19px; font-weight: 400; }

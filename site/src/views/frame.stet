@@ -3,7 +3,7 @@ import ../rules/layout { bridge_y, distance_y, string_x }
 import ../rules/piano
 
 const outline =
-  "M12 540V96Q12 12 110 12H170C400 12 480 58 570 116S740 188 900 198L1240 218Q1308 222 1308 290V540"
+  "M12 540V96Q12 12 110 12H170C410 12 480 58 570 110S740 178 900 194L1240 218Q1308 222 1308 290V540"
 
 fn bridge_path() -> Text {
   var points = List<Text>()
@@ -35,14 +35,20 @@ pub view Frame() {
       >
         <path class="grain" d="M0 1H90M0 2H90M0 12H90M0 19H90M0 33H90"/>
       </pattern>
-      <clipPath id="inside"><path d={outline}/></clipPath>
+      <clipPath id="within-case"><path d={outline}/></clipPath>
     </defs>
     <path d={outline} fill="url(#lamplight)"/>
     <path d={outline} fill="url(#grain)"/>
     <path class="bridge-shadow" d={bridge_path()} transform="translate(1 4)"/>
     <path class="bridge" d={bridge_path()}/>
     <rect class="well" x="12" y={distance_y(13)} width="1296" height="50"/>
-    <path d={outline} fill="none" stroke="url(#gilt)" stroke-width="66" clip-path="url(#inside)"/>
+    <path
+      d={outline}
+      fill="none"
+      stroke="url(#gilt)"
+      stroke-width="66"
+      clip-path="url(#within-case)"
+    />
     <rect x="12" y={distance_y(0)} width="1296" height="50" fill="url(#gilt)"/>
     <rect class="felt" x="56" y={distance_y(0)} width="1208" height="6" rx="2"/>
     <path class="case" d={outline}/>
@@ -65,7 +71,7 @@ view Pins() {
 view Ruler() {
   for distance in 20..=100 by 20 {
     y = distance_y(distance)
-    <path class="gridline" d="M46 {y}H1275" clip-path="url(#inside)"/>
+    <path class="gridline" d="M46 {y}H1275" clip-path="url(#within-case)"/>
     <text x="34" y={y + 4.0}>"{distance}"</text>
   }
   <text x="34" y={distance_y(0)}>"cm"</text>

@@ -1,6 +1,7 @@
 .keyboard {
   position: relative;
   height: 8.4rem;
+  margin-top: -1px;
   background: var(--lacquer);
   border-radius: 0 0 0.9rem 0.9rem;
   user-select: none;

@@ -33,7 +33,8 @@ pub view Tray() {
   </section>
   if hand.is_dragging and hand.landing is none {
     <div class="carried" style.left="{hand.cursor.x}px" style.top="{hand.cursor.y}px">
-      <Emblem kind={editing.kind}/>
+      <Emblem kind={hand.lifted?.kind else editing.kind}/>
+      if hand.lifted is not none { <span class="badge">"Let go to take it out"</span> }
     </div>
   }
 }

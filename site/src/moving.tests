@@ -1,0 +1,57 @@
+import test_tabs { BrowserTab, css, open_tab }
+import ./rules/piano { StringId }
+import ./state/speakers { Speakers }
+import ./visitor { NoSpeakers, moving_strings, objects, point_at }
+
+with test_tabs, Speakers = NoSpeakers {}
+
+// This is the eighth of the objects that the page opens with.
+const bolt = "Bolt on C4.1 to C4.3 at 42 cm"
+
+fn drag(tab: BrowserTab, target: Str, string: StringId, distance: Int) {
+  tab.hover(target)
+  tab.pointer_down()
+  point_at(tab, string, distance)
+}
+
+test "a click on an object plays it, and lights up its strings and their harmonics" {
+  tab = open_tab("/")
+  tab.click(bolt)
+  expect moving_strings(tab) == [36, 37, 38] and objects(tab)[7] == bolt
+  expect tab.count(css(".linked")) == 3 and tab.count(css(".linked[d='M660 484V211']")) == 1
+  expect tab.count(css(".node[d='M639 347.5H681']")) == 1
+}
+
+test "an object can be dragged to other strings, and is heard there on the way" {
+  tab = open_tab("/")
+  drag(tab, bolt, 35, 20)
+  tab.press("m")
+  expect moving_strings(tab) == [33, 34, 35, 36]
+  tab.pointer_up()
+  expect objects(tab)[7] == "Bolt on B3.2 to C4.1 at 20 cm" and objects(tab).size == 14
+}
+
+test "an object that's dragged onto another goes back" {
+  tab = open_tab("/")
+  before = objects(tab)
+  drag(tab, bolt, 43, 30)
+  tab.pointer_up()
+  expect objects(tab) == before
+  expect tab.is_visible("That would overlap the rubber on D4.1 to D#4.3 at 28 cm.")
+}
+
+test "an object that's dragged out of the piano is removed" {
+  tab = open_tab("/")
+  drag(tab, bolt, 37, 120)
+  expect tab.is_visible("Let go to take it out")
+  tab.pointer_up()
+  expect objects(tab).size == 13 and not objects(tab).has(bolt)
+}
+
+test "pulling an end stretches an object over more strings" {
+  tab = open_tab("/")
+  tab.click(bolt)
+  drag(tab, "Stretch the treble end", 42, 10)
+  tab.pointer_up()
+  expect objects(tab)[7] == "Bolt on C4.1 to C#4.3 at 42 cm"
+}
