@@ -16,6 +16,7 @@ body, main { background: var(--wall); }
 main { max-width: clamp(1120px, (100dvh - 160px) * 2.02, 1700px); margin: 0 auto; padding: 0 1rem 3rem; }
 
 .masthead { display: flex; flex-wrap: wrap; align-items: center; gap: 0.25rem 1rem; padding: 0.7rem 0; }
+.masthead .row { --gap: 0.3rem; }
 h1 { margin: 0 auto 0 0; font-size: 1.9rem; font-style: italic; font-weight: 500; }
 
 /* The picture is in layers, so that the strings can move without the rest being painted again. */

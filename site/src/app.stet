@@ -1,4 +1,5 @@
 import widgets/toasts
+import widgets/tooltips
 import ./views/contents { Contents }
 import ./views/tray { Tray }
 import ./state/playing
@@ -8,6 +9,7 @@ import ./views/handles { Handles }
 import ./views/keyboard { Keyboard }
 import ./views/console { Controls, Pedal }
 import ./views/frame { Frame }
+import ./views/masthead { Masthead }
 import ./views/strings { Strings }
 
 with Speakers = BrowserSpeakers {}
@@ -24,7 +26,7 @@ view Page() {
     on.keyup={playing.hold_pedal(event.shift and not event.in_text_field)}
     on.pointerup={speakers.resume()}
   >
-    <header class="masthead"><h1>"Things in the Piano"</h1></header>
+    <Masthead/>
     <div class="stage">
       <Tray/>
       <div id="scroller">
@@ -45,5 +47,6 @@ view Page() {
       </p>
     }
     <toasts.ToastList/>
+    <tooltips.Tooltips/>
   </main>
 }

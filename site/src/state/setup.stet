@@ -1,10 +1,32 @@
-// What's in the piano now.
+// What's in the piano now. It's kept in the browser as a chart's text, and can be undone.
+import storage
+import extra/undo
+import ../rules/chart { Chart }
 import ../rules/examples
 import ../rules/preparation { Preparation }
 import ../rules/things { Thing }
 
-pub var current = examples.all[0]
+var history = undo.History<Chart>.new()
+
+live saved = storage.slot(
+  "piano-chart",
+  chart.write(examples.all[0]),
+  from_text: if_readable,
+  to_text: as_it_is,
+  on.outside_change: @history.clear(),
+)
+
+fn if_readable(text: Str) -> Text? {
+  _ = chart.parse(text) catch _ { return none }
+  text
+}
+
+fn as_it_is(text: Text) -> Text { text }
+
+pub live current = chart.parse(@saved.value) catch _ { panic("only readable charts are kept") }
 pub live prepared = @current.preparation
+pub live can_undo = @history.can_undo()
+pub live can_redo = @history.can_redo()
 
 // The selection lapses by itself if its object goes.
 var last_selected: Thing? = none
@@ -12,4 +34,20 @@ pub live selected = @prepared.things.first_where(thing => thing == @last_selecte
 
 pub fn select(thing: Thing?) { @last_selected = thing }
 
-pub fn prepare(preparation: Preparation) { @current.preparation = preparation }
+pub fn change_to(next: Chart) {
+  if next == @current { return }
+  @history.record(@current)
+  @saved.set(chart.write(next))
+}
+
+pub fn prepare(preparation: Preparation) { change_to(Chart { ..@current, preparation }) }
+
+pub fn step_back() {
+  var restored = copy @current
+  if @history.undo(edit restored) { @saved.set(chart.write(restored)) }
+}
+
+pub fn step_forward() {
+  var restored = copy @current
+  if @history.redo(edit restored) { @saved.set(chart.write(restored)) }
+}

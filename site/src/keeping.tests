@@ -1,0 +1,45 @@
+import test_tabs { open_blank_tab, open_tab }
+import ./state/speakers { Speakers }
+import ./visitor { NoSpeakers, objects }
+
+with test_tabs, Speakers = NoSpeakers {}
+
+test "a change can be undone and redone, and outlasts a reload" {
+  tab = open_tab("/")
+  before = objects(tab)
+  after = before + ["Bolt on C4.1 to C4.3 at 31 cm"]
+  tab.click("Add to C4")
+  tab.click("Undo")
+  expect objects(tab) == before and tab.is_disabled("Undo")
+  tab.click("Redo")
+  expect objects(tab) == after and tab.is_disabled("Redo")
+  tab.reload()
+  expect objects(tab) == after
+}
+
+test "two tabs share one piano, and neither can undo the other's work" {
+  (one, two) = (open_tab("/"), open_tab("/"))
+  one.click("Add to C4")
+  two.click("Paper")
+  two.click("Add to C4")
+  expect objects(one)[14..] == ["Bolt on C4.1 to C4.3 at 31 cm", "Paper on C4.1 to C4.3 at 25 cm"]
+  expect one.is_disabled("Undo")
+}
+
+test "a saved chart that overlaps is set aside, and not loaded" {
+  tab = open_blank_tab()
+  overlapping = "Bolt C4.1 C4.3 40 cm\nBolt C4.1 C4.3 41 cm"
+  tab.store(:local, "piano-chart", overlapping)
+  tab.visit("/")
+  expect objects(tab).size == 14
+  tab.click("Add to C4")
+  expect tab.stored(:local, "piano-chart.unread") == overlapping
+}
+
+test "the piano can still be prepared when nothing can be saved" {
+  tab = open_tab("/")
+  tab.set_storage_full(true)
+  tab.click("Add to C4")
+  tab.click("Add to C4")
+  expect objects(tab).size == 16
+}
