@@ -2,10 +2,12 @@ import widgets/toasts
 import widgets/tooltips
 import ./views/contents { Contents }
 import ./views/tray { Tray }
+import ./state/commands
 import ./state/playing
 import ./state/setup
 import ./state/speakers { BrowserSpeakers, Speakers }
 import ./views/handles { Handles }
+import ./views/inspector { Inspector }
 import ./views/keyboard { Keyboard }
 import ./views/console { Controls, Pedal }
 import ./views/frame { Frame }
@@ -17,6 +19,7 @@ with Speakers = BrowserSpeakers {}
 fn press(event: KeyEvent) {
   playing.hold_pedal(event.shift and not event.in_text_field)
   keyboard.play_letter(event)
+  commands.press_on_page(event)
 }
 
 view Page() {
@@ -37,7 +40,7 @@ view Page() {
       </div>
     </div>
     <div class="console">
-      <div></div>
+      <Inspector/>
       <Pedal/>
       <Controls/>
     </div>

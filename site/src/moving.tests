@@ -55,3 +55,21 @@ test "pulling an end stretches an object over more strings" {
   tab.pointer_up()
   expect objects(tab)[7] == "Bolt on C4.1 to C#4.3 at 42 cm"
 }
+
+test "Escape puts back an object that's being dragged" {
+  tab = open_tab("/")
+  drag(tab, bolt, 37, each(60, 120))
+  tab.press("escape")
+  tab.pointer_up()
+  expect objects(tab)[7] == bolt and tab.is_disabled("Undo")
+}
+
+test "deleting an object in mid-drag ends the drag, and the next one works" {
+  tab = open_tab("/")
+  drag(tab, "Rubber on C5.1 to C5.3 at 22 cm", 19, 30)
+  tab.press("delete")
+  tab.pointer_up()
+  drag(tab, bolt, 37, 60)
+  tab.pointer_up()
+  expect objects(tab).size == 13 and objects(tab)[7] == "Bolt on C4.1 to C4.3 at 60 cm"
+}

@@ -82,3 +82,15 @@ test "Hush stops every string, but not the next note" {
   tab.click("Hush")
   expect moving_strings(tab).is_empty()
 }
+
+test "paper shakes only while a string swings far enough to reach it" {
+  tab = open_tab("/")
+  tab.type("Touch", "10")
+  tab.click("Play B4")
+  expect moving_strings(tab) == [69, 70, 71] and tab.count(css(".buzzing")) == 0
+  tab.type("Touch", "100")
+  tab.click("Play B4")
+  expect tab.count(css(".buzzing .paper")) == 1
+  wait(1s)
+  expect tab.count(css(".buzzing")) == 0 and moving_strings(tab).has(70)
+}

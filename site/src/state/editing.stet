@@ -1,6 +1,7 @@
 // Putting objects in, moving them and taking them out. Each change is heard at once, and each
 // refusal is explained.
 import widgets/toasts
+import ../rules/nudges { Nudge }
 import ../rules/piano
 import ../rules/things { Kind, Thing, Width }
 import ./playing
@@ -15,9 +16,25 @@ pub fn choose_width(chosen: Width) { @width = chosen }
 
 pub fn put(thing: Thing, lifted: Thing? = none) {
   var prepared = copy setup.prepared
-  prepared.put(thing, lifted) catch refusal { return toasts.show(refusal.reason(), kind: :warning) }
+  prepared.put(thing, lifted) catch refusal { return explain(refusal.reason()) }
   setup.prepare(prepared)
   listen_to(thing)
+}
+
+// An arrow key that's held against an obstacle is refused many times, but explained only once.
+action explain(reason: Text) {
+  skip if running for reason
+
+  toasts.show(reason, kind: :warning, duration: 4s)
+  await sleep(4s)
+}
+
+pub fn nudge(thing: Thing, change: Nudge) { put(change.applied_to(thing), lifted: thing) }
+
+// Gives the selected object the focus, so that the arrow keys move it.
+pub fn focus_selected() {
+  position = setup.prepared.things.find_where(thing => thing == setup.selected) else return
+  Window.focus("object-{position}")
 }
 
 pub fn remove(thing: Thing) {
@@ -35,4 +52,5 @@ pub fn add_to_latest_note() {
   first = piano.first_string(playing.latest_note)
   wanted = Thing.near(@kind, first, @width, piano.length_of(first) * 2 / 5)
   put(setup.prepared.room_for(wanted) else wanted)
+  focus_selected()
 }

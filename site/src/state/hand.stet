@@ -63,7 +63,8 @@ pub fn stop_hovering() {
 pub fn click(event: PointerEvent) {
   if @press is not none { return }
   @spot = none
-  if @gesture.landing(spot_of(event)) is some(thing) { editing.put(thing) }
+  editing.put(@gesture.landing(spot_of(event)) else return)
+  editing.focus_selected()
 }
 
 pub fn grab(event: PointerEvent, gesture: Gesture) {
@@ -89,6 +90,7 @@ pub fn release(event: PointerEvent) {
   if @press?.pointer != event.id { return }
   if @landing is some(thing) {
     editing.put(thing, lifted: @lifted)
+    editing.focus_selected()
   } else if @gesture.lifted() is some(thing) {
     if @is_dragging { editing.remove(thing) } else { editing.listen_to(thing) }
   }

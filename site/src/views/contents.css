@@ -18,3 +18,14 @@ text {
 .linked { stroke: rgb(255 224 138 / 0.14); stroke-width: 12; }
 .node { stroke: var(--glow); stroke-opacity: 0.7; stroke-dasharray: 3 2; }
 .fraction { fill: var(--glow); stroke-width: 3; font-size: 19px; font-weight: 400; }
+
+.buzzing { filter: drop-shadow(0 0 5px #fff); }
+
+@media (prefers-reduced-motion: no-preference) {
+  .buzzing { animation: buzz 0.035s infinite alternate; }
+}
+
+@keyframes buzz {
+  from { translate: -1px 1.5px; }
+  to { translate: 1px -1.5px; }
+}

@@ -4,6 +4,7 @@ import ../rules/things { Thing }
 import ../rules/piano
 import ../rules/voices
 import ../state/hand
+import ../state/playing
 import ../state/setup
 import ./objects { Placed }
 
@@ -11,6 +12,7 @@ const nodes = [("⅓", 1.0 / 3.0), ("½", 0.5), ("⅔", 2.0 / 3.0)]
 const depth = layout.centimeter * F64(things.thickness)
 
 pub view Contents() {
+  live buzzing = playing.report.buzzing
   live in_focus = if not hand.is_dragging {
     setup.selected
   } else if hand.obstacle is none {
@@ -30,7 +32,9 @@ pub view Contents() {
   >
     if @in_focus is some(thing) { <Linked thing={thing}/> }
     for i, thing in setup.prepared.things key i {
-      <g class.lifted={hand.lifted == thing}><Placed thing={thing}/></g>
+      <g class.lifted={hand.lifted == thing} class.buzzing={@buzzing.has(thing)}>
+        <Placed thing={thing}/>
+      </g>
     }
     if @in_focus is some(thing) { <Halo thing={thing}/> }
     if hand.landing is some(thing) { <Landing thing={thing}/> }

@@ -3,6 +3,7 @@
 import ../rules/gestures { End }
 import ../rules/layout { Span }
 import ../rules/things { Thing }
+import ../state/commands
 import ../state/editing
 import ../state/hand
 import ../state/setup
@@ -22,6 +23,7 @@ pub view Handles() {
         class="object"
         aria-label="{thing.kind.label} {thing.place_text()}"
         on.focus={setup.select(thing)}
+        on.keydown={commands.press_on_object(event, thing)}
         on.grab={hand.grab(value, :moving(thing, hand.spot_of(value)))}
         on.click={if event.click_count == 0 { editing.listen_to(thing) }}
       ></Grip>

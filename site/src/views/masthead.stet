@@ -1,8 +1,11 @@
 // The page's title, and the buttons that act on the whole setup.
 import icons { Icon }
 import ../state/setup
+import ./help { Help }
 
 pub view Masthead() {
+  var shows_help = false
+
   <header class="masthead">
     <h1>"Things in the Piano"</h1>
     <div class="row">
@@ -24,6 +27,15 @@ pub view Masthead() {
       >
         <Icon name={icons.redo_2}/>
       </button>
+      <button
+        class="ghost icon"
+        aria-label="How to play"
+        data-tip="How to play"
+        on.click={@shows_help = true}
+      >
+        <Icon name={icons.circle_question_mark}/>
+      </button>
     </div>
   </header>
+  if @shows_help { <Help on.close={@shows_help = false}/> }
 }

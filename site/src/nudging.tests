@@ -1,0 +1,47 @@
+import test_tabs { css, open_tab }
+import ./state/speakers { Speakers }
+import ./visitor { NoSpeakers, objects }
+
+with test_tabs, Speakers = NoSpeakers {}
+
+test "an object can be added, moved, resized and removed with no pointer" {
+  tab = open_tab("/")
+  tab.press("g")
+  tab.press_in("Rubber", "enter")
+  tab.press_in("Add to F#3", "enter")
+  for key in ["left", "left", "right", "down", "down", "up", "=", "=", "-"] { tab.press(key) }
+  expect objects(tab)[14] == "Rubber on F3.3 to F#3.3 at 42 cm"
+  tab.press("delete")
+  expect objects(tab).size == 14
+  tab.press("ctrl+z")
+  expect objects(tab).size == 15
+}
+
+test "a nudge into another object is refused" {
+  tab = open_tab("/")
+  tab.click("Add to C4")
+  for _ in 0..9 { tab.click("Move toward the bridge") }
+  expect tab.texts(css(".inspector strong")) == ["Bolt on C4.1 to C4.3 at 36 cm"]
+  expect tab.is_visible("That would overlap the bolt on C4.1 to C4.3 at 42 cm.")
+  expect tab.count(css(".toast")) == 1
+}
+
+test "the inspector says how far an object's effect reaches" {
+  tab = open_tab("/")
+  tab.press_in("Rubber on E3.1 to E3.3 at 98 cm", "enter")
+  expect tab.is_visible("Links 6 strings, from E3.1 to F3.3")
+  tab.press_in("Bolt on C4.1 to C4.3 at 42 cm", "-")
+  expect tab.is_visible("Changes only C4")
+  for key in ["-", "right", "right"] { tab.press(key) }
+  expect tab.is_visible("Changes only C4, and the soft pedal hides it")
+  tab.click("Take it out")
+  expect objects(tab).size == 13 and tab.is_visible("Click the keys, or type their letters.")
+}
+
+test "the help lists the keys" {
+  tab = open_tab("/")
+  tab.click("How to play")
+  expect tab.has_text(css("dialog"), "Cover more strings")
+  tab.click("Close")
+  expect tab.count(css("dialog")) == 0
+}

@@ -1,0 +1,53 @@
+// Keyboard shortcuts, apart from the letters that play notes.
+import widgets/shortcuts { Command }
+import ../rules/nudges { Nudge }
+import ../rules/things { Thing }
+import ./editing
+import ./hand
+import ./playing
+import ./setup
+
+pub type PageAction = hush | undo | redo
+pub type ObjectAction = nudge(Nudge) | remove
+
+pub const for_page = [
+  Command { id: PageAction.hush, label: "Hush, or cancel a drag", keys: "escape" },
+  Command { id: PageAction.undo, label: "Undo", keys: "mod+z" },
+  Command { id: PageAction.redo, label: "Redo", keys: "mod+shift+z" },
+]
+
+pub const for_object = [
+  nudging(:left, "left"),
+  nudging(:right, "right"),
+  nudging(:up, "up"),
+  nudging(:down, "down"),
+  nudging(:narrower, "-"),
+  nudging(:wider, "="),
+  Command { id: ObjectAction.remove, label: "Take it out", keys: "delete" },
+  Command { id: ObjectAction.remove, label: "Take it out", keys: "backspace" },
+]
+
+fn nudging(nudge: Nudge, keys: shortcuts.Keys) -> Command<ObjectAction> {
+  Command { id: :nudge(nudge), label: nudge.label, keys }
+}
+
+var listener = shortcuts.Listener()
+
+pub fn press_on_page(event: KeyEvent) {
+  match @listener.press(event, for_page) else return {
+    :hush if hand.is_dragging => hand.cancel()
+    :hush => {
+      playing.hush()
+      setup.select(none)
+    }
+    :undo => setup.step_back()
+    :redo => setup.step_forward()
+  }
+}
+
+pub fn press_on_object(event: KeyEvent, thing: Thing) {
+  match @listener.press(event, for_object) else return {
+    :nudge(nudge) => editing.nudge(thing, nudge)
+    :remove => editing.remove(thing)
+  }
+}
