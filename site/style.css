@@ -18,6 +18,7 @@ main { max-width: clamp(1120px, (100dvh - 160px) * 2.02, 1700px); margin: 0 auto
 .masthead { display: flex; flex-wrap: wrap; align-items: center; gap: 0.25rem 1rem; padding: 0.7rem 0; }
 .masthead .row { --gap: 0.3rem; }
 h1 { margin: 0 auto 0 0; font-size: 1.9rem; font-style: italic; font-weight: 500; }
+h2 { margin: 0; font-size: 1.5rem; font-style: italic; font-weight: 500; }
 
 /* The picture is in layers, so that the strings can move without the rest being painted again. */
 .layers { position: relative; display: grid; user-select: none; }
@@ -28,3 +29,8 @@ h1 { margin: 0 auto 0 0; font-size: 1.9rem; font-style: italic; font-weight: 500
 .stage { position: relative; }
 #scroller { overflow: auto hidden; }
 .piano { container-type: inline-size; min-width: 960px; }
+
+@media print {
+  body, main { padding: 0; background: none; }
+  main > :not(.desk) { display: none; }
+}

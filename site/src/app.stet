@@ -10,6 +10,7 @@ import ./views/handles { Handles }
 import ./views/inspector { Inspector }
 import ./views/keyboard { Keyboard }
 import ./views/console { Controls, Pedal }
+import ./views/desk { Desk }
 import ./views/frame { Frame }
 import ./views/masthead { Masthead }
 import ./views/strings { Strings }
@@ -49,6 +50,7 @@ view Page() {
         "This browser won't play the piano's sound here, so you can only watch the strings."
       </p>
     }
+    <Desk/>
     <toasts.ToastList/>
     <tooltips.Tooltips/>
   </main>

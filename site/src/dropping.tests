@@ -20,7 +20,7 @@ test "an object dragged from the tray lands where its preview says, and is heard
   expect tab.texts(css(".landing text")) == ["F#3.1 to F#3.3, 70 cm"]
   tab.pointer_up()
   expect added(tab) == ["Paper on F#3.1 to F#3.3 at 70 cm"]
-  expect tab.count(css("[transform='translate(372 239)'] > .paper")) == 1
+  expect tab.count(css("#contents [transform='translate(372 239)'] > .paper")) == 1
   expect moving_strings(tab) == [18, 19, 20]
 }
 

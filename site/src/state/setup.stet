@@ -42,6 +42,10 @@ pub fn change_to(next: Chart) {
 
 pub fn prepare(preparation: Preparation) { change_to(Chart { ..@current, preparation }) }
 
+pub fn retitle(typed: Str) {
+  change_to(Chart { ..@current, title: chart.tidy_title(typed) })
+}
+
 pub fn step_back() {
   var restored = copy @current
   if @history.undo(edit restored) { @saved.set(chart.write(restored)) }
