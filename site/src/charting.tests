@@ -1,7 +1,7 @@
-import test_tabs { BrowserTab, css, open_blank_tab }
+import test_tabs { BrowserTab, css, open_blank_tab, open_tab, role }
 import ./rules/piano
 import ./state/speakers { Speakers }
-import ./visitor { NoSpeakers }
+import ./visitor { NoSpeakers, objects }
 
 with test_tabs, Speakers = NoSpeakers {}
 
@@ -48,4 +48,77 @@ test "a printout has just the chart, with a row for each of 48 objects" {
   tab.set_printing(true)
   expect rows(tab) == listed
   expect not tab.is_visible("Soft pedal") and not tab.is_visible("Print")
+}
+
+test "a chart that's saved restores every object on another computer" {
+  tab = open_with(duet)
+  tab.click("Save")
+  saved = tab.downloads()[0]
+  expect saved.name == "Duet.txt"
+
+  other = open_tab("/", browser: "other")
+  other.add_file(saved.name, "text/plain", saved.body)
+  other.click("Load")
+  other.drop_files(css(".drop-zone"), [saved.name])
+  expect objects(other) == ["Bolt on C4.1 to C#4.2 at 40 cm", "Paper on C3.2 at 112 cm"]
+  expect other.value("Title") == "Duet" and other.count(css("dialog")) == 0
+  other.click("Undo")
+  expect objects(other).size == 14
+}
+
+test "the rows of a printed chart can be typed back in" {
+  printed = open_tab("/", browser: "other")
+  tab = open_with(duet)
+  tab.click("Load")
+  tab.paste(css("textarea"), rows(printed).join("\n"))
+  tab.click("Load these rows")
+  expect objects(tab).sorted() == objects(printed).sorted()
+}
+
+test "a chart that's blank, overlaps or isn't text is refused, and changes nothing" {
+  tab = open_with(duet)
+  complaint = css("dialog .alert")
+  tab.click("Load")
+  tab.click("Load these rows")
+  expect tab.texts(complaint) == ["That chart is blank."]
+  tab.type(css("textarea"), "Bolt E3.1 E3.3 40 cm\nPaper E3.3 F3.1 44 cm")
+  tab.click("Load these rows")
+  expect tab.texts(complaint) == ["Line 2: That would overlap the bolt on E3.1 to E3.3 at 40 cm."]
+  tab.add_file("photo.txt", "text/plain", [0xff, 0xd8])
+  tab.drop_files(css(".drop-zone"), ["photo.txt"])
+  expect tab.texts(complaint) == ["That file isn't a chart."]
+  tab.click("Cancel")
+  expect rows(tab) == duet_rows
+}
+
+fn link_to_duet() -> Text {
+  tab = open_with(duet)
+  tab.click("Copy a link")
+  link = tab.copied() else panic("nothing was copied")
+  "/#{link.cut('#').1 else ""}"
+}
+
+test "a link loads its chart, but only once" {
+  friend = open_tab(link_to_duet(), browser: "friend")
+  expect rows(friend) == duet_rows
+  friend.click("Add to C4")
+  friend.reload()
+  expect rows(friend).size == 3 and friend.count(role(:dialog)) == 0
+}
+
+test "a link asks before it replaces someone's own work" {
+  link = link_to_duet()
+  first = open_tab("/", browser: "friend")
+  first.click("Add to C4")
+  friend = open_tab(link, browser: "friend")
+  accepts = each(true, false)
+  friend.click(if accepts { "Load it" } else { "Keep mine" })
+  expect rows(friend).size == if accepts { 2 } else { 15 }
+}
+
+test "a link that's damaged or cut short changes nothing" {
+  // These say "Bolt" and "Title: Duet".
+  tab = open_tab(each("/#chart=Qm9sdA.end", "/#chart=VGl0bGU6IER1ZXQ"))
+  expect tab.is_visible("That link's chart is damaged, so it wasn't loaded.")
+  expect rows(tab).size == 14
 }

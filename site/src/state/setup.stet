@@ -25,6 +25,7 @@ fn as_it_is(text: Text) -> Text { text }
 
 pub live current = chart.parse(@saved.value) catch _ { panic("only readable charts are kept") }
 pub live prepared = @current.preparation
+pub live is_own_work = not examples.all.has(@current)
 pub live can_undo = @history.can_undo()
 pub live can_redo = @history.can_redo()
 

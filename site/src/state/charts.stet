@@ -1,0 +1,77 @@
+// Charts on their way in and out, as text, files and links.
+import browser
+import codec
+import router
+import widgets/dialog
+import widgets/toasts
+import ../rules/chart { Chart }
+import ./playing
+import ./setup
+
+// A full chart is about 3 KB, so a file that's larger than this is something else.
+const largest_file = 100_000
+
+pub fn load(loaded: Chart) {
+  playing.hush()
+  setup.select(none)
+  setup.change_to(loaded)
+  count = loaded.preparation.things.size.with_noun("object", "objects")
+  toasts.show("Loaded “{loaded.title}”, with {count}.")
+}
+
+// Returns why the text was refused, if it was.
+pub fn load_text(text: Str) -> Text? {
+  load(chart.parse(text) catch unreadable { return unreadable.reason() })
+  none
+}
+
+pub fn text_in(file: File) -> Text? {
+  if Files.size(file) > largest_file { return none }
+  await Files.read_text(file)
+}
+
+pub fn download() {
+  Files.download(File([chart.write(setup.current)], "{setup.current.title}.txt"))
+}
+
+pub action copy_link() {
+  skip if running
+
+  code = codec.base64_url(chart.write(setup.current))
+  if await Clipboard.write("{window.location.origin}{window.location.pathname}#chart={code}.end") {
+    toasts.show("Copied a link to this chart.")
+  } else {
+    toasts.show("This browser wouldn't copy the link. Save the chart instead.", kind: :warning)
+  }
+}
+
+task follow_link {
+  restart on router.url
+
+  fragment = router.fragment()
+  code = fragment.strip_prefix("chart=") else return
+  if chart_in(code) is some(linked) {
+    if await may_replace_with(linked) { load(linked) }
+  } else {
+    toasts.show("That link's chart is damaged, so it wasn't loaded.", kind: :warning)
+  }
+
+  // Otherwise a reload would bring the chart back over any later work.
+  router.replace("#")
+}
+
+// A link that has been cut short is refused, since the rows that are left might still be readable.
+fn chart_in(code: Str) -> Chart? {
+  bytes = try codec.from_base64(try code.strip_suffix(".end"))
+  chart.parse(try bytes.utf8()) catch _ { return none }
+}
+
+fn may_replace_with(linked: Chart) -> Bool {
+  if not setup.is_own_work or linked == setup.current { return true }
+  await dialog.confirm(
+    "Load “{linked.title}”?",
+    detail: "It will take the place of what you have in the piano.",
+    accept: "Load it",
+    decline: "Keep mine",
+  )
+}

@@ -1,0 +1,56 @@
+// The dialog that takes a chart, from a file or as it's typed.
+import uploads
+import widgets/dialog
+import ../state/charts
+
+pub view Loader(on.close) {
+  var text = ""
+  var problem: Text? = none
+
+  action open(file: File) {
+    restart if running
+
+    @text = await charts.text_in(file) else {
+      @problem = "That file isn't a chart."
+      return
+    }
+
+    @problem = charts.load_text(@text)
+    if @problem is none { await on.close() }
+  }
+
+  fn submit() {
+    @problem = charts.load_text(@text)
+    if @problem is none { on.close() }
+  }
+
+  <dialog.Dialog aria-label="Load a chart" on.close={on.close()}>
+    <h2>"Load a chart"</h2>
+    <uploads.DropZone on.files={for file in value { open(file) }}>
+      <form on.submit={submit()}>
+        <label>
+          "Open a saved chart, or type in a printed one"
+          <textarea
+            placeholder="Bolt C4.1 C4.3 40 cm\nPaper E3.1 F3.3 58 cm"
+            spellcheck="false"
+            style.font-family="monospace"
+            style.max-height="45vh"
+            value={edit @text}
+          ></textarea>
+        </label>
+        if @problem is some(reason) { <p class="alert danger" role="alert">{reason}</p> }
+        <footer>
+          <uploads.FileButton
+            accept=".txt"
+            multiple={false}
+            on.files={for file in value { open(file) }}
+          >
+            "Open a file"
+          </uploads.FileButton>
+          <button type="button" on.click={on.close()}>"Cancel"</button>
+          <button class="primary">"Load these rows"</button>
+        </footer>
+      </form>
+    </uploads.DropZone>
+  </dialog.Dialog>
+}
