@@ -2,12 +2,17 @@
 // that exists only on paper can be typed back in.
 import ./piano { StringId }
 import ./preparation { Preparation, Refusal }
+import ./roll { Hole, Roll, Step, Tempo }
 import ./things { Kind, Thing }
 
 const heading = "Things in the Piano"
 const columns = ["Object", "From", "To", "Distance"]
 
-pub data Chart { title: Text = "Untitled", preparation: Preparation = Preparation() }
+pub data Chart {
+  title: Text = "Untitled",
+  preparation: Preparation = Preparation(),
+  roll: Roll = Roll {},
+}
 
 pub type Problem =
   | not_a_row
@@ -17,6 +22,8 @@ pub type Problem =
   | too_wide
   | off_the_string(farthest: Int)
   | refused(Refusal)
+  | not_a_tempo
+  | not_a_step
 
 pub type Unreadable = blank | line(number: Int, problem: Problem)
 
@@ -31,6 +38,17 @@ pub fn write(chart: Chart) -> Text {
   for thing in chart.preparation.things {
     (from, to) = (piano.string_name(thing.first), piano.string_name(thing.last))
     text.add(row(thing.kind.label, from, to, "{thing.distance} cm"))
+  }
+
+  text + roll_text(chart.roll)
+}
+
+fn roll_text(punched: Roll) -> Text {
+  if punched == Roll {} { return "" }
+  var text = "\nTempo: {punched.tempo}\n"
+  for step in 0..roll.step_count {
+    names = punched.notes_at(step).map(piano.note_name)
+    if not names.is_empty() { text.add("Step {step + 1}: {names.join(" ")}\n") }
   }
 
   text
@@ -56,6 +74,11 @@ fn Chart.add_line(edit self, line: Str) fails Problem {
   if words.is_empty() or line == heading or words == columns { return }
   if line.strip_prefix("Title:") is some(title) {
     @title = tidy_title(title)
+  } else if line.strip_prefix("Tempo:") is some(tempo) {
+    @roll.tempo = parse_tempo(tempo) else fail Problem.not_a_tempo
+  } else if line.strip_prefix("Step ") is some(step) {
+    holes = parse_holes(step) else fail Problem.not_a_step
+    for hole in holes { @roll.holes.add(hole) }
   } else {
     thing = parse_thing(words)
     @preparation.place(thing) catch refusal { fail Problem.refused(refusal) }
@@ -78,6 +101,17 @@ fn parse_string(name: Str) -> StringId fails Problem {
   piano.string_named(name) else fail Problem.unknown_string(name)
 }
 
+fn parse_tempo(text: Str) -> Tempo? { Tempo.of(try text.trim().to_int()) }
+
+// Reads a step's number and its notes, as in "3: C4 G4".
+fn parse_holes(text: Str) -> List<Hole>? {
+  (number, some(names)) = text.cut(':') else return none
+  step = try Step.of(try number.parse_digits(10) - 1)
+  var holes = List<Hole>()
+  for name in names.words() { holes.push(Hole { step, note: try piano.note_named(name) }) }
+  holes
+}
+
 pub fn Unreadable.reason(self) -> Text {
   match self {
     :blank => "That chart is blank."
@@ -94,5 +128,7 @@ fn Problem.reason(self) -> Text {
     :too_wide => "No object reaches across more than {things.max_width} strings."
     :off_the_string(farthest) => "Those strings have room from {things.nearest} to {farthest} cm."
     :refused(refusal) => refusal.reason()
+    :not_a_tempo => "The tempo should be from {roll.slowest} to {roll.fastest}."
+    :not_a_step => "One of the roll's {roll.step_count} steps should look like “Step 3: C4 G4”."
   }
 }

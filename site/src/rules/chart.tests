@@ -34,8 +34,12 @@ test "every object that there can be comes back with its kind, strings and posit
   }
 }
 
-test "any setup comes back whole, whatever its title" (title: Text, drops: List<Drop>) {
-  chart = Chart { title: tidy_title(title), preparation: prepared_by(drops) }
+test "any setup comes back whole, whatever its title" (
+  title: Text,
+  drops: List<Drop>,
+  punched: Roll,
+) {
+  chart = Chart { title: tidy_title(title), preparation: prepared_by(drops), roll: punched }
   expect parse(write(chart)) == chart
 }
 
@@ -62,4 +66,14 @@ expect parse("Bolt C4.1 D#4.1 40 cm") fails :line(1, :too_wide)
 expect parse(each("Bolt C4.1 C4.3 40 in", "Bolt C4.1 C4.3 4.5 cm", "hello")) fails :line(
   1,
   :not_a_row,
+)
+
+expect parse("Tempo: 90\nStep 16: C3 c#4").roll
+  == Roll { tempo: 90, holes: Set.of([Hole { step: 15, note: 0 }, Hole { step: 15, note: 13 }]) }
+
+expect parse(each("Tempo: 39", "Tempo: fast")) fails :line(1, :not_a_tempo)
+
+expect parse(each("Step 0: C4", "Step 17: C4", "Step 1: C9", "Step 1 C4")) fails :line(
+  1,
+  :not_a_step,
 )

@@ -1,8 +1,10 @@
 // What lives on the audio thread. The page sends it requests, and draws what it reports.
 import ../rules/piano { Note, SoftPedal }
 import ../rules/preparation { Preparation }
+import ../rules/roll { Roll, Step }
 import ../rules/things { Thing }
 import ./instrument { Instrument }
+import ./wire { sample_rate }
 
 // How long a key stays down after it's struck, in samples.
 const key_travel = 6000
@@ -13,6 +15,8 @@ pub data Request {
   strength: F64 = 0.7,
   hushes: Bool = false,
   notes: List<Note> = [],
+  // The roll that should be playing, if any.
+  roll: Roll? = none,
 }
 
 pub data Report {
@@ -20,6 +24,7 @@ pub data Report {
   shapes: Map<Int, List<F64>> = Map(),
   buzzing: List<Thing> = [],
   keys_down: List<Note> = [],
+  step: Step? = none,
 }
 
 pub type Player {
@@ -27,6 +32,8 @@ pub type Player {
   latest: Request = Request {},
   // How much longer each key that's down will stay there.
   keys_down: Map<Note, Int> = Map(),
+  step: Step? = none,
+  samples_to_next_step: F64 = 0.0,
 }
 
 pub fn Player.new() -> Player { Player {} }
@@ -34,14 +41,16 @@ pub fn Player.new() -> Player { Player {} }
 pub fn Player.answer(edit self, request: Request) -> Report {
   if request.preparation != @latest.preparation { @instrument.prepare(request.preparation) }
   if request.hushes { @instrument.hush() }
+  if request.roll is none { (@step, @samples_to_next_step) = (none, 0.0) }
   @latest = request
   for note in request.notes { @strike(note) }
 
   Report {
-    is_sounding: @instrument.is_sounding() or not @keys_down.is_empty(),
+    is_sounding: @instrument.is_sounding() or not @keys_down.is_empty() or request.roll is not none,
     shapes: @instrument.shapes(),
     buzzing: @instrument.buzzed(),
     keys_down: @keys_down.keys(),
+    step: @step,
   }
 }
 
@@ -52,8 +61,24 @@ fn Player.strike(edit self, note: Note) {
 
 // `block` starts silent, and its samples go left, right, left, right.
 pub fn Player.fill(edit self, edit block: [F32]) {
-  @instrument.play(edit block)
   frames = block.size / 2
+  @turn_roll(frames)
+  @instrument.play(edit block)
   for _, edit samples in @keys_down { samples -= frames }
   @keys_down.retain((_, samples) => samples > 0)
+}
+
+// The roll is timed by counting samples, so it keeps its rhythm however busy the page is.
+fn Player.turn_roll(edit self, frames: Int) {
+  turning = @latest.roll else return
+  var due = List<Note>()
+  if @samples_to_next_step <= 0.0 {
+    step = if @step is some(last) { (last + 1) % roll.step_count } else { 0 }
+    due = turning.notes_at(step)
+    @step = step
+    @samples_to_next_step += turning.step_seconds() * sample_rate
+  }
+
+  @samples_to_next_step -= F64(frames)
+  for note in due { @strike(note) }
 }

@@ -1,0 +1,40 @@
+import ../rules/roll { Hole }
+
+const two_notes = Roll {
+  tempo: 120,
+  holes: Set.of([Hole { step: 0, note: 0 }, Hole { step: 3, note: 12 }]),
+}
+
+// Plays in blocks of 10 ms.
+fn after(edit player: Player, milliseconds: Int, request: Request) -> Report {
+  _ = player.answer(request)
+  for _ in 0..milliseconds / 10 {
+    var block = List.filled(960, F32(0.0))
+    player.fill(edit block)
+  }
+
+  player.answer(request)
+}
+
+test "the roll strikes each hole on time, and goes round again" {
+  var player = Player()
+  rolling = Request { roll: two_notes }
+  expect after(edit player, 10, rolling).keys_down == [0]
+  expect after(edit player, 740, rolling).step == 2
+  expect after(edit player, 10, rolling).keys_down == [12]
+  expect after(edit player, 3240, rolling).step == 15
+  expect after(edit player, 10, rolling).keys_down == [0]
+}
+
+test "a roll that's stopped strikes nothing, and starts again from the top" {
+  var player = Player()
+  _ = after(edit player, 700, Request { roll: two_notes })
+  stopped = after(edit player, 100, Request {})
+  expect stopped.keys_down.is_empty() and stopped.step is none
+  expect after(edit player, 10, Request { roll: two_notes }).keys_down == [0]
+}
+
+test "the soft pedal shifts the hammers for the roll too" {
+  var player = Player()
+  expect after(edit player, 50, Request { roll: two_notes, pedal: :down }).shapes.keys() == [0, 1]
+}
