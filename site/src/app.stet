@@ -14,6 +14,7 @@ import ./views/console { Controls, Pedal }
 import ./views/desk { Desk }
 import ./views/frame { Frame }
 import ./views/masthead { Masthead }
+import ./views/pianola { Pianola }
 import ./views/strings { Strings }
 
 with Speakers = BrowserSpeakers {}
@@ -51,6 +52,7 @@ view Page() {
         "This browser won't play the piano's sound here, so you can only watch the strings."
       </p>
     }
+    <Pianola/>
     <Desk/>
     <dialog.ConfirmDialog/>
     <toasts.ToastList/>

@@ -1,19 +1,12 @@
-import test_tabs { BrowserTab, css, open_blank_tab, open_tab, role }
+import test_tabs { BrowserTab, css, open_tab, role }
 import ./rules/piano
 import ./state/speakers { Speakers }
-import ./visitor { NoSpeakers, objects }
+import ./visitor { NoSpeakers, objects, open_with }
 
 with test_tabs, Speakers = NoSpeakers {}
 
 const duet = "Title: Duet\nBolt C4.1 C#4.2 40 cm\nPaper C3.2 C3.2 112 cm"
 const duet_rows: List<Text> = ["Paper C3.2 C3.2 112 cm", "Bolt C4.1 C#4.2 40 cm"]
-
-fn open_with(chart: Str) -> BrowserTab {
-  tab = open_blank_tab()
-  tab.store(:local, "piano-chart", chart)
-  tab.visit("/")
-  tab
-}
 
 fn rows(tab: BrowserTab) -> List<Text> { tab.texts(css(".chart tbody tr")) }
 

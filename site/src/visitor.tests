@@ -1,5 +1,5 @@
 // What the page tests share.
-import test_tabs { BrowserTab, css, open_tab }
+import test_tabs { BrowserTab, css, open_blank_tab }
 import ./rules/layout
 import ./rules/piano { StringId }
 import ./state/speakers { Speakers }
@@ -31,4 +31,11 @@ pub fn point_at(tab: BrowserTab, string: StringId, distance: Int) {
 // What the objects in the piano are called, in the order that they went in.
 pub fn objects(tab: BrowserTab) -> List<Text> {
   List.filled_by(tab.count(css(".object")), i => tab.name_of(css("#object-{i}")))
+}
+
+pub fn open_with(chart: Str) -> BrowserTab {
+  tab = open_blank_tab()
+  tab.store(:local, "piano-chart", chart)
+  tab.visit("/")
+  tab
 }

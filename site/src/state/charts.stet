@@ -12,7 +12,7 @@ import ./setup
 const largest_file = 100_000
 
 pub fn load(loaded: Chart) {
-  playing.hush()
+  playing.damp_strings()
   setup.select(none)
   setup.change_to(loaded)
   count = loaded.preparation.things.size.with_noun("object", "objects")

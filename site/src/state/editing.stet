@@ -43,9 +43,10 @@ pub fn remove(thing: Thing) {
   setup.prepare(prepared)
 }
 
+// While the roll is playing, an extra note would spoil its rhythm.
 pub fn listen_to(thing: Thing) {
   setup.select(thing)
-  playing.strike(thing.note())
+  if not playing.is_rolling { playing.strike(thing.note()) }
 }
 
 pub fn add_to_latest_note() {

@@ -5,10 +5,12 @@ import ../rules/piano { Note, SoftPedal }
 import ../sound/player { Player, Report, Request }
 import ../sound/wire { sample_rate }
 import ./hand
+import ./setup
 import ./speakers
 
 pub var report = Report {}
 pub var is_mute = false
+pub var is_rolling = false
 pub var latest_note: Note = 12
 
 // How hard the keys are struck, in percent.
@@ -30,7 +32,17 @@ pub fn strike(note: Note) {
   wake()
 }
 
+pub fn toggle_roll() {
+  @is_rolling = not @is_rolling
+  wake()
+}
+
 pub fn hush() {
+  @is_rolling = false
+  damp_strings()
+}
+
+pub fn damp_strings() {
   @notes.clear()
   @hushes = true
   @is_request_due = true
@@ -63,6 +75,7 @@ fn next_request() -> Request {
     strength: F64(@touch) / 100.0,
     hushes: replace(edit @hushes, false),
     notes: replace(edit @notes, []),
+    roll: if @is_rolling { setup.punched } else { none },
   }
 }
 

@@ -4,6 +4,7 @@ import extra/undo
 import ../rules/chart { Chart }
 import ../rules/examples
 import ../rules/preparation { Preparation }
+import ../rules/roll { Roll }
 import ../rules/things { Thing }
 
 var history = undo.History<Chart>.new()
@@ -25,6 +26,7 @@ fn as_it_is(text: Text) -> Text { text }
 
 pub live current = chart.parse(@saved.value) catch _ { panic("only readable charts are kept") }
 pub live prepared = @current.preparation
+pub live punched = @current.roll
 pub live is_own_work = not examples.all.has(@current)
 pub live can_undo = @history.can_undo()
 pub live can_redo = @history.can_redo()
@@ -42,6 +44,8 @@ pub fn change_to(next: Chart) {
 }
 
 pub fn prepare(preparation: Preparation) { change_to(Chart { ..@current, preparation }) }
+
+pub fn punch(punched: Roll) { change_to(Chart { ..@current, roll: punched }) }
 
 pub fn retitle(typed: Str) {
   change_to(Chart { ..@current, title: chart.tidy_title(typed) })

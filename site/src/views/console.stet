@@ -1,6 +1,7 @@
 // The pedal and the controls under the keyboard.
 import icons { Icon }
 import ../state/playing
+import ./pianola { PlayButton }
 
 pub view Pedal() {
   live is_down = playing.pedal == :down
@@ -39,5 +40,6 @@ pub view Controls() {
       <i aria-hidden="true">"ff"</i>
     </label>
     <button on.click={playing.hush()}><Icon name={icons.hand}/>"Hush"</button>
+    <PlayButton/>
   </div>
 }

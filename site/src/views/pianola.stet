@@ -1,0 +1,103 @@
+// The piano roll, which has a column under each key and a row for each step.
+import icons { Icon }
+import ../rules/piano
+import ../rules/roll { Hole, Roll, Step }
+import ../state/playing
+import ../state/setup
+
+// Tab stops at just this hole, and the arrow keys move on from it.
+var focused = Hole { step: 0, note: 0 }
+
+pub view PlayButton() {
+  <button class="primary play" on.click={playing.toggle_roll()}>
+    if playing.is_rolling {
+      <Icon name={icons.square}/>"Stop the roll"
+    } else {
+      <Icon name={icons.play}/>"Play the roll"
+    }
+  </button>
+}
+
+pub view Pianola() {
+  <section class="pianola">
+    <header>
+      <h2>"The roll"</h2>
+      <p>
+        if setup.punched.holes.is_empty() {
+          "It's blank. Punch some holes, and the piano can play itself."
+        } else {
+          "Each hole strikes a note, so the piano can play itself while you work inside it."
+        }
+      </p>
+      <label>
+        "Tempo {setup.punched.tempo}"
+        <input
+          type="range"
+          aria-label="Tempo"
+          min={roll.slowest}
+          max={roll.fastest}
+          value={setup.punched.tempo}
+          on.change={setup.punch(Roll { ..setup.punched, tempo: value })}
+        />
+      </label>
+      <button
+        class="ghost"
+        disabled={setup.punched.holes.is_empty()}
+        on.click={setup.punch(Roll { tempo: setup.punched.tempo })}
+      >
+        <Icon name={icons.eraser}/>"Blank roll"
+      </button>
+    </header>
+    <div class="spool">
+      <div class="roll" role="group" aria-label="Holes" on.keydown={move_focus(event)}>
+        <div class="step names" aria-hidden="true">
+          <span></span>
+          for note in 0..piano.note_count { <span>{piano.note_name(note)}</span> }
+        </div>
+        for step in 0..roll.step_count { <StepRow step={step}/> }
+      </div>
+    </div>
+  </section>
+}
+
+view StepRow(step: Step) {
+  live is_playing = playing.report.step == step
+
+  <div class="step" class.playing={@is_playing}>
+    <span aria-hidden="true">"{step + 1}"</span>
+    for note in 0..piano.note_count {
+      hole = Hole { step, note }
+      <button
+        id="hole-{step}-{note}"
+        class="plain hole"
+        class.sharp={piano.is_black(note)}
+        tabindex={if @focused == hole { 0 } else { -1 }}
+        aria-label="{piano.note_name(note)} at step {step + 1}"
+        aria-pressed={setup.punched.holes.has(hole)}
+        on.focus={@focused = hole}
+        on.click={toggle(hole)}
+      ></button>
+    }
+  </div>
+}
+
+fn toggle(hole: Hole) {
+  var punched = copy setup.punched
+  punched.toggle(hole)
+  if punched.holes.has(hole) and not playing.is_rolling { playing.strike(hole.note) }
+  setup.punch(punched)
+}
+
+fn move_focus(event: KeyEvent) {
+  (down, across) = match event.key {
+    "ArrowUp" => (-1, 0)
+    "ArrowDown" => (1, 0)
+    "ArrowLeft" => (0, -1)
+    "ArrowRight" => (0, 1)
+    else => return
+  }
+
+  event.prevent_default()
+  step = (@focused.step + down).floor_mod(roll.step_count)
+  Window.focus("hole-{step}-{(@focused.note + across).floor_mod(piano.note_count)}")
+}
