@@ -115,3 +115,16 @@ test "a link that's damaged or cut short changes nothing" {
   expect tab.is_visible("That link's chart is damaged, so it wasn't loaded.")
   expect rows(tab).size == 14
 }
+
+test "an example takes the setup's place, and emptying the piano keeps its roll" {
+  tab = open_with(duet)
+  tab.click("Examples")
+  tab.click("Moths at the lamp")
+  expect tab.is_visible("Loaded “Moths at the lamp”, with 9 objects.")
+  expect rows(tab)[0] == "Paper C3.1 D3.3 60 cm"
+  tab.click("Empty it")
+  expect objects(tab).is_empty() and tab.count(css(".hole[aria-pressed=true]")) == 15
+  tab.click("Undo")
+  tab.click("Undo")
+  expect rows(tab) == duet_rows
+}

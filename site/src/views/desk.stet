@@ -7,7 +7,7 @@ import ./sheet { Sheet }
 pub view Desk() {
   var is_loading = false
 
-  <section class="desk">
+  <section id="desk" class="desk">
     <div class="errands">
       <h2>"The chart"</h2>
       <p>

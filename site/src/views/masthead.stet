@@ -1,5 +1,9 @@
 // The page's title, and the buttons that act on the whole setup.
 import icons { Icon }
+import widgets/menus
+import ../rules/examples
+import ../rules/preparation { Preparation }
+import ../state/charts
 import ../state/setup
 import ./help { Help }
 
@@ -8,7 +12,17 @@ pub view Masthead() {
 
   <header class="masthead">
     <h1>"Things in the Piano"</h1>
+    <p>"Wedge something in the strings, and hear what it does."</p>
     <div class="row">
+      <Examples/>
+      <button
+        class="ghost"
+        disabled={setup.prepared.things.is_empty()}
+        on.click={setup.prepare(Preparation())}
+      >
+        "Empty it"
+      </button>
+      <button class="ghost" on.click={Window.scroll_to("desk")}>"Chart"</button>
       <button
         class="ghost icon"
         aria-label="Undo"
@@ -38,4 +52,13 @@ pub view Masthead() {
     </div>
   </header>
   if @shows_help { <Help on.close={@shows_help = false}/> }
+}
+
+view Examples() {
+  <menus.Menu>
+    view label() { "Examples" <Icon name={icons.chevron_down}/> }
+    for example in examples.all key example.title {
+      <menus.MenuItem on.click={charts.load(example)}>{example.title}</menus.MenuItem>
+    }
+  </menus.Menu>
 }
