@@ -29,8 +29,25 @@ button:not(.plain, .ghost, .primary, [role], :hover) { background: #fffaf0; box-
 .console { display: grid; grid-template-columns: 1fr auto 1fr; align-items: center; gap: 0.75rem 1.5rem; }
 
 .stage { position: relative; }
-#scroller { overflow: auto hidden; }
+.scroller { overflow: auto hidden; }
 .piano { container-type: inline-size; min-width: 960px; }
+
+/* Toasts would otherwise cover the button that plays the roll. */
+.toasts { --toasts-inset: 0.6rem auto auto 1rem; }
+dialog h2 { margin-bottom: 0.75rem; }
+.swipe-hint { display: none; margin: 0 0 0.4rem; color: var(--muted-foreground); font-size: 0.8rem; text-align: center; }
+
+@media (max-width: 990px) {
+  .swipe-hint { display: block; }
+  .console { grid-template-columns: auto 1fr; column-gap: 0; }
+  .console > :first-child { grid-area: 2 / span 2; }
+}
+
+@media (max-width: 600px) {
+  main { padding-inline: 0.5rem; }
+  .masthead > p { display: none; }
+  .masthead .row { --gap: 0; }
+}
 
 @media print {
   body, main { padding: 0; background: none; }

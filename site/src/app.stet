@@ -35,7 +35,8 @@ view Page() {
     <Masthead/>
     <div class="stage">
       <Tray/>
-      <div id="scroller">
+      <p class="swipe-hint">"Tap the strings to drop one in, and swipe to reach the rest."</p>
+      <div class="scroller">
         <div class="piano">
           <div id="inside" class="layers"><Frame/><Strings/><Contents/><Handles/></div>
           <Keyboard/>

@@ -16,3 +16,22 @@ test "in a real browser, a key reaches the audio thread" {
   expect becomes_true(2s, () => tab.name_of(css(".key.down")) == "Play C4")
   expect tab.count(css(".alert")) == 0
 }
+
+test "the page fits a phone, a tablet and a laptop" {
+  tab = open_tab("/")
+  tab.click("Add to C4")
+  for width in [360, 768, 1024, 1280] {
+    tab.resize(width, 800)
+    expect not tab.overflows_horizontally(css("html"))
+  }
+
+  pedal = tab.bounding_box("Soft pedal")
+  expect pedal.y + pedal.height < 800.0
+}
+
+test "nothing that's clicked or typed at random breaks the page" {
+  set_time_limit(120s)
+  tab = open_tab("/")
+  tab.run_random_steps(60)
+  expect tab.count(css(".string")) == 75
+}

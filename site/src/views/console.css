@@ -1,4 +1,4 @@
-.pedal { display: flex; align-self: start; align-items: center; gap: 0.7rem; width: 11rem; cursor: pointer; }
+.pedal { display: flex; align-self: start; align-items: center; gap: 0.5rem; width: 10.5rem; cursor: pointer; }
 .pedal span { display: grid; }
 .pedal small { color: var(--muted-foreground); }
 .pedal svg { width: 2.75rem; filter: drop-shadow(0 5px 3px rgb(0 0 0 / 0.35)); transform-origin: top; transition: 0.12s; }
@@ -11,3 +11,9 @@
 label { display: flex; align-items: center; gap: 0.4rem; margin-right: 0.6rem; }
 input { width: 6.5rem; }
 i { font: italic 700 1.1rem var(--font-heading); }
+
+@media (max-width: 600px) {
+  .controls { padding-top: 0.6rem; }
+  .controls button { padding-inline: 0.5rem; }
+  .controls button :global(svg) { display: none; }
+}

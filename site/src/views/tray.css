@@ -10,11 +10,6 @@
   user-select: none;
 }
 
-/* With room enough, the tray sits in the curve of the piano's side. */
-@media (min-width: 1120px) {
-  .tray { position: absolute; z-index: 2; top: 0; right: 0; width: 42%; max-width: none; }
-}
-
 .wells { display: grid; grid-template-columns: repeat(3, 1fr); gap: 0.45rem; }
 
 .well {
@@ -51,4 +46,17 @@ input { width: 4.5rem; }
   justify-items: center;
   translate: -50% -1rem;
   pointer-events: none;
+}
+
+/* With room enough, the tray sits in the curve of the piano's side. */
+@media (min-width: 1120px) {
+  .tray { --emblem-width: 3.9rem; position: absolute; z-index: 2; right: 0; bottom: calc(80% - 0.8rem); width: 42%; max-width: none; margin: 0; }
+  .well { grid-template-columns: auto auto; justify-content: center; column-gap: 0.3rem; }
+  small { grid-column: span 2; }
+}
+
+@media (max-width: 600px) {
+  .tray { --emblem-width: 3.2rem; }
+  .well { padding-inline: 0.25rem; }
+  .hint { display: none; }
 }
