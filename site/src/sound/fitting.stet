@@ -19,7 +19,8 @@ table material_of(kind: Kind) -> Material {
 // A string has to swing this far to touch paper.
 pub const paper_gap = 0.22
 
-type Contact { point: Point, swing: F64 }
+// Where an object meets one string. Only paper keeps `swing` up to date.
+type Contact { point: Point, swing: F64, velocity: F64 = 0.0 }
 
 // An object that has been fitted to its strings.
 pub type Fitting {
@@ -44,7 +45,9 @@ pub fn Fitting.new(thing: Thing, wires: [Wire]) -> Fitting {
     material,
     contacts: held.map(wire => {
       point = wire.point_at(F64(thing.distance))
-      Contact { point, swing: wire.swing(point) }
+
+      // This is the swing of a sample ago, since `buzz` begins by adding the latest movement.
+      Contact { point, swing: wire.swing(point) - wire.velocity(point) / wire.period }
     }),
     inertia: material.weight * periods,
     resistance: material.soak * periods / sample_rate,
@@ -72,17 +75,24 @@ fn Fitting.hold(edit self, edit wires: [Wire]) -> F64 {
   grip = @material.grip
   count = F64(@contacts.size)
   var pull = 0.0
-  for i, contact in @contacts { pull += wires[@thing.first + i].velocity(contact.point) }
+  for i, edit contact in @contacts {
+    contact.velocity = wires[@thing.first + i].velocity(contact.point)
+    pull += contact.velocity
+  }
+
   speed = (2.0 * grip * pull + @inertia * @coasting) / (2.0 * grip * count + @inertia + @resistance)
   if @inertia > 0.0 { @coasting = 2.0 * speed - @coasting }
 
-  var rocking = 0.0
-  for i, contact in @contacts {
+  // The strings at its bass end have the most leverage, so it sounds even if their pulls cancel.
+  spacing = 2.0 / count
+  var rocking = 0.0, leverage = 2.0 - spacing / 2.0
+  for i, edit contact in @contacts {
     edit wire = wires[@thing.first + i]
-    push = grip * (speed - wire.velocity(contact.point))
+    push = grip * (speed - contact.velocity)
     wire.push(contact.point, push)
-    leverage = 2.0 - F64(2 * i + 1) / count
+    contact.swing += push / wire.period
     rocking -= leverage * push
+    leverage -= spacing
   }
 
   rocking
