@@ -34,13 +34,15 @@ pub type Player {
   keys_down: Map<Note, Int> = Map(),
   step: Step? = none,
   samples_to_next_step: F64 = 0.0,
+  // The end of a sound that has been hushed.
+  tail: List<F32> = [],
 }
 
 pub fn Player.new() -> Player { Player {} }
 
 pub fn Player.answer(edit self, request: Request) -> Report {
   if request.preparation != @latest.preparation { @instrument.prepare(request.preparation) }
-  if request.hushes { @instrument.hush() }
+  if request.hushes { @hush() }
   if request.roll is none { (@step, @samples_to_next_step) = (none, 0.0) }
   @latest = request
   for note in request.notes { @strike(note) }
@@ -54,6 +56,15 @@ pub fn Player.answer(edit self, request: Request) -> Report {
   }
 }
 
+// Stopping dead would click, so this keeps the next few milliseconds and fades them out.
+fn Player.hush(edit self) {
+  size = 768
+  @tail = List.filled(size, F32(0.0))
+  @instrument.play(edit @tail)
+  for i, edit sample in @tail { sample *= F32(1.0 - F64(i) / F64(size)) }
+  @instrument.hush()
+}
+
 fn Player.strike(edit self, note: Note) {
   @instrument.strike(note, @latest.pedal, @latest.strength)
   @keys_down[note] = key_travel
@@ -64,6 +75,9 @@ pub fn Player.fill(edit self, edit block: [F32]) {
   frames = block.size / 2
   @turn_roll(frames)
   @instrument.play(edit block)
+  fading = min(block.size, @tail.size)
+  for i in 0..fading { block[i] += @tail[i] }
+  @tail.remove_range(0, fading)
   for _, edit samples in @keys_down { samples -= frames }
   @keys_down.retain((_, samples) => samples > 0)
 }

@@ -38,3 +38,15 @@ test "the soft pedal shifts the hammers for the roll too" {
   var player = Player()
   expect after(edit player, 50, Request { roll: two_notes, pedal: :down }).shapes.keys() == [0, 1]
 }
+
+test "a hush fades out within 10 ms" {
+  var player = Player()
+  _ = player.answer(Request { notes: [12] })
+  _ = after(edit player, 50, Request {})
+  _ = player.answer(Request { hushes: true })
+  var block = List.filled(1920, F32(0.0))
+  player.fill(edit block)
+  expect block[..400].any(sample => sample > 0.05)
+  expect block[740..].all(sample => sample.abs() < 0.02)
+    and block[960..].all(sample => sample == 0.0)
+}
