@@ -1,7 +1,7 @@
 import test_tabs { BrowserTab, css, open_tab, role }
 import ./rules/piano
 import ./state/speakers { Speakers }
-import ./visitor { NoSpeakers, objects, open_with }
+import ./visitor { NoSpeakers, moving_strings, objects, open_with }
 
 with test_tabs, Speakers = NoSpeakers {}
 
@@ -28,7 +28,7 @@ test "typing a title plays no notes" {
   tab = open_with(duet)
   tab.type("Title", "  Quiet   music ")
   tab.press("enter")
-  expect tab.count(css(".moving")) == 0
+  expect moving_strings(tab).is_empty()
   tab.reload()
   expect tab.value("Title") == "Quiet music"
 }
@@ -52,7 +52,12 @@ test "a chart that's saved restores every object on another computer" {
   other = open_tab("/", browser: "other")
   other.add_file(saved.name, "text/plain", saved.body)
   other.click("Load")
-  other.drop_files(css(".drop-zone"), [saved.name])
+  if each(true, false) {
+    other.drop_files(css(".drop-zone"), [saved.name])
+  } else {
+    other.type(css("input[type=file]"), saved.name)
+  }
+
   expect objects(other) == ["Bolt on C4.1 to C#4.2 at 40 cm", "Paper on C3.2 at 112 cm"]
   expect other.value("Title") == "Duet" and other.count(css("dialog")) == 0
   other.click("Undo")

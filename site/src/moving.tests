@@ -73,3 +73,11 @@ test "deleting an object in mid-drag ends the drag, and the next one works" {
   tab.pointer_up()
   expect objects(tab).size == 13 and objects(tab)[7] == "Bolt on C4.1 to C4.3 at 60 cm"
 }
+
+test "a context menu ends a drag" {
+  tab = open_tab("/")
+  drag(tab, bolt, 37, 60)
+  tab.fire_event(bolt, "contextmenu")
+  tab.pointer_up()
+  expect objects(tab)[7] == bolt
+}

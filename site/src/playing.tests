@@ -90,6 +90,7 @@ test "paper shakes only while a string swings far enough to reach it" {
   expect moving_strings(tab) == [69, 70, 71] and tab.count(css(".buzzing")) == 0
   tab.type("Touch", "100")
   tab.click("Play B4")
+  wait(60ms)
   expect tab.count(css(".buzzing .paper")) == 1
   wait(1s)
   expect tab.count(css(".buzzing")) == 0 and moving_strings(tab).has(70)

@@ -10,7 +10,7 @@ test "the roll plays its holes in turn, at its tempo, until it's stopped" {
   tab = open_with("Step 1: C3\nStep 3: C4")
   tab.type("Tempo", "60")
   tab.click("Play the roll")
-  expect tab.texts(css(".playing")) == ["1"] and moving_strings(tab) == [0, 1, 2]
+  expect moving_strings(tab) == [0, 1, 2] and tab.texts(css(".playing")) == ["1"]
   wait(1s)
   expect tab.texts(css(".playing")) == ["3"] and moving_strings(tab) == [0, 1, 2, 36, 37, 38]
   tab.click(each("Stop the roll", "Hush"))

@@ -1,5 +1,5 @@
 // What the page tests share.
-import test_tabs { BrowserTab, css, open_blank_tab }
+import test_tabs { BrowserTab, css, open_blank_tab, wait }
 import ./rules/layout
 import ./rules/piano { StringId }
 import ./state/speakers { Speakers }
@@ -12,8 +12,9 @@ pub NoSpeakers is Speakers {
   fn exist(self) -> Bool { false }
 }
 
-// The strings that are seen to be moving.
+// The strings that are seen to be moving, a moment from now.
 pub fn moving_strings(tab: BrowserTab) -> List<Int> {
+  wait(60ms)
   var moving = List<Int>()
   for string in 0..75 {
     if tab.count(css(".moving[data-string='{string}']")) == 1 { moving.push(string) }

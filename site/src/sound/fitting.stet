@@ -17,7 +17,10 @@ table material_of(kind: Kind) -> Material {
 }
 
 // A string has to swing this far to touch paper.
-pub const paper_gap = 0.22
+const paper_gap = 0.22
+
+// In samples. This outlasts the time between one swing of a string and the next.
+const shiver_length = 960
 
 // Where an object meets one string. Only paper keeps `swing` up to date.
 type Contact { point: Point, swing: F64, velocity: F64 = 0.0 }
@@ -32,7 +35,8 @@ pub type Fitting {
   // How fast it would move next if nothing pushed it.
   coasting: F64 = 0.0,
   noise: Int = 1,
-  is_touched: Bool = false,
+  // For how many more samples it counts as buzzing.
+  shiver: Int = 0,
 }
   claim @contacts.size == @thing.width()
 
@@ -46,7 +50,7 @@ pub fn Fitting.new(thing: Thing, wires: [Wire]) -> Fitting {
     contacts: held.map(wire => {
       point = wire.point_at(F64(thing.distance))
 
-      // This is the swing of a sample ago, since `buzz` begins by adding the latest movement.
+      // This is the swing of a sample ago, since `follow` will add the latest movement.
       Contact { point, swing: wire.swing(point) - wire.velocity(point) / wire.period }
     }),
     inertia: material.weight * periods,
@@ -66,7 +70,9 @@ spec fn moves_only_its_own(thing: Thing, before: [Wire], after: [Wire]) -> Bool 
 pub fn Fitting.act(edit self, edit wires: [Wire]) -> F64 {
   claim moves_only_its_own(old @thing, old wires, wires)
 
-  if @thing.kind == :paper { @buzz(edit wires) } else { @hold(edit wires) * @material.ring }
+  if @thing.kind != :paper { return @hold(edit wires) * @material.ring }
+  @follow(wires)
+  @buzz(edit wires)
 }
 
 // The object moves at the speed where its strings' pulls balance, and drags each of them along.
@@ -98,26 +104,31 @@ fn Fitting.hold(edit self, edit wires: [Wire]) -> F64 {
   rocking
 }
 
-// Paper lies a little way off its strings, and does nothing until one of them swings into it.
-fn Fitting.buzz(edit self, edit wires: [Wire]) -> F64 {
-  claim moves_only_its_own(old @thing, old wires, wires)
-  claim if not @is_reached() { result == 0.0 and identical(wires, old wires) }
-
-  var slap = 0.0
+fn Fitting.follow(edit self, wires: [Wire]) {
+  if @shiver > 0 { @shiver -= 1 }
   for i, edit contact in @contacts {
     wire = wires[@thing.first + i]
-    velocity = wire.velocity(contact.point)
-    contact.swing += velocity / wire.period
-    if contact.swing.abs() > paper_gap { slap += velocity.abs() + contact.swing.abs() }
+    contact.velocity = wire.velocity(contact.point)
+    contact.swing += contact.velocity / wire.period
+  }
+}
+
+// Paper lies a little way off its strings, and does nothing until one of them swings into it.
+fn Fitting.buzz(edit self, edit wires: [Wire]) -> F64 {
+  spec is_reached = any contact in old @contacts { contact.swing.abs() > paper_gap }
+  claim if not is_reached { result == 0.0 and identical(wires, old wires) }
+  claim moves_only_its_own(old @thing, old wires, wires)
+
+  if not @contacts.any(contact => contact.swing.abs() > paper_gap) { return 0.0 }
+  var slap = 0.0
+  for contact in @contacts {
+    if contact.swing.abs() > paper_gap { slap += contact.velocity.abs() + contact.swing.abs() }
   }
 
-  if not @is_reached() { return 0.0 }
-  @is_touched = true
+  @shiver = shiver_length
   _ = @hold(edit wires)
   slap * (0.4 + @crackle()) * @material.ring
 }
-
-fn Fitting.is_reached(self) -> Bool { @contacts.any(contact => contact.swing.abs() > paper_gap) }
 
 // White noise, from -1 to 1.
 fn Fitting.crackle(edit self) -> F64 {
@@ -125,10 +136,10 @@ fn Fitting.crackle(edit self) -> F64 {
   F64(@noise) / 1_073_741_824.0 - 1.0
 }
 
-// Whether it's paper that a string has touched since this was last asked.
-pub fn Fitting.has_buzzed(edit self) -> Bool { replace(edit @is_touched, false) }
+pub fn Fitting.is_buzzing(self) -> Bool { @shiver > 0 }
 
 pub fn Fitting.stop(edit self) {
   @coasting = 0.0
+  @shiver = 0
   for edit contact in @contacts { contact.swing = 0.0 }
 }

@@ -86,12 +86,11 @@ pub fn Instrument.shapes(self) -> Map<Int, List<F64>> {
   moving
 }
 
-// The paper that has buzzed since this was last asked.
-pub fn Instrument.buzzed(edit self) -> List<Thing> {
+pub fn Instrument.buzzing(self) -> List<Thing> {
   var papers = List<Thing>()
-  for edit part in @parts {
-    for edit fitted in part.fittings {
-      if fitted.has_buzzed() { papers.push(fitted.thing) }
+  for part in @parts {
+    for fitted in part.fittings {
+      if fitted.is_buzzing() { papers.push(fitted.thing) }
     }
   }
 

@@ -77,10 +77,11 @@ test "paper buzzes after a hard blow, and stops while the string is still ringin
   paper = thing(:paper, 36, 38, 39)
   var instrument = with_things([paper])
   instrument.strike(middle_c, :up, 0.7)
-  early = listen(edit instrument, 1.0)
-  expect instrument.buzzed() == [paper]
+  early = listen(edit instrument, 0.2)
+  expect instrument.buzzing() == [paper]
+  _ = listen(edit instrument, 0.8)
   late = listen(edit instrument, 0.3)
-  expect instrument.buzzed().is_empty() and loudness(late) > 0.01
+  expect instrument.buzzing().is_empty() and loudness(late) > 0.01
   expect hiss(early) / loudness(early) > 20.0 * hiss(late) / loudness(late)
 }
 

@@ -50,7 +50,7 @@ pub fn Player.answer(edit self, request: Request) -> Report {
   Report {
     is_sounding: @instrument.is_sounding() or not @keys_down.is_empty() or request.roll is not none,
     shapes: @instrument.shapes(),
-    buzzing: @instrument.buzzed(),
+    buzzing: @instrument.buzzing(),
     keys_down: @keys_down.keys(),
     step: @step,
   }

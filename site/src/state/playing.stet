@@ -23,6 +23,7 @@ pub live pedal = if @is_pedal_latched or @is_pedal_held { SoftPedal.down } else 
 
 var has_begun = false
 var is_request_due = false
+var frame_time = 0.0
 var notes: List<Note> = []
 var hushes = false
 
@@ -99,20 +100,25 @@ fn perform_aloud(audio: AudioContext) {
 
 // With no sound, the same piano runs here, so that its strings still move.
 fn mime() {
-  frames = (sample_rate / 60.0).to_int_clamped()
-  var silent = Player()
+  var silent = Player(), last_time = @frame_time
   loop {
-    @report = silent.answer(await next_request())
-    var block = List.filled(2 * frames, F32(0.0))
+    request = await next_request()
+
+    // A piano that's idle or hidden gets no frames, so a long gap counts as a short one.
+    seconds = min(@frame_time - last_time, 50.0) / 1000.0
+    last_time = @frame_time
+    var block = List.filled(2 * (seconds * sample_rate).to_int_clamped(), F32(0.0))
     silent.fill(edit block)
+    @report = silent.answer(request)
   }
 }
 
+// While anything is moving, the picture asks for a new report at each frame.
 task watch {
   run while @report.is_sounding
 
   loop {
-    _ = await Window.next_frame()
+    @frame_time = await Window.next_frame()
     @is_request_due = true
   }
 }

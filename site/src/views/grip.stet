@@ -9,6 +9,8 @@ pub view Grip(on.grab: PointerEvent, children: view(), ...button) {
     on.pointermove={hand.drag(event)}
     on.pointerup={hand.release(event)}
     on.pointercancel={hand.cancel()}
+    // A mouse's menu swallows the release.
+    on.contextmenu={if event.touch { event.prevent_default() } else { hand.cancel() }}
     ...
   >
     children()
