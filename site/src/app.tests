@@ -1,4 +1,5 @@
-import test_tabs { becomes_true, css, open_tab }
+import test_tabs { becomes_true, css, open_tab, wait }
+import ./rules/layout
 
 with test_tabs
 
@@ -34,4 +35,24 @@ test "nothing that's clicked or typed at random breaks the page" {
   tab = open_tab("/")
   tab.run_random_steps(60)
   expect tab.count(css(".string")) == 75
+}
+
+test "a hammer is drawn under just the strings that it strikes" {
+  tab = open_tab("/")
+  is_soft = each(false, true)
+  if is_soft { tab.click("Soft pedal") }
+  wait(300ms)
+  hammer = tab.bounding_boxes(css(".hammer .head"))[12]
+  picture = tab.bounding_box(css("#inside"))
+  for string in 35..=39 {
+    x = picture.x + picture.width * layout.string_x(string) / layout.width
+    is_struck = string is 36 | 37 or (string == 38 and not is_soft)
+    expect (hammer.x < x < hammer.x + hammer.width) == is_struck
+  }
+}
+
+test "the ruler and the chart's labels are where their strings and distances are" {
+  tab = open_tab("/")
+  expect tab.texts(css("#inside text[y='348']")) == ["40"]
+  expect tab.texts(css(".chart text[x='132']")) == ["C#3"]
 }
