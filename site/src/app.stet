@@ -1,21 +1,21 @@
+// A prepared piano. Its rules are in rules/, and its sound is made in sound/.
 import widgets/dialog
 import widgets/toasts
 import widgets/tooltips
-import ./views/contents { Contents }
-import ./views/tray { Tray }
 import ./state/commands
 import ./state/playing
-import ./state/setup
 import ./state/speakers { BrowserSpeakers, Speakers }
+import ./views/console { Controls, Pedal }
+import ./views/contents { Contents }
+import ./views/desk { Desk }
+import ./views/frame { Frame }
 import ./views/handles { Handles }
 import ./views/inspector { Inspector }
 import ./views/keyboard { Keyboard }
-import ./views/console { Controls, Pedal }
-import ./views/desk { Desk }
-import ./views/frame { Frame }
 import ./views/masthead { Masthead }
 import ./views/pianola { Pianola }
 import ./views/strings { Strings }
+import ./views/tray { Tray }
 
 with Speakers = BrowserSpeakers {}
 
@@ -33,16 +33,7 @@ view Page() {
     on.pointerup={speakers.resume()}
   >
     <Masthead/>
-    <div class="stage">
-      <Tray/>
-      <p class="swipe-hint">"Tap the strings to drop one in, and swipe to reach the rest."</p>
-      <div class="scroller">
-        <div class="piano">
-          <div id="inside" class="layers"><Frame/><Strings/><Contents/><Handles/></div>
-          <Keyboard/>
-        </div>
-      </div>
-    </div>
+    <Stage/>
     <div class="console">
       <Inspector/>
       <Pedal/>
@@ -59,4 +50,17 @@ view Page() {
     <toasts.ToastList/>
     <tooltips.Tooltips/>
   </main>
+}
+
+view Stage() {
+  <div class="stage">
+    <Tray/>
+    <p class="swipe-hint">"Tap the strings to drop one in, and swipe to reach the rest."</p>
+    <div class="scroller">
+      <div class="piano">
+        <div id="inside" class="layers"><Frame/><Strings/><Contents/><Handles/></div>
+        <Keyboard/>
+      </div>
+    </div>
+  </div>
 }

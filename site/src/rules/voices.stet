@@ -4,7 +4,7 @@ import ./preparation { Preparation }
 import ./things { Thing }
 
 // A run of neighboring strings that objects join together, with those objects. A string that's
-// joined to nothing is a voice by itself. Its sound is made from this value and nothing else.
+// joined to nothing is a voice by itself.
 pub data Voice { first: StringId, last: StringId, things: List<Thing> } where first <= last
 
 pub fn Voice.has(self, string: StringId) -> Bool { @first <= string <= @last }

@@ -1,3 +1,4 @@
+// The pointer's handlers, which all the things that can be dragged share.
 import ../state/hand
 
 // A button that the hand follows once its `on.grab` has begun a gesture.
