@@ -48,9 +48,9 @@ position into a place is only tested.
 single object that there can be is written and read back, and so are generated whole charts. A
 chart with a bad row is refused whole, with that row's line number.
 
-**Paper buzzes only while a string swings far enough to touch it.** It's proved that paper makes no
-sound and moves no string unless a swing that it has measured is wider than its gap. The measuring
-is only tested.
+**Paper buzzes only while a string swings far enough to touch it.** It's proved that the buzz makes
+no sound and moves no string unless a measured swing is wider than the paper's gap. The measuring,
+and that it does buzz then, are only tested.
 
 How things sound is only tested, by measuring the samples: the strings are in tune, a bolt adds a low
 hum and overtones that aren't the note's, and rubber shortens the note. The page's tests can't run

@@ -10,6 +10,10 @@ pub data Voice { first: StringId, last: StringId, things: List<Thing> } where fi
 pub fn Voice.has(self, string: StringId) -> Bool { @first <= string <= @last }
 
 fn is_joined_to_next(prepared: Preparation, string: Int) -> Bool {
+  claim result == (any thing in prepared.things {
+    thing.first <= string <= thing.last and thing.first <= string + 1 <= thing.last
+  })
+
   prepared.things.any(thing => thing.first <= string < thing.last)
 }
 
@@ -46,14 +50,11 @@ pub proof fn other_voices_are_left_alone(
     voice_of(with_it, string) == voice
   }
 
-  spec after = voice_of(with_it, string)
+  // The new object lies across no gap in this voice or at its edges, so the edges stay put.
   if thing.last < voice.first or voice.last < thing.first {
     prove every gap in (voice.first - 1)..=voice.last {
       is_joined_to_next(with_it, gap) == is_joined_to_next(without, gap)
     }
-
-    prove after.first == voice.first
-    prove after.last == voice.last
   }
 }
 
