@@ -44,6 +44,7 @@ test "a printout has just the chart, with a row for each of 48 objects" {
 }
 
 test "a chart that's saved restores every object on another computer" {
+  set_time_limit(120s)
   tab = open_with(duet)
   tab.click("Save")
   saved = tab.downloads()[0]

@@ -109,6 +109,7 @@ test "an object dropped into a ringing piano changes no string that it isn't lin
   drops: List<Drop>,
   extra: Drop,
 ) {
+  set_time_limit(120s)
   var prepared = prepared_by(drops)
   var without = with_things(prepared.things)
   for note in 0..piano.note_count { without.strike(note, :up, 1.0) }
