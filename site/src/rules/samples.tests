@@ -1,4 +1,5 @@
 // Short ways for tests to write objects and preparations.
+import ./nudges { Nudge }
 import ./piano { StringId }
 import ./preparation { Preparation }
 import ./things { Distance, Kind, Thing, Width }
@@ -17,6 +18,27 @@ pub fn prepared_by(drops: [Drop]) -> Preparation {
   var prepared = Preparation()
   for drop in drops {
     prepared.place(drop.thing()) catch _ {}
+  }
+
+  prepared
+}
+
+// A generated attempt to change a piano. `which` counts round the objects that are in it.
+pub type Change = add(Drop) | nudge(which: u8, Nudge) | move(which: u8, Drop) | remove(which: u8)
+
+// What's in the piano after this attempt, which may have been refused.
+pub fn Change.made_to(self, take prepared: Preparation) -> Preparation {
+  chosen = match self {
+    :nudge(which, _) | :move(which, _) | :remove(which) if not prepared.things.is_empty() =>
+      some(prepared.things[Int(which) % prepared.things.size])
+    else => none
+  }
+
+  match (self, chosen) {
+    (:add(drop) | :move(_, drop), _) => prepared.put(drop.thing(), chosen) catch _ {}
+    (:nudge(_, nudge), some(from)) => prepared.move(from, nudge.applied_to(from)) catch _ {}
+    (:remove(_), some(from)) => prepared.remove(from)
+    else => {}
   }
 
   prepared

@@ -1,5 +1,5 @@
 import ../rules/piano { StringId }
-import ../rules/samples { Drop, prepared_by, thing }
+import ../rules/samples { Change, Drop, prepared_by, thing }
 import ../rules/things { Kind }
 import ./ear { between, harmonic_share, hiss, loudness, strength_at }
 
@@ -123,6 +123,85 @@ test "an object dropped into a ringing piano changes no string that it isn't lin
   linked = voices.voice_of(prepared, extra.thing().first)
   for string in 0..piano.string_count {
     expect linked.has(string) or with_it.wires[string] == without.wires[string]
+  }
+}
+
+test "an object that's narrowed, moved or taken out lets go of the strings that it has left" {
+  kind = each(Kind.bolt, Kind.rubber, Kind.paper)
+  (left, moving) = each<(List<Thing>, List<Int>)>(
+    ([thing(kind, 34, 38, 30)], [34, 35, 36, 37, 38]),
+    ([thing(kind, 36, 40, 30)], [36, 37, 38, 39, 40]),
+    ([thing(kind, 39, 45, 30)], [36, 37, 38]),
+    ([], [36, 37, 38]),
+  )
+
+  var instrument = with_things([thing(kind, 34, 40, 30)])
+  instrument.prepare(Preparation.of(left))
+  instrument.strike(middle_c, :up, 1.0)
+  _ = listen(edit instrument, 0.05)
+
+  // This also sees a push on a string that nothing is moving on.
+  at_rest = with_things(left)
+  for string, wire in instrument.wires {
+    expect (wire != at_rest.wires[string]) == moving.has(string)
+  }
+}
+
+test "a note rings again once its rubber is taken out" {
+  var instrument = with_things([thing(:rubber, 36, 38, 30)])
+  instrument.prepare(Preparation())
+  instrument.strike(middle_c, :up, 0.7)
+  expect listen(edit instrument, 0.6) == middle_c_with([])
+}
+
+fn strike_every_key(edit instrument: Instrument) -> List<F64> {
+  for note in 0..piano.note_count { instrument.strike(note, :up, 1.0) }
+  listen(edit instrument, 0.01)
+}
+
+type Changes = List<Change> where it.size <= 6
+
+test "a piano sounds the same however its objects came to be where they are" (
+  drops: List<Drop>,
+  changes: Changes,
+) {
+  set_time_limit(120s)
+  var prepared = prepared_by(drops)
+  var worn = with_things(prepared.things)
+  _ = strike_every_key(edit worn)
+  for change in changes {
+    prepared = change.made_to(prepared)
+    worn.prepare(prepared)
+    _ = listen(edit worn, 0.001)
+  }
+
+  worn.hush()
+  var fresh = with_things(prepared.things)
+  (worn_sound, fresh_sound) = (strike_every_key(edit worn), strike_every_key(edit fresh))
+  expect worn.shapes() == fresh.shapes()
+
+  // Paper's crackle is noise, which differs from one note to the next.
+  expect worn_sound == fresh_sound or not fresh.buzzing().is_empty()
+}
+
+test "an object that's moved, resized or taken out changes no string that it wasn't linked to" (
+  drops: List<Drop>,
+  change: Change,
+) {
+  set_time_limit(120s)
+  before = prepared_by(drops)
+  after = change.made_to(before)
+  var left_alone = with_things(before.things)
+  _ = strike_every_key(edit left_alone)
+
+  var changed = copy left_alone
+  changed.prepare(after)
+  _ = listen(edit left_alone, 0.01)
+  _ = listen(edit changed, 0.01)
+  for string in 0..piano.string_count {
+    if voices.voice_of(before, string) == voices.voice_of(after, string) {
+      expect changed.wires[string] == left_alone.wires[string]
+    }
   }
 }
 
