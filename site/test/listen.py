@@ -1,0 +1,151 @@
+#!/usr/bin/env python3
+"""Plays the built page in Chromium, and measures what reaches its speakers.
+
+Stet's page tests never run the audio thread, so only this sees the whole way from a key to the
+ear. Times are counted in recorded samples, so a slow machine hears the same thing.
+"""
+import cmath
+import math
+import signal
+import sys
+import unittest
+
+sys.dont_write_bytecode = True
+from listening.browser import Browser, Tab
+
+RATE = 48_000
+MIDDLE_C = 261.63
+BARE = "Title: Untitled"
+
+# Of middle C's strings, this leaves only the third to ring on. The soft pedal misses that one.
+TWO_STRINGS_DEAD = "Rubber C4.1 C4.2 30 cm"
+
+
+def between(sound, start, end):
+    return sound[round(start * RATE):round(end * RATE)]
+
+
+def loudness(sound):
+    return math.sqrt(sum(sample * sample for sample in sound) / len(sound))
+
+
+def strength_at(sound, hertz):
+    turn = -2j * math.pi * hertz / RATE
+    return 2 * abs(sum(sample * cmath.exp(turn * i) for i, sample in enumerate(sound))) / len(sound)
+
+
+class Listening(unittest.TestCase):
+    @classmethod
+    def setUpClass(cls):
+        cls.browser = Browser()
+        cls.addClassCleanup(cls.browser.close)
+
+    def open_with(self, chart):
+        self.tab = Tab(self.browser, chart)
+        self.addCleanup(self.tab.close)
+        return self.tab
+
+    def now(self):
+        return self.tab.run("microphone.left.length")
+
+    def listen(self, seconds, since=0, ear="left"):
+        """What one ear hears, from the first sound after the sample `since`."""
+        onset = f"microphone.{ear}.findIndex((sample, i) => i >= {since} && Math.abs(sample) > 0.001)"
+        self.tab.wait_for(f"{onset} >= 0")
+        start = self.tab.run(onset)
+        end = start + round(seconds * RATE)
+        self.tab.wait_for(f"microphone.{ear}.length >= {end}")
+        self.assertEqual(self.tab.run("microphone.rate"), RATE)
+        return self.tab.run(f"microphone.{ear}.slice({start}, {end})")
+
+    def wait_for_silence(self):
+        self.tab.wait_for("microphone.left.slice(-4800).every(sample => Math.abs(sample) < 1e-6)")
+
+    def expect_a_knock(self, since=0):
+        self.assertLess(self.share_that_lasts(since), 0.01)
+
+    def expect_ringing(self, since=0):
+        self.assertGreater(self.share_that_lasts(since), 0.05)
+
+    def share_that_lasts(self, since):
+        sound = self.listen(1.2, since)
+        return loudness(between(sound, 1.1, 1.2)) / loudness(between(sound, 0.0, 0.1))
+
+    def test_a_key_is_heard_in_both_ears_at_its_pitch(self):
+        self.open_with(BARE).press("q")
+        for ear in "left", "right":
+            sound = self.listen(0.5, ear=ear)
+            in_tune = strength_at(sound, MIDDLE_C)
+            self.assertGreater(in_tune, 0.01)
+            for semitones in -12, -1, 1:
+                self.assertLess(strength_at(sound, MIDDLE_C * 2 ** (semitones / 12)), in_tune / 10)
+
+    def test_the_soft_pedal_is_heard_while_it_is_latched(self):
+        tab = self.open_with(TWO_STRINGS_DEAD)
+        tab.click("Soft pedal")
+        tab.press("q")
+        self.expect_a_knock()
+        self.wait_for_silence()
+
+        tab.click("Soft pedal")
+        since = self.now()
+        tab.press("q")
+        self.expect_ringing(since)
+
+    def test_the_soft_pedal_is_heard_while_shift_is_held(self):
+        tab = self.open_with(TWO_STRINGS_DEAD)
+        tab.hold_shift(True)
+        tab.press("q")
+        self.expect_a_knock()
+
+    def test_the_roll_is_heard_and_follows_the_soft_pedal(self):
+        tab = self.open_with(TWO_STRINGS_DEAD + "\nTempo: 160\nStep 1: C4")
+        tab.click("Soft pedal")
+        tab.click("Play the roll")
+        self.expect_a_knock()
+        tab.click("Soft pedal")
+        tab.wait_for("document.querySelector('.moving[data-string=\"38\"]') != null")
+
+    def test_a_note_rings_again_once_its_rubber_is_taken_out(self):
+        tab = self.open_with("Rubber C4.1 C4.3 30 cm")
+        tab.click("Rubber on C4.1 to C4.3 at 30 cm")
+        self.expect_a_knock()
+        self.wait_for_silence()
+
+        tab.click("Take it out")
+        since = self.now()
+        tab.press("q")
+        self.expect_ringing(since)
+
+    def test_a_hush_leaves_the_halls_echo_and_then_silence(self):
+        tab = self.open_with(BARE)
+        tab.press("z")
+        self.listen(1.5)
+        tab.press("Escape")
+        self.wait_for_silence()
+        end = tab.run("microphone.left.findLastIndex(sample => Math.abs(sample) > 1e-6)")
+        ending = tab.run(f"microphone.left.slice({max(end - round(1.4 * RATE), 0)}, {end})")
+
+        # The echo lasts 1.25 s. A note that had faded by itself would be far quieter before that.
+        note, echo = loudness(between(ending, 0.0, 0.1)), loudness(between(ending, 0.7, 0.8))
+        self.assertGreater(note, 0.0005)
+        self.assertLess(echo, note / 10)
+
+    def test_every_key_at_once_is_loud_but_does_not_clip(self):
+        tab = self.open_with(BARE)
+        tab.run("document.querySelector('[aria-label=Touch]').focus()")
+        tab.press("End")
+        tab.wait_for("document.activeElement.value == '100'")
+        tab.run("microphone.isHeldBack = true")
+        for letter in "zsxdcvgbhnjmq2w3er5t6y7ui":
+            tab.press(letter)
+        tab.run("microphone.isHeldBack = false")
+        for ear in "left", "right":
+            peak = max(map(abs, self.listen(0.5, ear=ear)))
+            self.assertGreater(peak, 0.3)
+            self.assertLess(peak, 1.0)
+
+
+if __name__ == "__main__":
+    signal.alarm(300)  # If Chromium hangs, this ends the script, and that ends Chromium.
+    unittest.main(failfast=True)
