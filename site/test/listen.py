@@ -98,6 +98,16 @@ class Listening(unittest.TestCase):
         tab.press("q")
         self.expect_a_knock()
 
+    def test_a_note_keeps_its_pedal_if_shift_changes_while_the_sound_is_starting(self):
+        for was_down, expect_its_sound in (True, self.expect_a_knock), (False, self.expect_ringing):
+            tab = self.open_with(TWO_STRINGS_DEAD)
+            tab.run("microphone.isHeldBack = true")
+            tab.hold_shift(was_down)
+            tab.press("q")
+            tab.hold_shift(not was_down)
+            tab.run("microphone.isHeldBack = false")
+            expect_its_sound()
+
     def test_the_roll_is_heard_and_follows_the_soft_pedal(self):
         tab = self.open_with(TWO_STRINGS_DEAD + "\nTempo: 160\nStep 1: C4")
         tab.click("Soft pedal")

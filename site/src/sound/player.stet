@@ -9,14 +9,17 @@ import ./wire { sample_rate }
 // How long a key stays down after it's struck, in samples.
 const key_travel = 6000
 
+// A key that was pressed, with the pedal and the touch as they were at that moment.
+pub data Stroke { note: Note, pedal: SoftPedal, strength: F64 }
+
 pub data Request {
   preparation: Preparation = Preparation(),
+  hushes: Bool = false,
+  strokes: List<Stroke> = [],
+  // The roll that should be playing, if any, and how its notes are struck.
+  roll: Roll? = none,
   pedal: SoftPedal = :up,
   strength: F64 = 0.7,
-  hushes: Bool = false,
-  notes: List<Note> = [],
-  // The roll that should be playing, if any.
-  roll: Roll? = none,
 }
 
 pub data Report {
@@ -45,7 +48,7 @@ pub fn Player.answer(edit self, request: Request) -> Report {
   if request.hushes { @hush() }
   if request.roll is none { (@step, @samples_to_next_step) = (none, 0.0) }
   @latest = request
-  for note in request.notes { @strike(note) }
+  for stroke in request.strokes { @strike(stroke) }
 
   Report {
     is_sounding: @instrument.is_sounding() or not @keys_down.is_empty() or request.roll is not none,
@@ -65,9 +68,9 @@ fn Player.hush(edit self) {
   @instrument.hush()
 }
 
-fn Player.strike(edit self, note: Note) {
-  @instrument.strike(note, @latest.pedal, @latest.strength)
-  @keys_down[note] = key_travel
+fn Player.strike(edit self, stroke: Stroke) {
+  @instrument.strike(stroke.note, stroke.pedal, stroke.strength)
+  @keys_down[stroke.note] = key_travel
 }
 
 // `block` starts silent, and its samples go left, right, left, right.
@@ -94,5 +97,7 @@ fn Player.turn_roll(edit self, frames: Int) {
   }
 
   @samples_to_next_step -= F64(frames)
-  for note in due { @strike(note) }
+  for note in due {
+    @strike(Stroke { note, pedal: @latest.pedal, strength: @latest.strength })
+  }
 }

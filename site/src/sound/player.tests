@@ -39,9 +39,17 @@ test "the soft pedal shifts the hammers for the roll too" {
   expect after(edit player, 50, Request { roll: two_notes, pedal: :down }).shapes.keys() == [0, 1]
 }
 
+test "each key is struck with the pedal that it was pressed with, wherever that is now" {
+  var player = Player()
+  soft = Stroke { note: 0, pedal: :down, strength: 0.7 }
+  full = Stroke { note: 12, pedal: :up, strength: 0.7 }
+  _ = player.answer(Request { strokes: [soft, full], pedal: each(SoftPedal.up, SoftPedal.down) })
+  expect after(edit player, 50, Request {}).shapes.keys() == [0, 1, 36, 37, 38]
+}
+
 test "a hush fades out within 10 ms" {
   var player = Player()
-  _ = player.answer(Request { notes: [12] })
+  _ = player.answer(Request { strokes: [Stroke { note: 12, pedal: :up, strength: 0.7 }] })
   _ = after(edit player, 50, Request {})
   _ = player.answer(Request { hushes: true })
   var block = List.filled(1920, F32(0.0))

@@ -2,7 +2,7 @@
 import browser
 import sound
 import ../rules/piano { Note, SoftPedal }
-import ../sound/player { Player, Report, Request }
+import ../sound/player { Player, Report, Request, Stroke }
 import ../sound/wire { sample_rate }
 import ./hand
 import ./setup
@@ -15,6 +15,7 @@ pub var latest_note: Note = 12
 
 // How hard the keys are struck, in percent.
 pub var touch = 70
+live strength = F64(@touch) / 100.0
 
 // A click latches the pedal. Shift holds it down only for as long as the key is held.
 var is_pedal_latched = false
@@ -24,11 +25,16 @@ pub live pedal = if @is_pedal_latched or @is_pedal_held { SoftPedal.down } else 
 var has_begun = false
 var is_request_due = false
 var frame_time = 0.0
-var notes: List<Note> = []
+var strokes: List<Stroke> = []
 var hushes = false
 
+// A stroke may have to wait while the sound starts. Repeats of it would add up to one huge blow.
 pub fn strike(note: Note) {
-  if not @notes.has(note) { @notes.push(note) }
+  is_waiting = @strokes.any(stroke => stroke.note == note and stroke.pedal == @pedal)
+  if not is_waiting {
+    @strokes.push(Stroke { note, pedal: @pedal, strength: @strength })
+  }
+
   @latest_note = note
   wake()
 }
@@ -44,7 +50,7 @@ pub fn hush() {
 }
 
 pub fn damp_strings() {
-  @notes.clear()
+  @strokes.clear()
   @hushes = true
   @is_request_due = true
 }
@@ -73,9 +79,9 @@ fn next_request() -> Request {
   Request {
     preparation: hand.preview,
     pedal: @pedal,
-    strength: F64(@touch) / 100.0,
+    strength: @strength,
     hushes: replace(edit @hushes, false),
-    notes: replace(edit @notes, []),
+    strokes: replace(edit @strokes, []),
     roll: if @is_rolling { setup.punched } else { none },
   }
 }
