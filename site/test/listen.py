@@ -19,6 +19,7 @@ BARE = "Title: Untitled"
 
 # Of middle C's strings, this leaves only the third to ring on. The soft pedal misses that one.
 TWO_STRINGS_DEAD = "Rubber C4.1 C4.2 30 cm"
+EVERY_THREE_SECONDS = "\nTempo: 160\nStep 1: C4"
 
 
 def between(sound, start, end):
@@ -48,11 +49,21 @@ class Listening(unittest.TestCase):
     def now(self):
         return self.tab.run("microphone.left.length")
 
+    def onset(self, since=0, ear="left"):
+        """Waits for a sound after the sample `since`, and returns the sample where it starts."""
+        search = f"microphone.{ear}.findIndex((sample, i) => i >= {since} && Math.abs(sample) > 0.001)"
+        self.tab.wait_for(f"{search} >= 0")
+        return self.tab.run(search)
+
+    def next_turn_of_the_roll(self):
+        """A sample just before the roll starts over, at least a second from now."""
+        turn = self.onset() - RATE // 10
+        while turn < self.now() + RATE:
+            turn += 3 * RATE
+        return turn
+
     def listen(self, seconds, since=0, ear="left"):
-        """What one ear hears, from the first sound after the sample `since`."""
-        onset = f"microphone.{ear}.findIndex((sample, i) => i >= {since} && Math.abs(sample) > 0.001)"
-        self.tab.wait_for(f"{onset} >= 0")
-        start = self.tab.run(onset)
+        start = self.onset(since, ear)
         end = start + round(seconds * RATE)
         self.tab.wait_for(f"microphone.{ear}.length >= {end}")
         self.assertEqual(self.tab.run("microphone.rate"), RATE)
@@ -109,12 +120,33 @@ class Listening(unittest.TestCase):
             expect_its_sound()
 
     def test_the_roll_is_heard_and_follows_the_soft_pedal(self):
-        tab = self.open_with(TWO_STRINGS_DEAD + "\nTempo: 160\nStep 1: C4")
+        tab = self.open_with(TWO_STRINGS_DEAD + EVERY_THREE_SECONDS)
         tab.click("Soft pedal")
         tab.click("Play the roll")
         self.expect_a_knock()
         tab.click("Soft pedal")
         tab.wait_for("document.querySelector('.moving[data-string=\"38\"]') != null")
+
+    def test_the_roll_loses_a_held_pedal_when_its_tab_is_left(self):
+        tab = self.open_with(TWO_STRINGS_DEAD + EVERY_THREE_SECONDS)
+        tab.hold_shift(True)
+        tab.click("Play the roll")
+        self.expect_a_knock()
+        tab.run("goBehind()")
+        self.expect_ringing(self.next_turn_of_the_roll())
+
+    def test_the_roll_loses_an_object_that_another_tab_takes_out(self):
+        tab = self.open_with("Rubber C4.1 C4.3 30 cm" + EVERY_THREE_SECONDS)
+        tab.click("Play the roll")
+        self.expect_a_knock()
+        tab.run("""
+          goBehind();
+          const key = "piano-chart", newValue = localStorage[key].replace(/Rubber.*/, "");
+          localStorage[key] = newValue;
+          dispatchEvent(new StorageEvent("storage", { key, newValue, storageArea: localStorage }));
+        """)
+        tab.wait_for("document.querySelector('.object') == null")
+        self.expect_ringing(self.next_turn_of_the_roll())
 
     def test_a_note_rings_again_once_its_rubber_is_taken_out(self):
         tab = self.open_with("Rubber C4.1 C4.3 30 cm")

@@ -128,3 +128,10 @@ task watch {
     @is_request_due = true
   }
 }
+
+// A hidden tab gets no frames, but its roll plays on, and has to hear of these changes too.
+task send_changes {
+  restart on @pedal, setup.current
+
+  @is_request_due = true
+}

@@ -97,7 +97,7 @@ class Tab:
         self.is_shift_down = False
         saving = f"localStorage.setItem('piano-chart', {json.dumps(chart)});"
         self.call("Page.enable")
-        self.call("Page.addScriptToEvaluateOnNewDocument", source=(HERE / "microphone.js").read_text() + saving)
+        self.call("Page.addScriptToEvaluateOnNewDocument", source=(HERE / "rig.js").read_text() + saving)
         self.call("Page.navigate", url=f"http://127.0.0.1:{browser.server.server_port}/")
 
         # The title is an example's until the page's script has read the saved chart.

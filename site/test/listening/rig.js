@@ -31,3 +31,14 @@ window.microphone = { left: [], right: [], rate: 0, isHeldBack: false };
     }
   };
 }
+
+// A tab that's behind another gets no frames, but its sound goes on.
+{
+  const requestFrame = requestAnimationFrame;
+  let isBehind = false;
+  window.requestAnimationFrame = draw => requestFrame(time => isBehind || draw(time));
+  window.goBehind = () => {
+    isBehind = true;
+    dispatchEvent(new Event("blur"));
+  };
+}
