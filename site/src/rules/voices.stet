@@ -25,7 +25,8 @@ pub fn voice_of(prepared: Preparation, string: StringId) -> Voice {
   claim not is_joined_to_next(prepared, result.first - 1)
   claim not is_joined_to_next(prepared, result.last)
 
-  // It has just the objects that touch one of its strings.
+  // It has just the objects that touch one of its strings, and none of those reaches outside it.
+  claim every thing in result.things { result.has(thing.first) and result.has(thing.last) }
   claim result.things
     == prepared.things.filter(thing => thing.first <= result.last and result.first <= thing.last)
 
@@ -58,8 +59,25 @@ pub proof fn other_voices_are_left_alone(
   }
 }
 
+// Each string is in exactly one of these.
+pub spec fn share_out_the_strings(listed: [Voice]) -> Bool {
+  (every string in 0..piano.string_count {
+    any voice in listed { voice.has(string) }
+  })
+    and every later in 0..listed.size {
+      every earlier in 0..later { listed[earlier].last < listed[later].first }
+    }
+}
+
+pub spec fn are_the_voices_of(prepared: Preparation, listed: [Voice]) -> Bool {
+  share_out_the_strings(listed)
+    and every voice in listed { voice == voice_of(prepared, voice.first) }
+}
+
 // Every voice, from the bass up.
 pub fn voices(prepared: Preparation) -> List<Voice> {
+  claim are_the_voices_of(prepared, result)
+
   var found = List<Voice>(), string = 0
   while string < piano.string_count {
     voice = voice_of(prepared, string)

@@ -41,6 +41,8 @@ pub type Fitting {
   claim @contacts.size == @thing.width()
 
 pub fn Fitting.new(thing: Thing, wires: [Wire]) -> Fitting {
+  claim result.thing == thing
+
   material = material_of(thing.kind)
   held = wires[thing.first..=thing.last]
   periods = held.sum(wire => wire.period)
@@ -69,6 +71,7 @@ spec fn moves_only_its_own(thing: Thing, before: [Wire], after: [Wire]) -> Bool 
 // Acts for one sample, and returns the sound that the object itself makes.
 pub fn Fitting.act(edit self, edit wires: [Wire]) -> F64 {
   claim moves_only_its_own(old @thing, old wires, wires)
+  claim @thing == old @thing
 
   if @thing.kind != :paper { return @hold(edit wires) * @material.ring }
   @follow(wires)

@@ -13,19 +13,34 @@ const patience = 4800
 const volume = 0.035
 
 type Part { voice: Voice, fittings: List<Fitting>, samples_left: Int }
+  claim @fittings.map(fitted => fitted.thing) == @voice.things
+  claim every thing in @voice.things { @voice.has(thing.first) and @voice.has(thing.last) }
 
-pub type Instrument { wires: List<Wire>, parts: List<Part> = [] }
+pub type Instrument { wires: List<Wire>, parts: List<Part> }
+  claim @wires.size == piano.string_count
+  claim voices.share_out_the_strings(@parts.map(part => part.voice))
+
+pub spec fn Instrument.voices(self) -> [Voice] { @parts.map(part => part.voice) }
 
 pub fn Instrument.new() -> Instrument {
+  claim voices.are_the_voices_of(Preparation(), result.voices())
+
   var wires = List<Wire>()
   for string in 0..piano.string_count { wires.push(Wire(string)) }
-  var instrument = Instrument { wires }
-  instrument.prepare(Preparation())
-  instrument
+  parts = voices.voices(Preparation()).map(voice => Part { voice, fittings: [], samples_left: 0 })
+  Instrument { wires, parts }
 }
 
 // Strings go on ringing as objects come and go, and so do the objects that haven't moved.
 pub fn Instrument.prepare(edit self, prepared: Preparation) {
+  claim voices.are_the_voices_of(prepared, @voices())
+
+  // A string is damped by the objects that are on it now, and nothing else about it changes.
+  claim every string, wire in old @wires {
+    touching = prepared.things.filter(thing => thing.first <= string <= thing.last)
+    identical(@wires[string], wire.with_drag(touching.sum(thing => fitting.drag_of(thing.kind))))
+  }
+
   @parts = voices.voices(prepared).map(voice => Part {
     voice,
     fittings: voice.things.map(thing => @fitting_for(thing)),
@@ -39,6 +54,8 @@ pub fn Instrument.prepare(edit self, prepared: Preparation) {
 }
 
 fn Instrument.fitting_for(self, thing: Thing) -> Fitting {
+  claim result.thing == thing
+
   for part in @parts {
     if part.fittings.first_where(fitted => fitted.thing == thing) is some(fitted) { return fitted }
   }
@@ -58,6 +75,19 @@ fn Instrument.samples_left_in(self, voice: Voice) -> Int {
 
 // `strength` is from 0 to 1.
 pub fn Instrument.strike(edit self, note: Note, pedal: SoftPedal, strength: F64) {
+  spec first = 3 * note
+  spec last = if pedal == :down { first + 1 } else { first + 2 }
+  claim every string, wire in old @wires {
+    identical(@wires[string], if first <= string <= last { wire.struck(strength) } else { wire })
+  }
+
+  // The voices of those strings are woken, and no others.
+  claim @voices() == old @voices()
+  claim identical(@parts, (old @parts).map(part => {
+    is_struck = part.voice.first <= last and first <= part.voice.last
+    if is_struck { Part { ..part, samples_left: patience } } else { part }
+  }))
+
   for string in piano.struck_strings(note, pedal) {
     @wires[string].strike(strength)
     for edit part in @parts {
@@ -67,6 +97,8 @@ pub fn Instrument.strike(edit self, note: Note, pedal: SoftPedal, strength: F64)
 }
 
 pub fn Instrument.hush(edit self) {
+  claim @voices() == old @voices()
+
   for edit part in @parts { part.stop(edit @wires) }
 }
 
@@ -99,6 +131,8 @@ pub fn Instrument.buzzing(self) -> List<Thing> {
 
 // Adds the next stretch of sound to `block`, whose samples go left, right, left, right.
 pub fn Instrument.play(edit self, edit block: [F32]) {
+  claim @voices() == old @voices()
+
   for edit part in @parts {
     if part.samples_left > 0 { part.play(edit @wires, edit block) }
   }

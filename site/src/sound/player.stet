@@ -3,6 +3,7 @@ import ../rules/piano { Note, SoftPedal }
 import ../rules/preparation { Preparation }
 import ../rules/roll { Roll, Step }
 import ../rules/things { Thing }
+import ../rules/voices
 import ./instrument { Instrument }
 import ./wire { sample_rate }
 
@@ -40,14 +41,25 @@ pub type Player {
   // The end of a sound that has been hushed.
   tail: List<F32> = [],
 }
+  // The piano that's heard has just the objects that were last asked for.
+  claim voices.are_the_voices_of(@latest.preparation, @instrument.voices())
 
 pub fn Player.new() -> Player { Player {} }
 
 pub fn Player.answer(edit self, request: Request) -> Report {
+  claim identical(@latest, request)
+
+  // Each stroke is played once, with its own pedal.
+  claim Instrument.strike.calls.size == request.strokes.size
+  claim before Instrument.strike(_, note, pedal, _) {
+    request.strokes.get(Instrument.strike.calls.size) is some(stroke)
+      and (note, pedal) == (stroke.note, stroke.pedal)
+  }
+
   if request.preparation != @latest.preparation { @instrument.prepare(request.preparation) }
+  @latest = request
   if request.hushes { @hush() }
   if request.roll is none { (@step, @samples_to_next_step) = (none, 0.0) }
-  @latest = request
   for stroke in request.strokes { @strike(stroke) }
 
   Report {
@@ -75,6 +87,9 @@ fn Player.strike(edit self, stroke: Stroke) {
 
 // `block` starts silent, and its samples go left, right, left, right.
 pub fn Player.fill(edit self, edit block: [F32]) {
+  // The roll follows the pedal too.
+  claim before Instrument.strike(_, _, pedal, _) { pedal == old @latest.pedal }
+
   frames = block.size / 2
   @turn_roll(frames)
   @instrument.play(edit block)

@@ -145,3 +145,19 @@ pub fn Wire.stop(edit self) {
   @at_bridge = 0.0
   @hammer = Hammer {}
 }
+
+// These are for claims, which can't make a call that edits.
+pub fn Wire.with_drag(take self, drag: F64) -> Wire {
+  @set_drag(drag)
+  self
+}
+
+pub fn Wire.struck(take self, strength: F64) -> Wire {
+  @strike(strength)
+  self
+}
+
+// A string doesn't remember rubber that has gone.
+pub proof fn earlier_drag_is_forgotten(wire: Wire, earlier: F64, drag: F64) {
+  claim identical(wire.with_drag(earlier).with_drag(drag), wire.with_drag(drag))
+}
