@@ -1,5 +1,6 @@
 // How an object pushes back on the strings that it touches. It can store energy, pass it from one
 // string to another or lose it, but it never adds any, so no arrangement of objects can run away.
+import ../rules/piano { StringId }
 import ../rules/things { Kind, Thing }
 import ./wire { Point, Wire, sample_rate }
 
@@ -62,30 +63,32 @@ pub fn Fitting.new(thing: Thing, wires: [Wire]) -> Fitting {
 
 pub fn drag_of(kind: Kind) -> F64 { material_of(kind).drag }
 
-spec fn moves_only_its_own(thing: Thing, before: [Wire], after: [Wire]) -> Bool {
-  after.size == before.size and every string in 0..after.size {
-    thing.first <= string <= thing.last or identical(after[string], before[string])
+spec fn moves_only_its_own(thing: Thing, lowest: StringId, before: [Wire], after: [Wire]) -> Bool {
+  after.size == before.size and every i in 0..after.size {
+    thing.first <= lowest + i <= thing.last or identical(after[i], before[i])
   }
 }
 
-// Acts for one sample, and returns the sound that the object itself makes.
-pub fn Fitting.act(edit self, edit wires: [Wire]) -> F64 {
-  claim moves_only_its_own(old @thing, old wires, wires)
+// Acts for one sample, and returns the sound that the object itself makes. `wires` are its voice's
+// strings, which start at the string `lowest`.
+pub fn Fitting.act(edit self, edit wires: [Wire], lowest: StringId) -> F64 {
+  claim moves_only_its_own(old @thing, lowest, old wires, wires)
   claim @thing == old @thing
 
-  if @thing.kind != :paper { return @hold(edit wires) * @material.ring }
-  @follow(wires)
-  @buzz(edit wires)
+  if @thing.kind != :paper { return @hold(edit wires, lowest) * @material.ring }
+  @follow(wires, lowest)
+  @buzz(edit wires, lowest)
 }
 
 // The object moves at the speed where its strings' pulls balance, and drags each of them along.
 // Returns how hard they rock it.
-fn Fitting.hold(edit self, edit wires: [Wire]) -> F64 {
+fn Fitting.hold(edit self, edit wires: [Wire], lowest: StringId) -> F64 {
+  first = @thing.first - lowest
   grip = @material.grip
   count = F64(@contacts.size)
   var pull = 0.0
   for i, edit contact in @contacts {
-    contact.velocity = wires[@thing.first + i].velocity(contact.point)
+    contact.velocity = wires[first + i].velocity(contact.point)
     pull += contact.velocity
   }
 
@@ -96,7 +99,7 @@ fn Fitting.hold(edit self, edit wires: [Wire]) -> F64 {
   spacing = 2.0 / count
   var rocking = 0.0, leverage = 2.0 - spacing / 2.0
   for i, edit contact in @contacts {
-    edit wire = wires[@thing.first + i]
+    edit wire = wires[first + i]
     push = grip * (speed - contact.velocity)
     wire.push(contact.point, push)
     contact.swing += push / wire.period
@@ -107,20 +110,21 @@ fn Fitting.hold(edit self, edit wires: [Wire]) -> F64 {
   rocking
 }
 
-fn Fitting.follow(edit self, wires: [Wire]) {
+fn Fitting.follow(edit self, wires: [Wire], lowest: StringId) {
+  first = @thing.first - lowest
   if @shiver > 0 { @shiver -= 1 }
   for i, edit contact in @contacts {
-    wire = wires[@thing.first + i]
+    wire = wires[first + i]
     contact.velocity = wire.velocity(contact.point)
     contact.swing += contact.velocity / wire.period
   }
 }
 
 // Paper lies a little way off its strings, and does nothing until one of them swings into it.
-fn Fitting.buzz(edit self, edit wires: [Wire]) -> F64 {
+fn Fitting.buzz(edit self, edit wires: [Wire], lowest: StringId) -> F64 {
   spec is_reached = any contact in old @contacts { contact.swing.abs() > paper_gap }
   claim if not is_reached { result == 0.0 and identical(wires, old wires) }
-  claim moves_only_its_own(old @thing, old wires, wires)
+  claim moves_only_its_own(old @thing, lowest, old wires, wires)
 
   if not @contacts.any(contact => contact.swing.abs() > paper_gap) { return 0.0 }
   var slap = 0.0
@@ -129,7 +133,7 @@ fn Fitting.buzz(edit self, edit wires: [Wire]) -> F64 {
   }
 
   @shiver = shiver_length
-  _ = @hold(edit wires)
+  _ = @hold(edit wires, lowest)
   slap * (0.4 + @crackle()) * @material.ring
 }
 

@@ -99,7 +99,7 @@ pub fn Instrument.strike(edit self, note: Note, pedal: SoftPedal, strength: F64)
 pub fn Instrument.hush(edit self) {
   claim @voices() == old @voices()
 
-  for edit part in @parts { part.stop(edit @wires) }
+  for edit part in @parts { part.stop(edit @wires[part.voice.first..=part.voice.last]) }
 }
 
 pub fn Instrument.is_sounding(self) -> Bool { @parts.any(part => part.samples_left > 0) }
@@ -133,33 +133,97 @@ pub fn Instrument.buzzing(self) -> List<Thing> {
 pub fn Instrument.play(edit self, edit block: [F32]) {
   claim @voices() == old @voices()
 
-  for edit part in @parts {
-    if part.samples_left > 0 { part.play(edit @wires, edit block) }
+  // Each voice ends up just as it would have if there were nothing else in the piano.
+  claim every i, part in old @parts {
+    has_played_alone(part, old @wires, @parts[i], @wires, block.size / 2)
+  }
+
+  for done, edit part in @parts {
+    invariant @wires.size == piano.string_count and @parts.size == old @parts.size
+    invariant every i in 0..@parts.size { @parts[i].voice == (old @parts)[i].voice }
+    invariant every i in 0..done {
+      has_played_alone((old @parts)[i], old @wires, @parts[i], @wires, block.size / 2)
+    }
+
+    invariant every i in done..@parts.size { identical(@parts[i], (old @parts)[i]) }
+    invariant every i in done..@parts.size {
+      identical((old @parts)[i].strings_in(@wires), (old @parts)[i].strings_in(old @wires))
+    }
+
+    spec earlier = @wires
+    if part.samples_left > 0 {
+      part.play(edit @wires[part.voice.first..=part.voice.last], edit block)
+    }
+
+    prove has_played_alone((old @parts)[done], old @wires, part, @wires, block.size / 2)
+    prove every i, other in old @parts {
+      i == done or other.voice.last < part.voice.first or part.voice.last < other.voice.first
+    }
+
+    prove every i, other in old @parts {
+      i == done or identical(other.strings_in(@wires), other.strings_in(earlier))
+    }
   }
 }
 
+spec fn Part.strings_in(self, wires: [Wire]) -> [Wire] {
+  if @voice.last < wires.size { wires[@voice.first..=@voice.last] } else { [] }
+}
+
+spec fn has_played_alone(was: Part, before: [Wire], now: Part, after: [Wire], frames: Int) -> Bool {
+  require 0 <= frames <= Int.max_value()
+
+  alone = played_alone(was, was.strings_in(before), frames)
+  identical(now, alone.0) and identical(was.strings_in(after), alone.1)
+}
+
+// Only claims call this. It's given no other voice's strings, objects or sound.
+fn played_alone(take part: Part, take wires: List<Wire>, frames: Int) -> (Part, List<Wire>) {
+  if part.samples_left <= 0 { return (part, wires) }
+  for _ in 0..frames { _ = part.next_sample(edit wires) }
+  if part.samples_left <= 0 { part.stop(edit wires) }
+  (part, wires)
+}
+
+// From here on, `wires` are just this voice's strings.
 fn Part.play(edit self, edit wires: [Wire], edit block: [F32]) {
+  require @samples_left > 0
+  spec alone = played_alone(old self, old wires, block.size / 2)
+  claim identical(self, alone.0) and identical(wires, alone.1)
+  claim @voice == old @voice
+
   // The bass is on the player's left.
   right = 0.25 + 0.25 * F64(@voice.first + @voice.last) / F64(piano.string_count - 1)
   for frame in 0..block.size / 2 {
+    invariant identical(
+      self,
+      played_alone.given(old self, old wires, block.size / 2).after(frame).part,
+    )
+    invariant identical(
+      wires,
+      played_alone.given(old self, old wires, block.size / 2).after(frame).wires,
+    )
+
     sample = @next_sample(edit wires)
     block[2 * frame] += F32(sample * volume * (1.0 - right))
     block[2 * frame + 1] += F32(sample * volume * right)
-    @samples_left = if sample.abs() > inaudible { patience } else { @samples_left - 1 }
   }
 
   if @samples_left <= 0 { @stop(edit wires) }
 }
 
 fn Part.next_sample(edit self, edit wires: [Wire]) -> F64 {
+  claim @voice == old @voice
+
   var sample = 0.0
-  for edit fitted in @fittings { sample += fitted.act(edit wires) }
-  for string in @voice.first..=@voice.last { sample += wires[string].advance() }
+  for edit fitted in @fittings { sample += fitted.act(edit wires, @voice.first) }
+  for edit wire in wires { sample += wire.advance() }
+  @samples_left = if sample.abs() > inaudible { patience } else { @samples_left - 1 }
   sample
 }
 
 fn Part.stop(edit self, edit wires: [Wire]) {
   @samples_left = 0
   for edit fitted in @fittings { fitted.stop() }
-  for string in @voice.first..=@voice.last { wires[string].stop() }
+  for edit wire in wires { wire.stop() }
 }

@@ -205,6 +205,35 @@ test "an object that's moved, resized or taken out changes no string that it was
   }
 }
 
+test "the voices add up to a plain piano, where every object and string takes every step" (
+  drops: List<Drop>,
+  note: Note,
+  pedal: SoftPedal,
+) {
+  set_time_limit(120s)
+  things =
+    prepared_by([Drop { kind: :bolt, first: 3 * note, width: 4, distance: 16 }] + drops).things
+  var instrument = with_things(things)
+  instrument.strike(note, pedal, 1.0)
+  _ = listen(edit instrument, 0.01)
+
+  var wires = List.filled_by(75, string => Wire(string))
+  var fittings = things.map(placed => Fitting(placed, wires))
+  for string, edit wire in wires {
+    rubbers =
+      things.count(placed => placed.kind == :rubber and placed.first <= string <= placed.last)
+    wire.set_drag(3.0 * F64(rubbers))
+    if string / 3 == note and (pedal == :up or string % 3 != 2) { wire.strike(1.0) }
+  }
+
+  for _ in 0..480 {
+    for edit fitted in fittings { _ = fitted.act(edit wires, 0) }
+    for edit wire in wires { _ = wire.advance() }
+  }
+
+  for string, wire in wires { expect instrument.wires[string].shape() == wire.shape() }
+}
+
 test "a piano that's packed with objects still dies away" {
   kinds = each(1, 3)
   var packed = List<Thing>()
