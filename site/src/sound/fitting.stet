@@ -75,6 +75,14 @@ pub fn Fitting.act(edit self, edit wires: [Wire], lowest: StringId) -> F64 {
   claim moves_only_its_own(old @thing, lowest, old wires, wires)
   claim @thing == old @thing
 
+  // Paper is silent, and moves nothing, unless this sample takes one of its strings past the gap.
+  claim if @thing.kind == :paper and (result != 0.0 or not identical(wires, old wires)) {
+    any i, contact in old @contacts {
+      (old wires).get(@thing.first - lowest + i) is some(wire)
+        and (contact.swing + wire.velocity(contact.point) / wire.period).abs() > paper_gap
+    }
+  }
+
   if @thing.kind != :paper { return @hold(edit wires, lowest) * @material.ring }
   @follow(wires, lowest)
   @buzz(edit wires, lowest)
@@ -111,6 +119,12 @@ fn Fitting.hold(edit self, edit wires: [Wire], lowest: StringId) -> F64 {
 }
 
 fn Fitting.follow(edit self, wires: [Wire], lowest: StringId) {
+  claim @thing == old @thing
+  claim every i, contact in old @contacts {
+    wires.get(@thing.first - lowest + i) is some(wire)
+      and identical(@contacts[i].swing, contact.swing + wire.velocity(contact.point) / wire.period)
+  }
+
   first = @thing.first - lowest
   if @shiver > 0 { @shiver -= 1 }
   for i, edit contact in @contacts {
