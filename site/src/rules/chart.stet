@@ -1,5 +1,6 @@
 // The chart that records a setup. Its text has the same columns as the printed sheet, so a chart
 // that exists only on paper can be typed back in.
+import ./notation { is_allowed, object_in, objects_on }
 import ./piano { StringId }
 import ./preparation { Preparation, Refusal }
 import ./roll { Hole, Roll, Step, Tempo }
@@ -60,16 +61,41 @@ fn row(kind: Str, from: Str, to: Str, distance: Str) -> Text {
 
 // A chart is read whole or not at all, so no object is ever dropped or nudged to make it fit.
 pub fn parse(text: Str) -> Chart fails Unreadable {
+  spec lines = text.lines()
+  spec listed = lines.flat_map(line => objects_on(line))
+  claim if succeeds { result.preparation.things == listed }
+  claim succeeds
+    == (not text.is_blank()
+      and (every line in lines { is_allowed(line) })
+      and listed.size <= preparation.max_things
+      and preparation.are_apart(listed))
+
   if text.is_blank() { fail Unreadable.blank }
   var chart = Chart {}
   for index, line in text.lines() {
-    chart.add_line(line.trim()) catch problem { fail Unreadable.line(index + 1, problem) }
+    invariant chart.preparation.things == lines[..index].flat_map(done => objects_on(done))
+    invariant every done in lines[..index] { is_allowed(done) }
+
+    prove listed
+      == chart.preparation.things
+        + objects_on(line)
+        + lines[index + 1..].flat_map(later => objects_on(later))
+    chart.add_line(line) catch problem { fail Unreadable.line(index + 1, problem) }
   }
 
   chart
 }
 
-fn Chart.add_line(edit self, line: Str) fails Problem {
+fn Chart.add_line(edit self, typed: Str) fails Problem {
+  spec wanted = old @preparation.things + objects_on(typed)
+  claim if succeeds { @preparation.things == wanted }
+  claim succeeds
+    == (is_allowed(typed)
+      and wanted.size <= preparation.max_things
+      and preparation.are_apart(wanted))
+
+  line = typed.trim()
+  proof notation.is_not_a_row(line)
   words = line.words().list()
   if words.is_empty() or line == heading or words == columns { return }
   if line.strip_prefix("Title:") is some(title) {
@@ -86,6 +112,9 @@ fn Chart.add_line(edit self, line: Str) fails Problem {
 }
 
 fn parse_thing(words: [Str]) -> Thing fails Problem {
+  spec meant = object_in(words)
+  claim if succeeds { meant == result } else { meant is none }
+
   [name, from, to, number, "cm"] = words else fail Problem.not_a_row
   kind = Kind.from_name(name.lower_ascii()) else fail Problem.unknown_object(name)
   (first, last) = (parse_string(from), parse_string(to))
@@ -101,10 +130,16 @@ fn parse_string(name: Str) -> StringId fails Problem {
   piano.string_named(name) else fail Problem.unknown_string(name)
 }
 
-fn parse_tempo(text: Str) -> Tempo? { Tempo.of(try text.trim().to_int()) }
+fn parse_tempo(text: Str) -> Tempo? {
+  claim (result is not none) == notation.is_tempo(text)
+
+  Tempo.of(try text.trim().to_int())
+}
 
 // Reads a step's number and its notes, as in "3: C4 G4".
 fn parse_holes(text: Str) -> List<Hole>? {
+  claim (result is not none) == notation.is_step(text)
+
   (number, some(names)) = text.cut(':') else return none
   step = try Step.of(try number.parse_digits(10) - 1)
   var holes = List<Hole>()

@@ -52,12 +52,22 @@ pub fn pitch_of(note: Note) -> F64 {
 
 pub fn is_black(note: Note) -> Bool { note % 12 is 1 | 3 | 6 | 8 | 10 }
 
-pub fn note_name(note: Note) -> Text { "{letters[note % 12]}{3 + note / 12}" }
+pub fn note_name(note: Note) -> Text {
+  claim result == note_spelling(note)
+
+  "{letters[note % 12]}{3 + note / 12}"
+}
 
 // Middle C's strings are C4.1, C4.2 and C4.3.
-pub fn string_name(string: StringId) -> Text { "{note_name(note_of(string))}.{string % 3 + 1}" }
+pub fn string_name(string: StringId) -> Text {
+  claim result == string_spelling(string)
+
+  "{note_name(note_of(string))}.{string % 3 + 1}"
+}
 
 pub fn note_named(name: Str) -> Note? {
+  claim result == note_spelled(name)
+
   for note in 0..note_count {
     if note_name(note).equals_no_case_ascii(name) { return note }
   }
@@ -66,9 +76,28 @@ pub fn note_named(name: Str) -> Note? {
 }
 
 pub fn string_named(name: Str) -> StringId? {
+  claim result == string_spelled(name)
+
   for string in 0..string_count {
     if string_name(string).equals_no_case_ascii(name) { return string }
   }
 
   none
+}
+
+pub spec fn note_spelling(note: Int) -> [u8] {
+  if 0 <= note < note_count { letters[note % 12].bytes + ["345"[note / 12]] } else { [] }
+}
+
+pub spec fn string_spelling(string: Int) -> [u8] {
+  if 0 <= string < string_count { note_spelling(string / 3) + ['.', "123"[string % 3]] } else { [] }
+}
+
+pub spec fn note_spelled(name: [u8]) -> Int? {
+  range_list(0, note_count).find_where(note => note_spelling(note).equals_no_case_ascii(name))
+}
+
+pub spec fn string_spelled(name: [u8]) -> Int? {
+  range_list(0, string_count)
+    .find_where(string => string_spelling(string).equals_no_case_ascii(name))
 }

@@ -1,0 +1,55 @@
+// What a chart's text means. Only claims use this, to judge the code that writes and reads charts.
+import ./piano
+import ./things { Kind, Thing }
+
+pub spec fn kind_spelled(name: [u8]) -> Kind? {
+  if name.equals_no_case_ascii("bolt") { return Kind.bolt }
+  if name.equals_no_case_ascii("rubber") { return Kind.rubber }
+  if name.equals_no_case_ascii("paper") { return Kind.paper }
+  none
+}
+
+// The object that's meant by words such as "Bolt C4.1 C4.3 40 cm", if there can be such an object.
+pub spec fn object_in(words: [[u8]]) -> Thing? {
+  if words.size != 5 or words[4] != "cm" { return none }
+  kind = try kind_spelled(words[0])
+  first = try piano.string_spelled(words[1])
+  last = try piano.string_spelled(words[2])
+  distance = try parsed_int(words[3])
+  if not (first <= last < first + things.max_width) { return none }
+  if not (things.nearest <= distance <= things.farthest(last)) { return none }
+  Thing { kind, first, last, distance }
+}
+
+pub spec fn objects_on(line: [u8]) -> [Thing] {
+  if object_in(line.trim().word_list()) is some(thing) { [thing] } else { [] }
+}
+
+// Whether a chart may have this line.
+pub spec fn is_allowed(line: [u8]) -> Bool {
+  trimmed = line.trim()
+  trimmed == ""
+    or trimmed == "Things in the Piano"
+    or trimmed.starts_with("Title:")
+    or trimmed.word_list() == ["Object", "From", "To", "Distance"]
+    or object_in(trimmed.word_list()) is not none
+    or (trimmed.starts_with("Tempo:") and is_tempo(trimmed[6..]))
+    or (trimmed.starts_with("Step ") and is_step(trimmed[5..]))
+}
+
+pub spec fn is_tempo(text: [u8]) -> Bool {
+  parsed_int(text.trim()) is some(tempo) and 40 <= tempo <= 220
+}
+
+pub spec fn is_step(text: [u8]) -> Bool {
+  (number, some(names)) = text.cut(':') else return false
+  step = number.parse_digits(10) else return false
+  1 <= step <= 16 and every name in names.word_list() { piano.note_spelled(name) is not none }
+}
+
+// No title, tempo or step is ever taken for an object's row.
+pub proof fn is_not_a_row(text: [u8]) {
+  claim if text.size > 0 and text[0] is 'T' | 'S' { object_in(text.word_list()) is none }
+
+  if text.size > 0 and text[0] is 'T' | 'S' { prove text.word_list()[0][0] == text[0] }
+}
