@@ -1,9 +1,10 @@
 // The chart that records a setup. Its text has the same columns as the printed sheet, so a chart
 // that exists only on paper can be typed back in.
-import ./notation { is_allowed, object_in, objects_on }
+import ./notation { is_allowed, lists, object_in, objects_on }
 import ./piano { StringId }
 import ./preparation { Preparation, Refusal }
 import ./roll { Hole, Roll, Step, Tempo }
+import ./text_facts { is_one_line, is_word }
 import ./things { Kind, Thing }
 
 const heading = "Things in the Piano"
@@ -36,10 +37,7 @@ pub fn tidy_title(typed: Str) -> Text {
 pub fn write(chart: Chart) -> Text {
   var text = "{heading}\nTitle: {tidy_title(chart.title)}\n\n"
   text.add(row(columns[0], columns[1], columns[2], columns[3]))
-  for thing in chart.preparation.things {
-    (from, to) = (piano.string_name(thing.first), piano.string_name(thing.last))
-    text.add(row(thing.kind.label, from, to, "{thing.distance} cm"))
-  }
+  for thing in chart.preparation.things { text.add(row_for(thing)) }
 
   text + roll_text(chart.roll)
 }
@@ -55,7 +53,34 @@ fn roll_text(punched: Roll) -> Text {
   text
 }
 
+fn row_for(thing: Thing) -> Text {
+  claim lists(result, [thing])
+
+  (from, to) = (piano.string_name(thing.first), piano.string_name(thing.last))
+  spec number = signed_decimal(thing.distance)
+  proof piano.string_reads_back(thing.first)
+  proof piano.string_reads_back(thing.last)
+  proof text_facts.only_word("cm")
+  proof text_facts.first_word(number, 1, "cm")
+  prove notation.kind_spelled(thing.kind.label) == thing.kind by { cases thing.kind }
+  prove object_in([thing.kind.label.bytes, from.bytes, to.bytes, number, "cm".bytes]) == thing
+  row(thing.kind.label, from, to, "{thing.distance} cm")
+}
+
 fn row(kind: Str, from: Str, to: Str, distance: Str) -> Text {
+  proved require is_word(kind) and is_word(from) and is_word(to)
+  proved require kind.size < 8 and from.size < 8 and to.size < 8
+  proved require is_one_line(distance) and distance.size > 0 and distance[distance.size - 1] > ' '
+  claim notation.is_line_of(result, [kind.bytes, from.bytes, to.bytes] + distance.word_list())
+
+  spec last_two = to.bytes.pad_end(8, ' ') + distance
+  spec last_three = from.bytes.pad_end(8, ' ') + last_two
+  spec line = kind.bytes.pad_end(8, ' ') + last_three
+  proof text_facts.first_column(to, 8, distance)
+  proof text_facts.first_column(from, 8, last_two)
+  proof text_facts.first_column(kind, 8, last_three)
+  proof text_facts.nothing_to_trim(line)
+  proof text_facts.only_line(line)
   "{kind.pad_end(8)}{from.pad_end(8)}{to.pad_end(8)}{distance}\n"
 }
 

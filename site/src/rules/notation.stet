@@ -1,5 +1,6 @@
 // What a chart's text means. Only claims use this, to judge the code that writes and reads charts.
 import ./piano
+import ./text_facts { is_one_line, is_word }
 import ./things { Kind, Thing }
 
 pub spec fn kind_spelled(name: [u8]) -> Kind? {
@@ -52,4 +53,18 @@ pub proof fn is_not_a_row(text: [u8]) {
   claim if text.size > 0 and text[0] is 'T' | 'S' { object_in(text.word_list()) is none }
 
   if text.size > 0 and text[0] is 'T' | 'S' { prove text.word_list()[0][0] == text[0] }
+}
+
+// The text is whole lines that a chart may have, and its rows are just these objects, in order.
+pub spec fn lists(text: [u8], objects: [Thing]) -> Bool {
+  (text.size == 0 or text[text.size - 1] == '\n')
+    and (every line in text.line_list() { is_allowed(line) })
+    and text.line_list().flat_map(line => objects_on(line)) == objects
+}
+
+// The text is one line, with its line break, that has just these words and no margins.
+pub spec fn is_line_of(text: [u8], words: [[u8]]) -> Bool {
+  if text.size == 0 or text[text.size - 1] != '\n' { return false }
+  line = text[..text.size - 1]
+  text.line_list() == [line] and line.trim() == line and line.word_list() == words
 }

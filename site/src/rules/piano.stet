@@ -1,4 +1,5 @@
 // The piano before anything is put in it: its notes, its strings and what its hammers strike.
+import ./text_facts
 
 // The keys run for two octaves, from C3 to C5, and each has three strings.
 pub const note_count = 25
@@ -100,4 +101,33 @@ pub spec fn note_spelled(name: [u8]) -> Int? {
 pub spec fn string_spelled(name: [u8]) -> Int? {
   range_list(0, string_count)
     .find_where(string => string_spelling(string).equals_no_case_ascii(name))
+}
+
+// No two strings have the same name.
+pub proof fn string_reads_back(string: StringId) {
+  claim string_spelled(string_spelling(string)) == string
+  claim text_facts.is_word(string_spelling(string)) and string_spelling(string).size <= 5
+
+  prove every other in 0..string {
+    not string_spelling(other).equals_no_case_ascii(string_spelling(string))
+  } by {
+    notes_differ(other / 3, string / 3)
+  }
+
+  note_reads_back(string / 3)
+}
+
+pub proof fn note_reads_back(note: Note) {
+  claim note_spelled(note_spelling(note)) == note
+  claim text_facts.is_word(note_spelling(note)) and note_spelling(note).size <= 3
+
+  prove every other in 0..note {
+    not note_spelling(other).equals_no_case_ascii(note_spelling(note))
+  } by {
+    notes_differ(other, note)
+  }
+}
+
+proof fn notes_differ(a: Note, b: Note) {
+  claim note_spelling(a).equals_no_case_ascii(note_spelling(b)) == (a == b)
 }
