@@ -1,7 +1,7 @@
 // The chart that records a setup. Its text has the same columns as the printed sheet, so a chart
 // that exists only on paper can be typed back in.
 import ./notation { is_allowed, lists, object_in, objects_on }
-import ./piano { StringId }
+import ./piano { Note, StringId }
 import ./preparation { Preparation, Refusal }
 import ./roll { Hole, Roll, Step, Tempo }
 import ./text_facts { is_one_line, is_word }
@@ -31,26 +31,78 @@ pub type Unreadable = blank | line(number: Int, problem: Problem)
 
 // A title is one line, with single spaces.
 pub fn tidy_title(typed: Str) -> Text {
+  claim is_one_line(result)
+
+  proof text_facts.joined_words_are_one_line(typed.word_list())
   if typed.is_blank() { "Untitled" } else { typed.words().list().join(" ") }
 }
 
-pub fn write(chart: Chart) -> Text {
-  var text = "{heading}\nTitle: {tidy_title(chart.title)}\n\n"
-  text.add(row(columns[0], columns[1], columns[2], columns[3]))
-  for thing in chart.preparation.things { text.add(row_for(thing)) }
+// Whatever its title and its roll, a chart that's written is never refused, and gives back every
+// object with its kind, strings and position.
+pub proof fn every_object_is_restored(chart: Chart) {
+  claim parse(write(chart)).preparation.things == chart.preparation.things
+}
 
-  text + roll_text(chart.roll)
+pub fn write(chart: Chart) -> Text {
+  claim result.starts_with(heading) and lists(result, chart.preparation.things)
+  claim never panics
+
+  title = tidy_title(chart.title)
+  var text = "{heading}\nTitle: {title}\n\n"
+  proof notation.top_lists_nothing(title)
+
+  names = column_names()
+  proof notation.lists_add_up(text, [], names, [])
+  text.add(names)
+
+  for done, thing in chart.preparation.things {
+    invariant text.starts_with(heading) and lists(text, chart.preparation.things[..done])
+
+    next = row_for(thing)
+    proof notation.lists_add_up(text, chart.preparation.things[..done], next, [thing])
+    text.add(next)
+  }
+
+  ending = roll_text(chart.roll)
+  proof notation.lists_add_up(text, chart.preparation.things, ending, [])
+  text + ending
 }
 
 fn roll_text(punched: Roll) -> Text {
+  claim lists(result, [])
+
   if punched == Roll {} { return "" }
   var text = "\nTempo: {punched.tempo}\n"
+  proof notation.tempo_lists_nothing(punched.tempo)
   for step in 0..roll.step_count {
-    names = punched.notes_at(step).map(piano.note_name)
-    if not names.is_empty() { text.add("Step {step + 1}: {names.join(" ")}\n") }
+    invariant lists(text, [])
+
+    next = step_text(step, punched.notes_at(step))
+    proof notation.lists_add_up(text, [], next, [])
+    text.add(next)
   }
 
   text
+}
+
+fn step_text(step: Step, notes: [Note]) -> Text {
+  claim lists(result, [])
+
+  if notes.is_empty() { return "" }
+  names = notes.map(piano.note_name)
+  prove every i, name in names { is_word(name) and piano.note_spelled(name) is not none } by {
+    piano.note_reads_back(notes[i])
+  }
+
+  proof notation.step_lists_nothing(step + 1, names)
+  "Step {step + 1}: {names.join(" ")}\n"
+}
+
+fn column_names() -> Text {
+  claim lists(result, [])
+
+  proof text_facts.only_word(columns[3])
+  row(columns[0], columns[1], columns[2], columns[3])
 }
 
 fn row_for(thing: Thing) -> Text {
@@ -88,6 +140,7 @@ fn row(kind: Str, from: Str, to: Str, distance: Str) -> Text {
 pub fn parse(text: Str) -> Chart fails Unreadable {
   spec lines = text.lines()
   spec listed = lines.flat_map(line => objects_on(line))
+  claim never panics
   claim if succeeds { result.preparation.things == listed }
   claim succeeds
     == (not text.is_blank()

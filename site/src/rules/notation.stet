@@ -68,3 +68,75 @@ pub spec fn is_line_of(text: [u8], words: [[u8]]) -> Bool {
   line = text[..text.size - 1]
   text.line_list() == [line] and line.trim() == line and line.word_list() == words
 }
+
+pub proof fn lists_add_up(a: [u8], in_a: [Thing], b: [u8], in_b: [Thing]) {
+  require lists(a, in_a), lists(b, in_b)
+  claim lists(a + b, in_a + in_b)
+
+  text_facts.lines_add_up(a, b)
+}
+
+pub proof fn blank_line_lists_nothing() {
+  claim lists("\n", [])
+
+  text_facts.only_line("")
+}
+
+// No title can pass for a row, or make the chart unreadable.
+pub proof fn top_lists_nothing(title: [u8]) {
+  require is_one_line(title)
+  claim lists("Things in the Piano\nTitle: ".bytes + title + "\n\n", [])
+
+  heading = "Things in the Piano".bytes
+  prove lists(heading + "\n", []) by {
+    text_facts.only_line(heading)
+    text_facts.nothing_to_trim(heading)
+    is_not_a_row(heading)
+  }
+
+  line = "Title: ".bytes + title
+  prove lists(line + "\n", []) by {
+    text_facts.only_line(line)
+    text_facts.label_is_not_trimmed("Title:", " ".bytes + title)
+    is_not_a_row(line.trim())
+  }
+
+  blank_line_lists_nothing()
+  lists_add_up(heading + "\n", [], line + "\n", [])
+  lists_add_up(heading + "\n" + line + "\n", [], "\n", [])
+}
+
+pub proof fn tempo_lists_nothing(tempo: Int) {
+  require 40 <= tempo <= 220
+
+  spec number = signed_decimal(tempo)
+  claim lists("\nTempo: ".bytes + number + "\n", [])
+
+  line = "Tempo: ".bytes + number
+  prove is_word(number)
+  prove line[6..].trim() == number
+  text_facts.only_line(line)
+  text_facts.nothing_to_trim(line)
+  is_not_a_row(line)
+  blank_line_lists_nothing()
+  lists_add_up("\n", [], line + "\n", [])
+}
+
+pub proof fn step_lists_nothing(step: Int, names: [[u8]]) {
+  require 1 <= step <= 16, names.size > 0
+  require every name in names { is_word(name) and piano.note_spelled(name) is not none }
+
+  spec number = signed_decimal(step)
+  spec line = "Step ".bytes + number + ": " + names.join(" ")
+  claim lists(line + "\n", [])
+
+  text_facts.joined_words_read_back(names)
+  text_facts.spaces_are_skipped(1, names.join(" "))
+  prove is_word(number) and not number.has(':')
+  prove line[5..] == number + [':'] + (" ".bytes + names.join(" "))
+  prove line[5..].cut(':') == (number, some(" ".bytes + names.join(" ")))
+  prove is_step(line[5..])
+  text_facts.only_line(line)
+  text_facts.nothing_to_trim(line)
+  is_not_a_row(line)
+}
