@@ -90,8 +90,9 @@ test "a chart that's blank, overlaps or isn't text is refused, and changes nothi
   expect rows(tab) == duet_rows
 }
 
-fn link_to_duet() -> Text {
-  tab = open_with(duet)
+fn link_to_duet() -> Text { link_from(open_with(duet)) }
+
+fn link_from(tab: BrowserTab) -> Text {
   tab.click("Copy a link")
   link = tab.copied() else panic("nothing was copied")
   "/#{link.cut('#').1 else ""}"
@@ -103,6 +104,21 @@ test "a link loads its chart, but only once" {
   friend.click("Add to C4")
   friend.reload()
   expect rows(friend).size == 3 and friend.count(role(:dialog)) == 0
+}
+
+test "a link carries a full tray, a full roll and a title in any script" {
+  set_time_limit(120s)
+  listed = List.filled_by(48, i => {
+    (from, to) = (piano.string_name(i / 4 * 6), piano.string_name(i / 4 * 6 + i % 6))
+    "{["Bolt", "Rubber", "Paper"][i % 3]} {from} {to} {16 + i % 4 * 11} cm"
+  })
+
+  notes = List.filled_by(25, note => piano.note_name(note)).join(" ")
+  steps = List.filled_by(16, step => "Step {step + 1}: {notes}")
+  tab = open_with("Title: Étude #1 & 鐘?\n" + (listed + steps).join("\n"))
+  friend = open_tab(link_from(tab), browser: "friend")
+  expect rows(friend) == listed and friend.value("Title") == "Étude #1 & 鐘?"
+  expect friend.count(css(".hole[aria-pressed=true]")) == 400
 }
 
 test "a link asks before it replaces someone's own work" {
