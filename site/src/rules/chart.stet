@@ -33,7 +33,6 @@ pub type Unreadable = blank | line(number: Int, problem: Problem)
 pub fn tidy_title(typed: Str) -> Text {
   claim is_one_line(result)
 
-  proof text_facts.joined_words_are_one_line(typed.word_list())
   if typed.is_blank() { "Untitled" } else { typed.words().list().join(" ") }
 }
 
@@ -56,7 +55,8 @@ pub fn write(chart: Chart) -> Text {
   text.add(names)
 
   for done, thing in chart.preparation.things {
-    invariant text.starts_with(heading) and lists(text, chart.preparation.things[..done])
+    // The text so far is itself a chart, of the objects that are done.
+    invariant lists(text, chart.preparation.things[..done])
 
     next = row_for(thing)
     proof notation.lists_add_up(text, chart.preparation.things[..done], next, [thing])
@@ -75,10 +75,7 @@ fn roll_text(punched: Roll) -> Text {
   var text = "\nTempo: {punched.tempo}\n"
   proof notation.tempo_lists_nothing(punched.tempo)
   for step in 0..roll.step_count {
-    invariant lists(text, [])
-
     next = step_text(step, punched.notes_at(step))
-    proof notation.lists_add_up(text, [], next, [])
     text.add(next)
   }
 

@@ -51,8 +51,6 @@ pub spec fn is_step(text: [u8]) -> Bool {
 // No title, tempo or step is ever taken for an object's row.
 pub proof fn is_not_a_row(text: [u8]) {
   claim if text.size > 0 and text[0] is 'T' | 'S' { object_in(text.word_list()) is none }
-
-  if text.size > 0 and text[0] is 'T' | 'S' { prove text.word_list()[0][0] == text[0] }
 }
 
 // The text is whole lines that a chart may have, and its rows are just these objects, in order.
@@ -72,15 +70,9 @@ pub spec fn is_line_of(text: [u8], words: [[u8]]) -> Bool {
 pub proof fn lists_add_up(a: [u8], in_a: [Thing], b: [u8], in_b: [Thing]) {
   require lists(a, in_a), lists(b, in_b)
   claim lists(a + b, in_a + in_b)
-
-  text_facts.lines_add_up(a, b)
 }
 
-pub proof fn blank_line_lists_nothing() {
-  claim lists("\n", [])
-
-  text_facts.only_line("")
-}
+pub proof fn blank_line_lists_nothing() { claim lists("\n", []) }
 
 // No title can pass for a row, or make the chart unreadable.
 pub proof fn top_lists_nothing(title: [u8]) {
@@ -88,20 +80,12 @@ pub proof fn top_lists_nothing(title: [u8]) {
   claim lists("Things in the Piano\nTitle: ".bytes + title + "\n\n", [])
 
   heading = "Things in the Piano".bytes
-  prove lists(heading + "\n", []) by {
-    text_facts.only_line(heading)
-    text_facts.nothing_to_trim(heading)
-    is_not_a_row(heading)
-  }
-
   line = "Title: ".bytes + title
   prove lists(line + "\n", []) by {
     text_facts.only_line(line)
-    text_facts.label_is_not_trimmed("Title:", " ".bytes + title)
     is_not_a_row(line.trim())
   }
 
-  blank_line_lists_nothing()
   lists_add_up(heading + "\n", [], line + "\n", [])
   lists_add_up(heading + "\n" + line + "\n", [], "\n", [])
 }
@@ -118,7 +102,6 @@ pub proof fn tempo_lists_nothing(tempo: Int) {
   text_facts.only_line(line)
   text_facts.nothing_to_trim(line)
   is_not_a_row(line)
-  blank_line_lists_nothing()
   lists_add_up("\n", [], line + "\n", [])
 }
 

@@ -110,11 +110,7 @@ pub proof fn string_reads_back(string: StringId) {
 
   prove every other in 0..string {
     not string_spelling(other).equals_no_case_ascii(string_spelling(string))
-  } by {
-    notes_differ(other / 3, string / 3)
   }
-
-  note_reads_back(string / 3)
 }
 
 pub proof fn note_reads_back(note: Note) {
@@ -123,11 +119,5 @@ pub proof fn note_reads_back(note: Note) {
 
   prove every other in 0..note {
     not note_spelling(other).equals_no_case_ascii(note_spelling(note))
-  } by {
-    notes_differ(other, note)
   }
-}
-
-proof fn notes_differ(a: Note, b: Note) {
-  claim note_spelling(a).equals_no_case_ascii(note_spelling(b)) == (a == b)
 }

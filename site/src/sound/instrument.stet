@@ -139,30 +139,16 @@ pub fn Instrument.play(edit self, edit block: [F32]) {
   }
 
   for done, edit part in @parts {
-    invariant @wires.size == piano.string_count and @parts.size == old @parts.size
-    invariant every i in 0..@parts.size { @parts[i].voice == (old @parts)[i].voice }
-    invariant every i in 0..done {
-      has_played_alone((old @parts)[i], old @wires, @parts[i], @wires, block.size / 2)
-    }
-
-    invariant every i in done..@parts.size { identical(@parts[i], (old @parts)[i]) }
+    // The voices that have played haven't touched the strings of those still to come.
     invariant every i in done..@parts.size {
       identical((old @parts)[i].strings_in(@wires), (old @parts)[i].strings_in(old @wires))
     }
 
-    spec earlier = @wires
     if part.samples_left > 0 {
       part.play(edit @wires[part.voice.first..=part.voice.last], edit block)
     }
 
     prove has_played_alone((old @parts)[done], old @wires, part, @wires, block.size / 2)
-    prove every i, other in old @parts {
-      i == done or other.voice.last < part.voice.first or part.voice.last < other.voice.first
-    }
-
-    prove every i, other in old @parts {
-      i == done or identical(other.strings_in(@wires), other.strings_in(earlier))
-    }
   }
 }
 
