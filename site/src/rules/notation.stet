@@ -72,8 +72,6 @@ pub proof fn lists_add_up(a: [u8], in_a: [Thing], b: [u8], in_b: [Thing]) {
   claim lists(a + b, in_a + in_b)
 }
 
-pub proof fn blank_line_lists_nothing() { claim lists("\n", []) }
-
 // No title can pass for a row, or make the chart unreadable.
 pub proof fn top_lists_nothing(title: [u8]) {
   require is_one_line(title)

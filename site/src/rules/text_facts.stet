@@ -40,12 +40,6 @@ pub proof fn only_line(line: [u8]) {
   claim (line + "\n").line_list() == [line]
 }
 
-// A label, and whatever follows it on its line.
-pub proof fn label_is_not_trimmed(label: [u8], rest: [u8]) {
-  require is_word(label)
-  claim (label + rest).trim().starts_with(label)
-}
-
 pub proof fn joined_words_read_back(words: [[u8]]) {
   require words.size > 0, every word in words { is_word(word) }
 
