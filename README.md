@@ -8,7 +8,7 @@ It's written in Stet, whose pages are experimental. It has been tried only in Ch
 
     stet run                          # serves it at http://127.0.0.1:8080
     stet prove --thorough
-    stet test --thorough --scripts
+    stet test --thorough --scripts    # needs Chromium and Python 3
 
 ## Using it
 
@@ -27,35 +27,57 @@ strings and 6 cm of their length, and the tray has 48.
 
 ## The rules, and how each is kept
 
-**An object affects only the strings that it touches or links.** It's proved that when an object
-pushes, no string moves but those under it. It's also proved that a string is grouped with just the
-strings that objects join it to, and that adding an object changes no group that it doesn't touch.
-Building the sound from those groups, and rubber's extra damping, are only tested: an object is
-dropped into generated, ringing pianos, and every string that it isn't linked to must stay exactly
-as it would have been.
+**An object affects only the strings that it touches or links.** Strings that objects join together
+make up a voice. These are proved:
+
+- Each string is in exactly one voice, with just the strings that objects join it to. Adding an
+  object changes no voice that it doesn't touch.
+- The piano that makes the sound has just the objects that it was last sent, however they've been
+  added, moved, narrowed or taken out.
+- Each change sets every string's damping from just the objects that are now on it, and does nothing
+  else to a string.
+- Each voice's strings move exactly as they would with nothing else in the piano. Within a voice, an
+  object's push moves no string but those under it.
+
+The proofs stop at the strings. How hard an object pushes and damps, how a new one is fitted to its
+strings, that a voice rings on through a change, and mixing the voices are only tested. Generated
+pianos are compared with a plain one that has no voices, and with themselves after objects are
+added, moved, resized and taken out.
 
 **The soft pedal strikes exactly two of a note's three strings, always the same two.** It's proved
-that the strings chosen are a note's first two with the pedal down, and all three with it up. That
-just those then move is tested, for every note. The third still sounds if an object links it to a
-string that's struck.
+that each key that's sent to the piano is struck once, with the pedal that it was sent with, and that
+the roll uses the latest pedal. It's proved that a blow lands on a note's first two strings with the
+pedal down, on all three with it up, and changes no other string. That a struck string then moves is
+tested, for every note. The third still sounds if an object links it to a string that's struck.
+
+A key keeps the pedal and the touch that it was pressed with, even if it has to wait for the sound to
+start. That the page sends the right pedal, and the right objects, is only tested.
 
 **Overlapping placements are refused.** It's proved that no spot on a string is ever under two
 objects, whether they were dropped, moved or loaded. It's also proved that a refusal changes
 nothing, and that a free place is accepted while the tray has an object left. Turning a pointer's
 position into a place is only tested.
 
-**Loading a chart restores every object's kind, strings and position.** This is only tested. Every
-single object that there can be is written and read back, and so are generated whole charts. A
-chart with a bad row is refused whole, with that row's line number.
+**Loading a chart restores every object's kind, strings and position.** It's proved that any chart
+that's written as text is read back with the same objects, whatever its title and its roll. For any
+text at all, it's proved that loading gives just the objects that its rows name, and is refused just
+when it's blank, has a bad line or an overlap, or lists more than 48. rules/notation.stet says what
+a row means. The proof stops at the text. Carrying that in a file, a link or the browser's storage is
+only tested, and so are the printed sheet, getting the title and the roll back, and a refusal's
+wording and line number.
 
-**Paper buzzes only while a string swings far enough to touch it.** It's proved that the buzz makes
-no sound and moves no string unless a measured swing is wider than the paper's gap. The measuring,
-and that it does buzz then, are only tested.
+**Paper buzzes only while a string swings far enough to touch it.** It's proved that paper makes no
+sound and pushes no string unless its running measure of a string's swing is wider than its gap. That
+this is the real swing, and that it does buzz then, are only tested.
 
 How things sound is only tested, by measuring the samples: the strings are in tune, a bolt adds a low
-hum and overtones that aren't the note's, and rubber shortens the note. The page's tests can't run
-the audio thread, so they watch the same piano running silently. The hall's echo and the limiter
-have no tests.
+hum and overtones that aren't the note's, and rubber shortens the note. The proofs about sound say
+nothing of a call that panics, and its indexes are checked as it runs.
+
+The way from a key to the speakers is only tested. The page's tests can't run the audio thread, so
+they watch the same piano running silently. site/test/listen.py plays the built page in Chromium and
+records its output, to check the pitch, the pedal, the roll, taking rubber out, Hush, the hall's
+echo and the limiter. It imitates a hidden tab by holding back the frames.
 
 Sound needs https or localhost, and the page says so when it has none. On the machine where this was
 written, the examples that were measured took 20 to 40% of the audio thread's time. With 45 of the
@@ -64,7 +86,8 @@ longest bolts and every key ringing it took about 90%, so that may crackle on a 
 ## The code
 
 In site/src, rules/ has the piano, its objects and the chart, and sound/ has the synthesis. Neither
-has vars or views. state/ has the page's vars, and views/ draws them.
+has vars or views. state/ has the page's vars, and views/ draws them. proofs/ has the proofs that
+took Stet a long search.
 
 The page uses Stet's look, icons, data_table, dialog, menus, shortcuts, toasts, tooltips, uploads and
 undo. These parts were left out:
