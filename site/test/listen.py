@@ -119,6 +119,20 @@ class Listening(unittest.TestCase):
             tab.run("microphone.isHeldBack = false")
             expect_its_sound()
 
+    def test_a_gentle_note_stays_gentle_while_the_sound_is_starting(self):
+        def loudness_after(keys):
+            tab = self.open_with(BARE)
+            tab.run("microphone.isHeldBack = true; document.querySelector('[aria-label=Touch]').focus()")
+            for key in keys:
+                tab.press(key)
+            tab.run("microphone.isHeldBack = false")
+            return loudness(between(self.listen(0.5), 0.4, 0.5))
+
+        # Home and End choose the softest touch and the hardest.
+        gentle = loudness_after(["Home", "q"])
+        self.assertLess(loudness_after(["Home", "q", "q", "q", "End"]), 1.5 * gentle)
+        self.assertGreater(loudness_after(["End", "q", "Home"]), 4 * gentle)
+
     def test_the_roll_is_heard_and_follows_the_soft_pedal(self):
         tab = self.open_with(TWO_STRINGS_DEAD + EVERY_THREE_SECONDS)
         tab.click("Soft pedal")

@@ -154,6 +154,18 @@ test "a note rings again once its rubber is taken out" {
   expect listen(edit instrument, 0.6) == middle_c_with([])
 }
 
+test "a note rings on while an object that links it to silent strings comes and goes" {
+  var instrument = with_things([])
+  instrument.strike(middle_c, :up, 0.15)
+  var left_alone = copy instrument
+  for things in [[thing(:paper, 34, 40, 39)].list(), []] {
+    instrument.prepare(Preparation.of(things))
+    _ = listen(edit instrument, 0.05)
+    _ = listen(edit left_alone, 0.05)
+    expect instrument.shapes() == left_alone.shapes() and instrument.shapes().size == 3
+  }
+}
+
 fn strike_every_key(edit instrument: Instrument) -> List<F64> {
   for note in 0..piano.note_count { instrument.strike(note, :up, 1.0) }
   listen(edit instrument, 0.01)
