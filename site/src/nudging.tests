@@ -1,6 +1,6 @@
 import test_tabs { css, open_tab }
 import ./state/speakers { Speakers }
-import ./visitor { NoSpeakers, objects }
+import ./visitor { NoSpeakers, objects, open_with }
 
 with test_tabs, Speakers = NoSpeakers {}
 
@@ -44,4 +44,14 @@ test "the help lists the keys" {
   expect tab.has_text(css("dialog"), "Cover more strings")
   tab.click("Close")
   expect tab.count(css("dialog")) == 0
+}
+
+const trio = "Bolt C3.1 C3.3 40 cm\nPaper C4.1 C4.3 40 cm\nRubber C5.1 C5.3 40 cm"
+
+test "holding Delete takes out just the one object" {
+  tab = open_with(trio)
+  tab.focus("Bolt on C3.1 to C3.3 at 40 cm")
+  tab.key_down("delete")
+  for _ in 0..2 { tab.key_repeat("delete") }
+  expect objects(tab) == ["Paper on C4.1 to C4.3 at 40 cm", "Rubber on C5.1 to C5.3 at 40 cm"]
 }
