@@ -1,4 +1,5 @@
 import test_tabs { css, open_tab }
+import ./rules/things { Kind }
 import ./state/speakers { Speakers }
 import ./visitor { NoSpeakers, objects, open_with }
 
@@ -55,3 +56,38 @@ test "holding Delete takes out just the one object" {
   for _ in 0..2 { tab.key_repeat("delete") }
   expect objects(tab) == ["Paper on C4.1 to C4.3 at 40 cm", "Rubber on C5.1 to C5.3 at 40 cm"]
 }
+
+type Move = pick(Kind) | nudge | delete | undo | redo | delete_in_another_tab(Kind)
+type Moves = List<Move> where it.size <= 10
+
+test "the keys stay with the object that was picked, and never pass to another" (moves: Moves) {
+  set_time_limit(120s)
+  (tab, other) = (open_with(trio), open_tab("/"))
+  var picked: Kind? = none
+  for move in [Move.pick(:paper)] + moves {
+    match move {
+      :pick(kind) if tab.count(only(kind)) == 1 => {
+        tab.focus(only(kind))
+        picked = kind
+      }
+      :delete_in_another_tab(kind) if tab.count(only(kind)) == 1 =>
+        other.press_in(only(kind), "delete")
+      :pick(_) | :delete_in_another_tab(_) => continue
+      :nudge => tab.press("up")
+      :delete => tab.press("delete")
+      :undo => tab.press("ctrl+z")
+      :redo => tab.press("ctrl+shift+z")
+    }
+
+    if picked is some(kind) and tab.count(only(kind)) == 1 {
+      expect tab.is_focused(only(kind))
+      expect tab.texts(css(".inspector strong")) == [tab.name_of(only(kind))]
+    } else {
+      expect tab.count(css(".object:focus")) == 0
+      picked = none
+    }
+  }
+}
+
+// The trio has one object of each kind.
+fn only(kind: Kind) -> Text { css(".object[aria-label^='{kind.label}']") }
