@@ -57,14 +57,24 @@ test "holding Delete takes out just the one object" {
   expect objects(tab) == ["Paper on C4.1 to C4.3 at 40 cm", "Rubber on C5.1 to C5.3 at 40 cm"]
 }
 
+test "a held arrow key goes on moving its object" {
+  tab = open_with(trio)
+  tab.hover("Bolt on C3.1 to C3.3 at 40 cm")
+  tab.pointer_down()
+  tab.pointer_up()
+  tab.key_down("up")
+  for _ in 0..2 { tab.key_repeat("up") }
+  expect objects(tab)[0] == "Bolt on C3.1 to C3.3 at 43 cm"
+}
+
 type Move = pick(Kind) | nudge | delete | undo | redo | delete_in_another_tab(Kind)
 type Moves = List<Move> where it.size <= 10
 
 test "the keys stay with the object that was picked, and never pass to another" (moves: Moves) {
   set_time_limit(120s)
   (tab, other) = (open_with(trio), open_tab("/"))
-  var picked: Kind? = none
-  for move in [Move.pick(:paper)] + moves {
+  var picked = Kind.paper
+  for move in [Move.pick(picked)] + moves {
     match move {
       :pick(kind) if tab.count(only(kind)) == 1 => {
         tab.focus(only(kind))
@@ -79,12 +89,11 @@ test "the keys stay with the object that was picked, and never pass to another" 
       :redo => tab.press("ctrl+shift+z")
     }
 
-    if picked is some(kind) and tab.count(only(kind)) == 1 {
-      expect tab.is_focused(only(kind))
-      expect tab.texts(css(".inspector strong")) == [tab.name_of(only(kind))]
+    if tab.count(only(picked)) == 1 {
+      expect tab.is_focused(only(picked))
+      expect tab.texts(css(".inspector strong")) == [tab.name_of(only(picked))]
     } else {
       expect tab.count(css(".object:focus")) == 0
-      picked = none
     }
   }
 }

@@ -72,6 +72,13 @@ pub fn Preparation.obstacle(self, thing: Thing, lifted: Thing? = none) -> Thing?
   @things.first_where(other => other != lifted and other.overlaps(thing))
 }
 
+// Where an object has gone, if moving it is all that has happened since `before`.
+pub fn Preparation.new_place_of(self, thing: Thing, before: Preparation) -> Thing? {
+  moved = try @things.get(try before.things.find(thing))
+  if @things != before.things.map(other => if other == thing { moved } else { other }) { return none }
+  if moved.kind == thing.kind { moved } else { none }
+}
+
 // The same object, slid along its strings to the nearest place that's free, if there is one.
 pub fn Preparation.room_for(self, wanted: Thing) -> Thing? {
   claim if result is some(found) {

@@ -40,14 +40,21 @@ pub fn press_on_page(event: KeyEvent) {
       playing.hush()
       setup.select(none)
     }
-    :undo => setup.step_back()
-    :redo => setup.step_forward()
+    :undo => follow_selected(() => setup.step_back())
+    :redo => follow_selected(() => setup.step_forward())
   }
 }
 
 pub fn press_on_object(event: KeyEvent, thing: Thing) {
   match @listener.press(event, for_object) else return {
-    :nudge(nudge) => editing.nudge(thing, nudge)
+    :nudge(nudge) => follow_selected(() => editing.nudge(thing, nudge))
     :remove => editing.remove(thing)
   }
+}
+
+// An object that moves gets a new button, which needs the focus if the keys are to go on working.
+fn follow_selected(command: fn()) {
+  before = copy setup.selected
+  command()
+  if setup.selected != before { editing.focus_selected() }
 }

@@ -53,10 +53,15 @@ pub fn retitle(typed: Str) {
 
 pub fn step_back() {
   var restored = copy @current
-  if @history.undo(edit restored) { @saved.set(chart.write(restored)) }
+  if @history.undo(edit restored) { restore(restored) }
 }
 
 pub fn step_forward() {
   var restored = copy @current
-  if @history.redo(edit restored) { @saved.set(chart.write(restored)) }
+  if @history.redo(edit restored) { restore(restored) }
+}
+
+fn restore(restored: Chart) {
+  if @selected is some(thing) { select(restored.preparation.new_place_of(thing, @prepared) else thing) }
+  @saved.set(chart.write(restored))
 }

@@ -10,7 +10,8 @@ import ../state/setup
 import ./grip { Grip }
 
 pub view Handles() {
-  for i, thing in setup.prepared.things key i {
+  // Each button stands for one object all its life, so the focus can't slip to another.
+  for i, thing in setup.prepared.things key thing {
     span = layout.span_of(thing)
     <div
       class="handles"
