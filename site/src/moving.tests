@@ -81,3 +81,12 @@ test "a context menu ends a drag" {
   tab.pointer_up()
   expect objects(tab)[7] == bolt
 }
+
+test "a stretch ends when the pointer lets go, even if Tab has picked another object" {
+  tab = open_tab("/")
+  tab.click(bolt)
+  drag(tab, "Stretch the treble end", 42, 10)
+  tab.press("tab")
+  tab.pointer_up()
+  expect objects(tab)[7] == "Bolt on C4.1 to C#4.3 at 42 cm"
+}
