@@ -1,3 +1,4 @@
+import random
 import test_tabs { css, open_tab }
 import ./rules/things { Kind }
 import ./state/speakers { Speakers }
@@ -59,22 +60,34 @@ test "holding Delete takes out just the one object" {
 
 test "a held arrow key goes on moving its object" {
   tab = open_with(trio)
-  tab.hover("Bolt on C3.1 to C3.3 at 40 cm")
-  tab.pointer_down()
-  tab.pointer_up()
+  tab.focus("Bolt on C3.1 to C3.3 at 40 cm")
   tab.key_down("up")
   for _ in 0..2 { tab.key_repeat("up") }
   expect objects(tab)[0] == "Bolt on C3.1 to C3.3 at 43 cm"
 }
 
 type Move = pick(Kind) | nudge | delete | undo | redo | delete_in_another_tab(Kind)
-type Moves = List<Move> where it.size <= 10
 
-test "the keys stay with the object that was picked, and never pass to another" (moves: Moves) {
+fn drawn_moves(seed: Int) -> List<Move> {
+  var dice = random.new(seed)
+  List.filled_by(30, _ => {
+    kind = Kind.all[dice.below(3)]
+    match dice.below(12) {
+      0 | 1 => :pick(kind)
+      2..=4 => :nudge
+      5 => :delete
+      6..=8 => :undo
+      9 | 10 => :redo
+      else => :delete_in_another_tab(kind)
+    }
+  })
+}
+
+test "the keys stay with the object that was picked, and never pass to another" {
   set_time_limit(120s)
   (tab, other) = (open_with(trio), open_tab("/"))
   var picked = Kind.paper
-  for move in [Move.pick(picked)] + moves {
+  for move in [Move.pick(picked)] + drawn_moves(each(0..8)) {
     match move {
       :pick(kind) if tab.count(only(kind)) == 1 => {
         tab.focus(only(kind))
