@@ -1,7 +1,7 @@
 import test_tabs { BrowserTab, css, open_tab }
 import ./rules/piano { StringId }
 import ./state/speakers { Speakers }
-import ./visitor { NoSpeakers, moving_strings, objects, point_at }
+import ./visitor { NoSpeakers, moving_strings, objects, open_with, point_at }
 
 with test_tabs, Speakers = NoSpeakers {}
 
@@ -89,4 +89,25 @@ test "a stretch ends when the pointer lets go, even if Tab has picked another ob
   tab.press("tab")
   tab.pointer_up()
   expect objects(tab)[7] == "Bolt on C4.1 to C#4.3 at 42 cm"
+}
+
+test "whatever is held, and whatever key is pressed meanwhile, letting go empties the hand" {
+  set_time_limit(120s)
+  (held, has_moved) = (each("Paper", bolt, "Stretch the bass end"), each(false, true))
+  pair = "Bolt C4.1 C4.3 42 cm\nRubber G4.1 G4.3 30 cm"
+  tab = open_with(pair)
+  for key in ["tab", "escape", "enter", "up", "=", "delete", "ctrl+z"] {
+    tab.store(:local, "piano-chart", pair)
+    tab.click(bolt)
+    tab.hover(held)
+    tab.pointer_down()
+    if has_moved { point_at(tab, 31, 60) }
+    tab.press(key)
+    tab.pointer_up()
+
+    // Only an empty hand offers to drop a new object.
+    point_at(tab, 19, 70)
+    expect tab.count(css(".lifted")) == 0
+    expect tab.texts(css(".landing text")) == ["F#3.1 to F#3.3, 70 cm"]
+  }
 }
