@@ -22,7 +22,8 @@ var spot: Spot? = none
 // A pointer that's only hovering shows what a click would add.
 live gesture = @press?.gesture else Gesture.adding(editing.kind, editing.width)
 pub live landing = if @spot is some(spot) { @gesture.landing(spot) } else { none }
-pub live lifted = if @is_dragging { @gesture.lifted() } else { none }
+pub live gripped = @gesture.lifted()
+pub live lifted = if @is_dragging { @gripped } else { none }
 pub live obstacle = find_obstacle()
 
 // The piano as it would be after this drag, which is how it sounds meanwhile.
@@ -91,7 +92,7 @@ pub fn release(event: PointerEvent) {
   if @landing is some(thing) {
     editing.put(thing, lifted: @lifted)
     editing.focus_selected()
-  } else if @gesture.lifted() is some(thing) {
+  } else if @gripped is some(thing) {
     if @is_dragging { editing.remove(thing) } else { editing.listen_to(thing) }
   }
 

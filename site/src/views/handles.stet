@@ -28,7 +28,8 @@ pub view Handles() {
         on.grab={hand.grab(value, :moving(thing, hand.spot_of(value)))}
         on.click={if event.click_count == 0 { editing.listen_to(thing) }}
       ></Grip>
-      if setup.selected == thing {
+      // An end that vanished while it was held would never hear the pointer let go.
+      if setup.selected == thing or hand.gripped == thing {
         for end in End.all { <Stretcher thing={thing} end={end}/> }
       }
     </div>
