@@ -95,3 +95,11 @@ test "paper shakes only while a string swings far enough to reach it" {
   wait(1s)
   expect tab.count(css(".buzzing")) == 0 and moving_strings(tab).has(70)
 }
+
+test "Shift holds the pedal for a click, even if it went down in the title" {
+  tab = open_tab("/")
+  tab.focus("Title")
+  tab.key_down("shift")
+  tab.click("Play F#3")
+  expect moving_strings(tab) == [18, 19]
+}
