@@ -103,3 +103,25 @@ test "Shift holds the pedal for a click, even if it went down in the title" {
   tab.click("Play F#3")
   expect moving_strings(tab) == [18, 19]
 }
+
+test "each click that plays a note has the pedal just if Shift is down, wherever it went down" {
+  set_time_limit(120s)
+  place = each("the page", "the title", "a dialog")
+  tab = open_tab("/")
+  for target in ["Play C4", "C4 at step 1", "Add to C4", "Paper on C4.2 at 60 cm"] {
+    for is_soft in [true, false] {
+      tab.store(:local, "piano-chart", "Paper C4.2 C4.2 60 cm")
+      tab.type("Strings across", "1")
+      tab.click("Hush")
+      if place == "the title" { tab.focus("Title") }
+      if place == "a dialog" { tab.click("How to play") }
+      if is_soft { tab.key_down("shift") }
+      if place == "a dialog" { tab.click("Close") }
+
+      tab.click(target)
+      wait(60ms)
+      expect tab.count(css(".moving")) == if is_soft { 2 } else { 3 }
+      if is_soft { tab.key_up("shift") }
+    }
+  }
+}
