@@ -30,6 +30,8 @@ view Page() {
     class="light"
     on.keydown={press(event)}
     on.keyup={playing.hold_pedal(event.shift and not event.in_text_field)}
+    // Shift may have gone down in a field, a dialog or another window.
+    on.pointerdown={playing.hold_pedal(event.shift)}
     on.pointerup={speakers.resume()}
   >
     <Masthead/>

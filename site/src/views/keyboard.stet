@@ -44,7 +44,11 @@ view PianoKey(note: Note) {
     style.width="{100.0 * span.width() / layout.width}%"
     aria-label="Play {piano.note_name(note)}"
     aria-description={@kinds.map(kind => kind.label).join(" and ")}
-    on.pointerdown={if event.button == 0 { playing.strike(note) }}
+    on.pointerdown={
+      // The page hears this press only afterward, which is too late for its note.
+      playing.hold_pedal(event.shift)
+      if event.button == 0 { playing.strike(note) }
+    }
     // Enter, Space and screen readers click without a pointer.
     on.click={if event.click_count == 0 { playing.strike(note) }}
   >
