@@ -125,3 +125,11 @@ test "each click that plays a note has the pedal just if Shift is down, wherever
     }
   }
 }
+
+test "Escape hushes while Shift holds the pedal down" {
+  tab = open_tab("/")
+  tab.key_down("shift")
+  tab.press("g")
+  tab.press("escape")
+  expect moving_strings(tab).is_empty()
+}
