@@ -1,6 +1,7 @@
 import random
 import test_tabs { css, open_tab }
 import ./rules/things { Kind }
+import ./state/commands
 import ./state/speakers { Speakers }
 import ./visitor { NoSpeakers, objects, open_with }
 
@@ -113,3 +114,26 @@ test "the keys stay with the object that was picked, and never pass to another" 
 
 // The trio has one object of each kind.
 fn only(kind: Kind) -> Text { css(".object[aria-label^='{kind.label}']") }
+
+test "every key for an object does the same while Shift holds the pedal down" {
+  tab = open_with(trio)
+  for command in commands.for_object {
+    var results = List<List<Text>>()
+    for is_soft in [false, true] {
+      tab.store(:local, "piano-chart", trio)
+      tab.focus(only(:paper))
+      if is_soft { tab.key_down("shift") }
+      tab.press(if is_soft { shifted(command.keys) } else { command.keys })
+      if is_soft { tab.key_up("shift") }
+      results.push(objects(tab))
+    }
+
+    expect results[0] == results[1] and not results[0].has("Paper on C4.1 to C4.3 at 40 cm")
+  }
+}
+
+table shifted(key: Str) -> Str {
+  "-"  => "_"
+  "="  => "+"
+  else => key
+}
