@@ -33,8 +33,20 @@ fn nudging(nudge: Nudge, keys: shortcuts.Keys) -> Command<ObjectAction> {
 
 var listener = shortcuts.Listener()
 
+// By itself, Shift is the soft pedal, so it doesn't change what another key does.
+fn without_pedal(event: KeyEvent) -> KeyEvent {
+  if not event.shift or event.ctrl or event.meta { return event }
+  key = match event.key {
+    "_" => "-"
+    "+" => "="
+    else => event.key
+  }
+
+  KeyEvent { ..event, key, shift: false }
+}
+
 pub fn press_on_page(event: KeyEvent) {
-  match @listener.press(event, for_page) else return {
+  match @listener.press(without_pedal(event), for_page) else return {
     :hush if hand.is_dragging => hand.cancel()
     :hush => {
       playing.hush()
@@ -46,7 +58,7 @@ pub fn press_on_page(event: KeyEvent) {
 }
 
 pub fn press_on_object(event: KeyEvent, thing: Thing) {
-  match @listener.press(event, for_object) else return {
+  match @listener.press(without_pedal(event), for_object) else return {
     :nudge(nudge) => follow_selected(() => editing.nudge(thing, nudge))
     :remove => editing.remove(thing)
   }
