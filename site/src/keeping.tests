@@ -1,6 +1,6 @@
-import test_tabs { open_blank_tab, open_tab }
+import test_tabs { BrowserTab, open_blank_tab, open_tab }
 import ./state/speakers { Speakers }
-import ./visitor { NoSpeakers, objects }
+import ./visitor { NoSpeakers, objects, open_with }
 
 with test_tabs, Speakers = NoSpeakers {}
 
@@ -42,4 +42,22 @@ test "the piano can still be prepared when nothing can be saved" {
   tab.click("Add to C4")
   tab.click("Add to C4")
   expect objects(tab).size == 16
+}
+
+// A tab that's frozen in the background may not hear of another's saves.
+fn open_stale(seen: Str, missed: Str) -> BrowserTab {
+  tab = open_with(seen)
+  tab.click("Add to C4")
+  tab.click("Add to C4")
+  tab.click("Undo")
+  newest = tab.stored(:local, "piano-chart") else panic("nothing was saved")
+  tab.store(:local, "piano-chart", newest + missed, is_heard: false)
+  tab
+}
+
+test "punching a hole keeps a bolt that this tab hadn't heard of" {
+  tab = open_stale("Title: Mine", "Bolt G3.1 G3.3 40 cm")
+  tab.click("D3 at step 2")
+  tab.reload()
+  expect objects(tab) == ["Bolt on C4.1 to C4.3 at 31 cm", "Bolt on G3.1 to G3.3 at 40 cm"]
 }
