@@ -1,4 +1,4 @@
-import test_tabs { BrowserTab, open_blank_tab, open_tab }
+import test_tabs { BrowserTab, css, open_blank_tab, open_tab }
 import ./state/speakers { Speakers }
 import ./visitor { NoSpeakers, objects, open_with }
 
@@ -44,14 +44,17 @@ test "the piano can still be prepared when nothing can be saved" {
   expect objects(tab).size == 16
 }
 
+fn stored_chart(tab: BrowserTab) -> Text {
+  tab.stored(:local, "piano-chart") else panic("nothing was saved")
+}
+
 // A tab that's frozen in the background may not hear of another's saves.
 fn open_stale(seen: Str, missed: Str) -> BrowserTab {
   tab = open_with(seen)
   tab.click("Add to C4")
   tab.click("Add to C4")
   tab.click("Undo")
-  newest = tab.stored(:local, "piano-chart") else panic("nothing was saved")
-  tab.store(:local, "piano-chart", newest + missed, is_heard: false)
+  tab.store(:local, "piano-chart", stored_chart(tab) + missed, is_heard: false)
   tab
 }
 
@@ -60,4 +63,35 @@ test "punching a hole keeps a bolt that this tab hadn't heard of" {
   tab.click("D3 at step 2")
   tab.reload()
   expect objects(tab) == ["Bolt on C4.1 to C4.3 at 31 cm", "Bolt on G3.1 to G3.3 at 40 cm"]
+}
+
+test "no edit, Undo or Redo loses work that this tab hadn't heard of" {
+  set_time_limit(120s)
+  tab = open_stale("Step 1: C3", "Bolt G3.1 G3.3 40 cm\nStep 9: G4")
+  control = each(
+    "Add to C4",
+    "Take it out",
+    "Cover more strings",
+    "Empty it",
+    "Title",
+    "Tempo",
+    "Blank roll",
+    "Undo",
+    "Redo",
+  )
+  tab.focus(css("#object-0"))
+  if control is "Title" | "Tempo" {
+    tab.type(control, "99")
+    tab.press("enter")
+  } else {
+    tab.click(control)
+  }
+
+  saved = stored_chart(tab)
+  expect saved.contains("G3.1") == (control != "Empty it")
+  expect saved.contains("Step 9: G4") == (control != "Blank roll")
+
+  tab.focus("Hush")
+  for _ in 0..3 { tab.press("ctrl+z") }
+  expect stored_chart(tab).contains("G3.1") and stored_chart(tab).contains("Step 9: G4")
 }
