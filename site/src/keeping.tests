@@ -42,6 +42,10 @@ test "the piano can still be prepared when nothing can be saved" {
   tab.click("Add to C4")
   tab.click("Add to C4")
   expect objects(tab).size == 16
+  tab.click("Undo")
+  expect objects(tab).size == 15
+  tab.click("Redo")
+  expect objects(tab).size == 16
 }
 
 fn stored_chart(tab: BrowserTab) -> Text {

@@ -14,7 +14,7 @@ const largest_file = 100_000
 pub fn load(loaded: Chart) {
   playing.damp_strings()
   setup.select(none)
-  setup.change_to(loaded)
+  setup.change(it => it = loaded)
   count = loaded.preparation.things.size.with_noun("object", "objects")
   toasts.show("Loaded “{loaded.title}”, with {count}.")
 }

@@ -15,9 +15,7 @@ pub fn choose_kind(chosen: Kind) { @kind = chosen }
 pub fn choose_width(chosen: Width) { @width = chosen }
 
 pub fn put(thing: Thing, lifted: Thing? = none) {
-  var prepared = copy setup.prepared
-  prepared.put(thing, lifted) catch refusal { return explain(refusal.reason()) }
-  setup.prepare(prepared)
+  setup.change(it => it.preparation.put(thing, lifted)) catch refusal { return explain(refusal.reason()) }
   listen_to(thing)
 }
 
@@ -37,11 +35,7 @@ pub fn focus_selected() {
   Window.focus("object-{position}")
 }
 
-pub fn remove(thing: Thing) {
-  var prepared = copy setup.prepared
-  prepared.remove(thing)
-  setup.prepare(prepared)
-}
+pub fn remove(thing: Thing) { setup.change(it => it.preparation.remove(thing)) }
 
 // While the roll is playing, an extra note would spoil its rhythm.
 pub fn listen_to(thing: Thing) {

@@ -3,8 +3,6 @@ import storage
 import extra/undo
 import ../rules/chart { Chart }
 import ../rules/examples
-import ../rules/preparation { Preparation }
-import ../rules/roll { Roll }
 import ../rules/things { Thing }
 
 var history = undo.History<Chart>.new()
@@ -24,7 +22,11 @@ fn if_readable(text: Str) -> Text? {
 
 fn as_it_is(text: Text) -> Text { text }
 
-pub live current = chart.parse(@saved.value) catch _ { panic("only readable charts are kept") }
+fn chart_in(text: Str) -> Chart {
+  chart.parse(text) catch _ { panic("only readable charts are kept") }
+}
+
+pub live current = chart_in(@saved.value)
 pub live prepared = @current.preparation
 pub live punched = @current.roll
 pub live is_own_work = not examples.all.has(@current)
@@ -37,31 +39,29 @@ pub live selected = @prepared.things.first_where(thing => thing == @last_selecte
 
 pub fn select(thing: Thing?) { @last_selected = thing }
 
-pub fn change_to(next: Chart) {
-  if next == @current { return }
-  @history.record(@current)
-  @saved.set(chart.write(next))
+// Changes the newest chart, which another tab may have saved without this one hearing of it.
+pub fn change<E>(make_change: pure fn(edit Chart) fails E) fails E {
+  (before, after) = @saved.change((edit text) => {
+    newest = chart_in(text)
+    var changed = copy newest
+    make_change(edit changed)
+    if changed != newest { text = chart.write(changed) }
+    (newest, changed)
+  })
+
+  if before != after { @history.record(before) }
 }
 
-pub fn prepare(preparation: Preparation) { change_to(Chart { ..@current, preparation }) }
+pub fn retitle(typed: Str) { change(it => it.title = chart.tidy_title(typed)) }
 
-pub fn punch(punched: Roll) { change_to(Chart { ..@current, roll: punched }) }
+pub fn step_back() { restore((edit restored) => @history.undo(edit restored)) }
+pub fn step_forward() { restore((edit restored) => @history.redo(edit restored)) }
 
-pub fn retitle(typed: Str) {
-  change_to(Chart { ..@current, title: chart.tidy_title(typed) })
-}
-
-pub fn step_back() {
+fn restore(step: fn(edit Chart) -> Bool) {
+  // If this finds another tab's work, that clears the history.
+  @saved.read_again()
   var restored = copy @current
-  if @history.undo(edit restored) { restore(restored) }
-}
-
-pub fn step_forward() {
-  var restored = copy @current
-  if @history.redo(edit restored) { restore(restored) }
-}
-
-fn restore(restored: Chart) {
+  if not step(edit restored) { return }
   if @selected is some(thing) { select(restored.preparation.new_place_of(thing, @prepared) else thing) }
   @saved.set(chart.write(restored))
 }

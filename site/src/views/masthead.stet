@@ -18,7 +18,7 @@ pub view Masthead() {
       <button
         class="ghost"
         disabled={setup.prepared.things.is_empty()}
-        on.click={setup.prepare(Preparation())}
+        on.click={setup.change(it => it.preparation = Preparation())}
       >
         "Empty it"
       </button>

@@ -1,7 +1,7 @@
 // The piano roll, which has a column under each key and a row for each step.
 import icons { Icon }
 import ../rules/piano
-import ../rules/roll { Hole, Roll, Step }
+import ../rules/roll { Hole, Step }
 import ../state/playing
 import ../state/setup
 
@@ -37,13 +37,13 @@ pub view Pianola() {
           min={roll.slowest}
           max={roll.fastest}
           value={setup.punched.tempo}
-          on.change={setup.punch(Roll { ..setup.punched, tempo: value })}
+          on.change={setup.change(it => it.roll.tempo = value)}
         />
       </label>
       <button
         class="ghost"
         disabled={setup.punched.holes.is_empty()}
-        on.click={setup.punch(Roll { tempo: setup.punched.tempo })}
+        on.click={setup.change(it => it.roll.holes.clear())}
       >
         <Icon name={icons.eraser}/>"Blank roll"
       </button>
@@ -82,10 +82,8 @@ view StepRow(step: Step) {
 }
 
 fn toggle(hole: Hole) {
-  var punched = copy setup.punched
-  punched.toggle(hole)
-  if punched.holes.has(hole) and not playing.is_rolling { playing.strike(hole.note) }
-  setup.punch(punched)
+  setup.change(it => it.roll.toggle(hole))
+  if setup.punched.holes.has(hole) and not playing.is_rolling { playing.strike(hole.note) }
 }
 
 fn move_focus(event: KeyEvent) {
