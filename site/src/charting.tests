@@ -150,3 +150,11 @@ test "an example takes the setup's place, and emptying the piano keeps its roll"
   tab.click("Undo")
   expect rows(tab) == duet_rows
 }
+
+test "a look at an example doesn't cost someone their own work" {
+  tab = open_with(duet)
+  tab.click("Examples")
+  tab.click("Moths at the lamp")
+  tab.reload()
+  expect rows(tab) == duet_rows
+}
