@@ -2,6 +2,7 @@
 import widgets/dialog
 import widgets/toasts
 import widgets/tooltips
+import ./state/charts
 import ./state/commands
 import ./state/playing
 import ./state/speakers { BrowserSpeakers, Speakers }
@@ -18,6 +19,9 @@ import ./views/strings { Strings }
 import ./views/tray { Tray }
 
 with Speakers = BrowserSpeakers {}
+
+// However a chart arrives, it's loaded only if it may replace what's in the piano.
+claim before charts.load(loaded) { charts.may_replace_with(loaded) returned true }
 
 fn press(event: KeyEvent) {
   playing.hold_pedal(event.shift and not event.in_text_field)
