@@ -71,6 +71,7 @@ test "the rows of a printed chart can be typed back in" {
   tab.click("Load")
   tab.paste(css("textarea"), rows(printed).join("\n"))
   tab.click("Load these rows")
+  tab.click("Load it")
   expect objects(tab).sorted() == objects(printed).sorted()
 }
 
@@ -142,6 +143,7 @@ test "an example takes the setup's place, and emptying the piano keeps its roll"
   tab = open_with(duet)
   tab.click("Examples")
   tab.click("Moths at the lamp")
+  tab.click("Load it")
   expect tab.is_visible("Loaded “Moths at the lamp”, with 9 objects.")
   expect rows(tab)[0] == "Paper C3.1 D3.3 60 cm"
   tab.click("Empty it")
@@ -155,6 +157,26 @@ test "a look at an example doesn't cost someone their own work" {
   tab = open_with(duet)
   tab.click("Examples")
   tab.click("Moths at the lamp")
+  tab.reload()
+  expect rows(tab) == duet_rows
+}
+
+test "each way to load asks about work that another tab has saved, and no means no" {
+  tab = open_tab("/")
+  tab.store(:local, "piano-chart", duet, is_heard: false)
+  way = each("example", "rows", "file")
+  tab.click(if way == "example" { "Examples" } else { "Load" })
+  if way == "example" {
+    tab.click("Moths at the lamp")
+  } else if way == "rows" {
+    tab.paste(css("textarea"), "Bolt E3.1 E3.3 40 cm")
+    tab.click("Load these rows")
+  } else {
+    tab.add_file("solo.txt", "text/plain", "Bolt E3.1 E3.3 40 cm")
+    tab.type(css("input[type=file]"), "solo.txt")
+  }
+
+  tab.click("Keep mine")
   tab.reload()
   expect rows(tab) == duet_rows
 }

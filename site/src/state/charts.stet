@@ -11,18 +11,31 @@ import ./setup
 // A full chart is about 3 KB, so a file that's larger than this is something else.
 const largest_file = 100_000
 
-pub fn load(loaded: Chart) {
+// Loads a chart, or returns false if the person would rather keep their own.
+pub fn offer(offered: Chart) -> Bool {
+  if not await may_replace_with(offered) { return false }
+  load(offered)
+  true
+}
+
+fn may_replace_with(offered: Chart) -> Bool {
+  claim if result { setup.would_be_lost_to(offered) returned false or dialog.confirm returned true }
+
+  if not setup.would_be_lost_to(offered) { return true }
+  await dialog.confirm(
+    "Load “{offered.title}”?",
+    detail: "It will take the place of your own objects, roll and title.",
+    accept: "Load it",
+    decline: "Keep mine",
+  )
+}
+
+fn load(loaded: Chart) {
   playing.damp_strings()
   setup.select(none)
   setup.change(it => it = loaded)
   count = loaded.preparation.things.size.with_noun("object", "objects")
   toasts.show("Loaded “{loaded.title}”, with {count}.")
-}
-
-// Returns why the text was refused, if it was.
-pub fn load_text(text: Str) -> Text? {
-  load(chart.parse(text) catch unreadable { return unreadable.reason() })
-  none
 }
 
 pub fn text_in(file: File) -> Text? {
@@ -51,7 +64,7 @@ task follow_link {
   fragment = router.fragment()
   code = fragment.strip_prefix("chart=") else return
   if chart_in(code) is some(linked) {
-    if await may_replace_with(linked) { load(linked) }
+    _ = await offer(linked)
   } else {
     toasts.show("That link's chart is damaged, so it wasn't loaded.", kind: :warning)
   }
@@ -64,14 +77,4 @@ task follow_link {
 fn chart_in(code: Str) -> Chart? {
   bytes = try codec.from_base64(try code.strip_suffix(".end"))
   chart.parse(try bytes.utf8()) catch _ { return none }
-}
-
-fn may_replace_with(linked: Chart) -> Bool {
-  if not setup.is_own_work or linked == setup.current { return true }
-  await dialog.confirm(
-    "Load “{linked.title}”?",
-    detail: "It will take the place of what you have in the piano.",
-    accept: "Load it",
-    decline: "Keep mine",
-  )
 }

@@ -29,7 +29,6 @@ fn chart_in(text: Str) -> Chart {
 pub live current = chart_in(@saved.value)
 pub live prepared = @current.preparation
 pub live punched = @current.roll
-pub live is_own_work = not examples.all.has(@current)
 pub live can_undo = @history.can_undo()
 pub live can_redo = @history.can_redo()
 
@@ -38,6 +37,12 @@ var last_selected: Thing? = none
 pub live selected = @prepared.things.first_where(thing => thing == @last_selected)
 
 pub fn select(thing: Thing?) { @last_selected = thing }
+
+// Whether the piano holds someone's own work, which neither `next` nor an example has.
+pub fn would_be_lost_to(next: Chart) -> Bool {
+  @saved.read_again()
+  @current != next and not examples.all.has(@current)
+}
 
 // Changes the newest chart, which another tab may have saved without this one hearing of it.
 pub fn change<E>(make_change: pure fn(edit Chart) fails E) fails E {

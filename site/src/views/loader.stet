@@ -1,6 +1,7 @@
 // The dialog that takes a chart, from a file or as it's typed.
 import uploads
 import widgets/dialog
+import ../rules/chart
 import ../state/charts
 
 pub view Loader(on.close) {
@@ -15,19 +16,23 @@ pub view Loader(on.close) {
       return
     }
 
-    @problem = charts.load_text(@text)
-    if @problem is none { await on.close() }
+    await submit()
   }
 
   fn submit() {
-    @problem = charts.load_text(@text)
-    if @problem is none { on.close() }
+    offered = chart.parse(@text) catch unreadable {
+      @problem = unreadable.reason()
+      return
+    }
+
+    @problem = none
+    if await charts.offer(offered) { await on.close() }
   }
 
   <dialog.Dialog aria-label="Load a chart" on.close={on.close()}>
     <h2>"Load a chart"</h2>
     <uploads.DropZone on.files={for file in value { open(file) }}>
-      <form on.submit={submit()}>
+      <form on.submit={await submit()}>
         <label>
           "Open a saved chart, or type in a printed one"
           <textarea

@@ -1,6 +1,7 @@
 // The page's title, and the buttons that act on the whole setup.
 import icons { Icon }
 import widgets/menus
+import ../rules/chart { Chart }
 import ../rules/examples
 import ../rules/preparation { Preparation }
 import ../state/charts
@@ -55,10 +56,16 @@ pub view Masthead() {
 }
 
 view Examples() {
+  action choose(example: Chart) {
+    skip if running
+
+    _ = await charts.offer(example)
+  }
+
   <menus.Menu>
     view label() { "Examples" <Icon name={icons.chevron_down}/> }
     for example in examples.all key example.title {
-      <menus.MenuItem on.click={charts.load(example)}>{example.title}</menus.MenuItem>
+      <menus.MenuItem on.click={choose(example)}>{example.title}</menus.MenuItem>
     }
   </menus.Menu>
 }
