@@ -180,3 +180,12 @@ test "each way to load asks about work that another tab has saved, and no means 
   tab.reload()
   expect rows(tab) == duet_rows
 }
+
+test "rows that are half typed in are still there after Escape" {
+  tab = open_tab("/")
+  tab.click("Load")
+  tab.paste(css("textarea"), "Bolt E3.1 E3.3 40 cm\nPaper C4")
+  tab.press("escape")
+  tab.click("Load")
+  expect tab.value(css("textarea")) == "Bolt E3.1 E3.3 40 cm\nPaper C4"
+}
