@@ -189,3 +189,25 @@ test "rows that are half typed in are still there after Escape" {
   tab.click("Load")
   expect tab.value(css("textarea")) == "Bolt E3.1 E3.3 40 cm\nPaper C4"
 }
+
+test "what's typed in any field outlasts any interruption" {
+  tab = open_tab("/")
+  field = each<Text>("Title", css("textarea"))
+  if field != "Title" { tab.click("Load") }
+  tab.type(field, "Bolt C4")
+  match each("reload", "escape", "close", "a bad file") {
+    "reload" => tab.reload()
+    "escape" => tab.press("escape")
+    "close" => tab.close()
+    else => {
+      if field == "Title" { tab.click("Load") }
+      tab.add_file("list.txt", "text/plain", "Eggs")
+      tab.type(css("input[type=file]"), "list.txt")
+      expect tab.value(css("textarea")) == "Eggs"
+    }
+  }
+
+  later = open_tab("/")
+  if field != "Title" { later.click("Load") }
+  expect later.value(field) == "Bolt C4"
+}
