@@ -33,6 +33,21 @@ test "typing a title plays no notes" {
   expect tab.value("Title") == "Quiet music"
 }
 
+test "each title that's typed is undone in one step" {
+  tab = open_with(duet)
+  for title in ["Dawn", "Dusk "] {
+    tab.type("Title", title)
+    tab.press("enter")
+  }
+
+  for title in ["Dusk", "Dawn"] {
+    expect tab.value("Title") == title
+    tab.click("Undo")
+  }
+
+  expect tab.value("Title") == "Duet" and tab.is_disabled("Undo")
+}
+
 test "a printout has just the chart, with a row for each of 48 objects" {
   names = List.filled_by(48, string => piano.string_name(string))
   listed = names.map(name => "Bolt {name} {name} 20 cm")
@@ -73,6 +88,8 @@ test "the rows of a printed chart can be typed back in" {
   tab.click("Load these rows")
   tab.click("Load it")
   expect objects(tab).sorted() == objects(printed).sorted()
+  tab.click("Load")
+  expect tab.value(css("textarea")) == ""
 }
 
 test "a chart that's blank, overlaps or isn't text is refused, and changes nothing" {

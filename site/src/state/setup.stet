@@ -44,20 +44,33 @@ pub fn would_be_lost_to(next: Chart) -> Bool {
   @current != next and not examples.all.has(@current)
 }
 
-// Changes the newest chart, which another tab may have saved without this one hearing of it.
 pub fn change<E>(make_change: pure fn(edit Chart) fails E) fails E {
-  (before, after) = @saved.change((edit text) => {
+  if save(make_change) is some(before) { @history.record(before) }
+}
+
+// Changes the newest chart, which another tab may have saved without this one hearing of it.
+// Returns what it was before, unless nothing has changed.
+fn save<E>(make_change: pure fn(edit Chart) fails E) -> Chart? fails E {
+  @saved.change((edit text) => {
     newest = chart_in(text)
     var changed = copy newest
     make_change(edit changed)
-    if changed != newest { text = chart.write(changed) }
-    (newest, changed)
+    if changed == newest { return none }
+    text = chart.write(changed)
+    some(newest)
   })
-
-  if before != after { @history.record(before) }
 }
 
-pub fn retitle(typed: Str) { change(it => it.title = chart.tidy_title(typed)) }
+// A title is saved at each letter, but undone in one step.
+var is_retitling = false
+
+pub fn retitle(typed: Str) {
+  before = save(it => it.title = chart.tidy_title(typed)) else return
+  if not @is_retitling { @history.record(before) }
+  @is_retitling = true
+}
+
+pub fn finish_title() { @is_retitling = false }
 
 pub fn step_back() { restore((edit restored) => @history.undo(edit restored)) }
 pub fn step_forward() { restore((edit restored) => @history.redo(edit restored)) }

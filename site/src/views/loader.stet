@@ -1,21 +1,30 @@
 // The dialog that takes a chart, from a file or as it's typed.
+import storage
 import uploads
 import widgets/dialog
 import ../rules/chart
 import ../state/charts
 
 pub view Loader(on.close) {
-  var text = ""
+  // Typed rows are kept until they're loaded. A file's text is shown in their place, to be mended.
+  live typed = storage.slot("typed-rows", Text(), area: :unsent)
+  var opened: Text? = none
+  live text = @opened else @typed.value
   var problem: Text? = none
+
+  fn set_text(edited: Text) {
+    if @opened is none { @typed.set(edited) } else { @opened = edited }
+  }
 
   action open(file: File) {
     restart if running
 
-    @text = await charts.text_in(file) else {
+    contents = await charts.text_in(file) else {
       @problem = "That file isn't a chart."
       return
     }
 
+    @opened = contents
     await submit()
   }
 
@@ -26,7 +35,9 @@ pub view Loader(on.close) {
     }
 
     @problem = none
-    if await charts.offer(offered) { await on.close() }
+    if not await charts.offer(offered) { return }
+    set_text("")
+    await on.close()
   }
 
   <dialog.Dialog aria-label="Load a chart" on.close={on.close()}>
@@ -40,7 +51,8 @@ pub view Loader(on.close) {
             spellcheck="false"
             style.font-family="monospace"
             style.max-height="45vh"
-            value={edit @text}
+            value={@text}
+            on.input={set_text(value)}
           ></textarea>
         </label>
         if @problem is some(reason) { <p class="alert danger" role="alert">{reason}</p> }

@@ -24,19 +24,36 @@ fn row_for(thing: Thing) -> Row {
 pub view Sheet() {
   <article class="chart" aria-label="Chart">
     <p class="kicker">"Table of preparations"</p>
-    <input
-      class="title"
-      aria-label="Title"
-      maxlength="40"
-      value={setup.current.title}
-      on.change={setup.retitle(value)}
-    />
+    <Title/>
     <Diagram/>
     <Rows/>
     <p class="footnote">
       "Distances are measured from the end nearest the keys. Each note's strings are numbered from the bass, and the soft pedal strikes only 1 and 2."
     </p>
   </article>
+}
+
+view Title() {
+  // The chart's title is tidied, which mustn't happen to the field while someone is typing.
+  var typed: Text? = none
+
+  fn finish() {
+    @typed = none
+    setup.finish_title()
+  }
+
+  <input
+    class="title"
+    aria-label="Title"
+    maxlength="40"
+    value={@typed else setup.current.title}
+    on.input={
+      @typed = value
+      setup.retitle(value)
+    }
+    on.change={finish()}
+    on.blur={finish()}
+  />
 }
 
 view Diagram() {
