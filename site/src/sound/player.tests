@@ -58,3 +58,11 @@ test "a hush fades out within 10 ms" {
   expect block[740..].all(sample => sample.abs() < 0.02)
     and block[960..].all(sample => sample == 0.0)
 }
+
+test "gentle taps that wait for a suspended sound come out as one gentle note" {
+  tap = Request { strokes: [Stroke { note: 12, pedal: :up, strength: 0.1 }] }
+  var once = Player(), often = Player()
+  _ = once.answer(tap)
+  for _ in 0..8 { _ = often.answer(tap) }
+  expect after(edit often, 10, Request {}) == after(edit once, 10, Request {})
+}
