@@ -75,7 +75,10 @@ pub fn Preparation.obstacle(self, thing: Thing, lifted: Thing? = none) -> Thing?
 // Where an object has gone, if moving it is all that has happened since `before`.
 pub fn Preparation.new_place_of(self, thing: Thing, before: Preparation) -> Thing? {
   moved = try @things.get(try before.things.find(thing))
-  if @things != before.things.map(other => if other == thing { moved } else { other }) { return none }
+  if @things != before.things.map(other => if other == thing { moved } else { other }) {
+    return none
+  }
+
   if moved.kind == thing.kind { moved } else { none }
 }
 

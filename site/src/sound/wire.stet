@@ -161,3 +161,9 @@ pub fn Wire.struck(take self, strength: F64) -> Wire {
 pub proof fn earlier_drag_is_forgotten(wire: Wire, earlier: F64, drag: F64) {
   claim identical(wire.with_drag(earlier).with_drag(drag), wire.with_drag(drag))
 }
+
+// Blows can't pile up while no samples are being played, as when the sound is starting or
+// suspended.
+pub proof fn only_the_latest_blow_lands(wire: Wire, earlier: F64, strength: F64) {
+  claim identical(wire.struck(earlier).struck(strength), wire.struck(strength))
+}

@@ -19,7 +19,9 @@ pub fn offer(offered: Chart) -> Bool {
 }
 
 fn may_replace_with(offered: Chart) -> Bool {
-  claim if result { setup.would_be_lost_to(offered) returned false or dialog.confirm returned true }
+  claim if result {
+    setup.would_be_lost_to(offered) returned false or dialog.confirm returned true
+  }
 
   if not setup.would_be_lost_to(offered) { return true }
   await dialog.confirm(

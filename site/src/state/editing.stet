@@ -15,7 +15,10 @@ pub fn choose_kind(chosen: Kind) { @kind = chosen }
 pub fn choose_width(chosen: Width) { @width = chosen }
 
 pub fn put(thing: Thing, lifted: Thing? = none) {
-  setup.change(it => it.preparation.put(thing, lifted)) catch refusal { return explain(refusal.reason()) }
+  setup.change(it => it.preparation.put(thing, lifted)) catch refusal {
+    return explain(refusal.reason())
+  }
+
   listen_to(thing)
 }
 

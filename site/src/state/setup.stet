@@ -80,6 +80,9 @@ fn restore(step: fn(edit Chart) -> Bool) {
   @saved.read_again()
   var restored = copy @current
   if not step(edit restored) { return }
-  if @selected is some(thing) { select(restored.preparation.new_place_of(thing, @prepared) else thing) }
+  if @selected is some(thing) {
+    select(restored.preparation.new_place_of(thing, @prepared) else thing)
+  }
+
   @saved.set(chart.write(restored))
 }
