@@ -121,7 +121,7 @@ pub fn Wire.shape(self) -> List<F64> {
 pub fn Wire.strike(edit self, strength: F64) {
   brightness = 52.0 * (sample_rate / @period).sqrt() * (0.6 + 0.9 * strength)
   @hammer.hardness = 1.0 - (-tau * brightness / sample_rate).exp()
-  @hammer.core += strength * @period * @hammer.hardness
+  @hammer.core = strength * @period * @hammer.hardness
 }
 
 // Moves on by one sample, and returns the string's pull on the bridge.

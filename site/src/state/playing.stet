@@ -28,13 +28,9 @@ var frame_time = 0.0
 var strokes: List<Stroke> = []
 var hushes = false
 
-// A stroke may have to wait while the sound starts. Repeats of it would add up to one huge blow.
+// A stroke may have to wait while the sound starts, so it takes its pedal and touch along.
 pub fn strike(note: Note) {
-  is_waiting = @strokes.any(stroke => stroke.note == note and stroke.pedal == @pedal)
-  if not is_waiting {
-    @strokes.push(Stroke { note, pedal: @pedal, strength: @strength })
-  }
-
+  @strokes.push(Stroke { note, pedal: @pedal, strength: @strength })
   @latest_note = note
   wake()
 }
