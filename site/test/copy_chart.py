@@ -7,6 +7,8 @@ import unittest
 sys.dont_write_bytecode = True
 from listening.browser import Browser, Tab
 
+OBJECTS = "[...document.querySelectorAll('.object')].map(button => button.ariaLabel).sort()"
+
 
 class Copying(unittest.TestCase):
     @classmethod
@@ -26,6 +28,25 @@ class Copying(unittest.TestCase):
     def test_a_copied_row_is_one_line(self):
         copied = self.copy_table(self.open_with("Bolt C4.1 C4.3 40 cm"))
         self.assertEqual(copied.strip().splitlines()[-1].split(), ["Bolt", "C4.1", "C4.3", "40", "cm"])
+
+    def test_a_copied_table_restores_every_object_on_any_screen(self):
+        strings = [f"{note}.{i}" for note in ("C3", "C#3", "D3", "D#3", "E3", "F3") for i in (1, 2, 3)]
+        full_tray = "\n".join(f"{kind} {strings[i]} {strings[i + i % 2]} {16 + 12 * row + 6 * (i % 2)} cm"
+                              for i in range(16) for row, kind in enumerate(["Bolt", "Rubber", "Paper"]))
+        source = self.open_with(full_tray)
+        for width in 1280, 360:
+            source.call("Emulation.setDeviceMetricsOverride", width=width, height=800,
+                        deviceScaleFactor=1, mobile=False)
+            tab = self.open_with("Title: Untitled")
+            tab.click("Load")
+            tab.wait_for("document.activeElement.matches('textarea')")
+            tab.call("Input.insertText", text=self.copy_table(source))
+            tab.run("document.activeElement.form.requestSubmit()")
+            tab.wait_for("document.querySelectorAll('dialog[open], dialog .alert').length == 2")
+            self.assertIsNone(tab.run("document.querySelector('dialog .alert')?.textContent"))
+            tab.click("Load it")
+            tab.wait_for(f"{OBJECTS}.length == 48")
+            self.assertEqual(tab.run(OBJECTS), source.run(OBJECTS))
 
 
 if __name__ == "__main__":
