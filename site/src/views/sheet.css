@@ -15,9 +15,12 @@
 svg { width: 100%; margin: 0.5rem 0 1rem; }
 path { stroke: #8d8474; stroke-width: 1.2; }
 text { fill: #4b4438; font-size: 19px; text-anchor: middle; }
-.kind { display: flex; align-items: center; gap: 0.6rem; }
 .chart :global(td) { height: auto; padding-block: 0.2rem; }
 .footnote { margin: 1rem 0 0; color: var(--muted-foreground); font: italic 0.9rem var(--font-heading); }
+
+/* A block or a flex box in a cell would break a copied row in two. */
+.kind { white-space: nowrap; }
+.kind :global(.emblem) { display: inline; margin-right: 0.6rem; vertical-align: middle; }
 
 @media print {
   .chart { padding: 0; background: none; box-shadow: none; }
