@@ -55,6 +55,21 @@ pub fn Preparation.move(edit self, from: Thing, to: Thing) fails Refusal {
 
 // Puts down an object that's either new, or was `lifted` from elsewhere in the piano.
 pub fn Preparation.put(edit self, thing: Thing, lifted: Thing?) fails Refusal {
+  spec is_free = every other in old @things { other == lifted or not other.overlaps(thing) }
+  spec is_at_hand = if lifted is some(from) {
+    old @things.has(from)
+  } else {
+    old @things.size < max_things
+  }
+
+  claim succeeds == (is_free and is_at_hand)
+  claim if fails { identical(self, old self) }
+  claim if succeeds {
+    every other: Thing {
+      @things.has(other) == (other == thing or (other != lifted and old @things.has(other)))
+    }
+  }
+
   if lifted is some(from) { @move(from, thing) } else { @place(thing) }
 }
 
@@ -85,11 +100,18 @@ pub fn Preparation.new_place_of(self, thing: Thing, before: Preparation) -> Thin
 // The same object, slid along its strings to the nearest place that's free, if there is one.
 pub fn Preparation.room_for(self, wanted: Thing) -> Thing? {
   claim if result is some(found) {
-    every other in @things { not other.overlaps(found) }
+    (found.kind, found.first, found.last) == (wanted.kind, wanted.first, wanted.last)
+      and every other in @things { not other.overlaps(found) }
   }
 
+  claim if @obstacle(wanted) is none { result == wanted }
+
   for shift in 0..piano.longest_string {
-    for distance in [wanted.distance + shift, wanted.distance - shift] {
+    invariant shift == 0 or @obstacle(wanted) is not none
+
+    for tried, distance in [wanted.distance + shift, wanted.distance - shift] {
+      invariant (shift == 0 and tried == 0) or @obstacle(wanted) is not none
+
       slid = Thing.near(wanted.kind, wanted.first, wanted.width(), distance)
       if @obstacle(slid) is none { return slid }
     }

@@ -30,6 +30,8 @@ pub fn farthest(last: StringId) -> Distance { piano.length_of(last) - bridge_cle
 // The object that's as close to the given place as the piano's frame allows.
 pub fn Thing.near(kind: Kind, first: Int, width: Width, distance: Int) -> Thing {
   claim result.kind == kind and result.width() == width
+  claim if 0 <= first <= piano.string_count - width { result.first == first }
+  claim if nearest <= distance <= farthest(result.last) { result.distance == distance }
 
   start = first.clamp(0, piano.string_count - width)
   last = start + width - 1

@@ -43,6 +43,9 @@ pub type Fitting {
 
 pub fn Fitting.new(thing: Thing, wires: [Wire]) -> Fitting {
   claim result.thing == thing
+  claim every i, contact in result.contacts {
+    wires.get(thing.first + i) is some(wire) and contact.point == wire.point_at(F64(thing.distance))
+  }
 
   material = material_of(thing.kind)
   held = wires[thing.first..=thing.last]

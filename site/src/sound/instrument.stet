@@ -98,6 +98,7 @@ pub fn Instrument.strike(edit self, note: Note, pedal: SoftPedal, strength: F64)
 
 pub fn Instrument.hush(edit self) {
   claim @voices() == old @voices()
+  claim every part in @parts { part.samples_left == 0 }
 
   for edit part in @parts { part.stop(edit @wires[part.voice.first..=part.voice.last]) }
 }

@@ -49,11 +49,12 @@ pub fn Player.new() -> Player { Player {} }
 pub fn Player.answer(edit self, request: Request) -> Report {
   claim identical(@latest, request)
 
-  // Each stroke is played once, with its own pedal.
+  // Each stroke is played once, with its own pedal and touch.
   claim Instrument.strike.calls.size == request.strokes.size
-  claim before Instrument.strike(_, note, pedal, _) {
+  claim before Instrument.strike(_, note, pedal, strength) {
     request.strokes.get(Instrument.strike.calls.size) is some(stroke)
       and (note, pedal) == (stroke.note, stroke.pedal)
+      and identical(strength, stroke.strength)
   }
 
   if request.preparation != @latest.preparation { @instrument.prepare(request.preparation) }
