@@ -40,6 +40,7 @@ pub type Fitting {
   shiver: Int = 0,
 }
   claim @contacts.size == @thing.width()
+  claim 0 <= @noise < 2_147_483_647
 
 pub fn Fitting.new(thing: Thing, wires: [Wire]) -> Fitting {
   claim result.thing == thing

@@ -205,7 +205,7 @@ fn Part.next_sample(edit self, edit wires: [Wire]) -> F64 {
   var sample = 0.0
   for edit fitted in @fittings { sample += fitted.act(edit wires, @voice.first) }
   for edit wire in wires { sample += wire.advance() }
-  @samples_left = if sample.abs() > inaudible { patience } else { @samples_left - 1 }
+  @samples_left = if sample.abs() > inaudible { patience } else { max(@samples_left, 1) - 1 }
   sample
 }
 

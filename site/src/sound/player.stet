@@ -1,4 +1,5 @@
 // What lives on the audio thread. The page sends it requests, and draws what it reports.
+// A panic there would silence the piano until the page was reloaded.
 import ../rules/piano { Note, SoftPedal }
 import ../rules/preparation { Preparation }
 import ../rules/roll { Roll, Step }
@@ -47,6 +48,7 @@ pub type Player {
 pub fn Player.new() -> Player { Player {} }
 
 pub fn Player.answer(edit self, request: Request) -> Report {
+  claim never panics
   claim identical(@latest, request)
 
   // Each stroke is played once, with its own pedal and touch.
@@ -88,6 +90,8 @@ fn Player.strike(edit self, stroke: Stroke) {
 
 // `block` starts silent, and its samples go left, right, left, right.
 pub fn Player.fill(edit self, edit block: [F32]) {
+  claim never panics
+
   // The roll follows the pedal too.
   claim before Instrument.strike(_, _, pedal, _) { pedal == old @latest.pedal }
 
@@ -97,8 +101,8 @@ pub fn Player.fill(edit self, edit block: [F32]) {
   fading = min(block.size, @tail.size)
   for i in 0..fading { block[i] += @tail[i] }
   @tail.remove_range(0, fading)
+  @keys_down.retain((_, samples) => samples > frames)
   for _, edit samples in @keys_down { samples -= frames }
-  @keys_down.retain((_, samples) => samples > 0)
 }
 
 // The roll is timed by counting samples, so it keeps its rhythm however busy the page is.

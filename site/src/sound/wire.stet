@@ -15,8 +15,11 @@ const detuning = [-0.9, 0.2, 1.1]
 // How much of each sample the bridge smears into the next, which makes high partials fade first.
 const dullness = 0.16
 
+// How many samples ago a wave left the bridge.
+type Age = Int where 0 <= it < ring_size
+
 // A place on a string, as the ages of the two samples that are passing it.
-pub type Point { outward: Int, returning: Int }
+pub type Point { outward: Age, returning: Age }
 
 // Delays low frequencies by a given number of samples, and high ones by about one.
 type Allpass { coefficient: F64, state: F64 = 0.0 }
@@ -46,14 +49,15 @@ pub type Wire {
   pub readonly period: F64,
   length: F64,
   ring: List<F64>,
-  newest: Int = 0,
-  delay: Int,
+  newest: Age = 0,
+  delay: Age,
   stiffness: Allpass,
   fine_tuning: Allpass,
   at_bridge: F64 = 0.0,
   sustain: F64 = 1.0,
   hammer: Hammer = Hammer {},
 }
+  claim @ring.size == ring_size
 
 pub fn Wire.new(string: StringId) -> Wire {
   pitch = piano.pitch_of(piano.note_of(string)) * (detuning[string % 3] / 1200.0).exp2()
