@@ -132,6 +132,7 @@ class Listening(unittest.TestCase):
         gentle = loudness_after(["Home", "q"])
         self.assertLess(loudness_after(["Home", "q", "q", "q", "End"]), 1.5 * gentle)
         self.assertGreater(loudness_after(["End", "q", "Home"]), 4 * gentle)
+        self.assertGreater(loudness_after(["Home", "q", "End", "q"]), 4 * gentle)
 
     def test_the_roll_is_heard_and_follows_the_soft_pedal(self):
         tab = self.open_with(TWO_STRINGS_DEAD + EVERY_THREE_SECONDS)

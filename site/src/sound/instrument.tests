@@ -85,6 +85,24 @@ test "paper buzzes after a hard blow, and stops while the string is still ringin
   expect hiss(early) / loudness(early) > 20.0 * hiss(late) / loudness(late)
 }
 
+test "paper anywhere buzzes at the hardest touch, and never at the softest" {
+  set_time_limit(120s)
+  var instrument = Instrument()
+  for string in 0..piano.string_count {
+    length = piano.length_of(string)
+    for distance in [16, length / 2, length - 8] {
+      paper = thing(:paper, string, string, distance)
+      instrument.prepare(Preparation.of([paper]))
+      for strength in [0.1, 1.0] {
+        instrument.hush()
+        instrument.strike(string / 3, :up, strength)
+        _ = listen(edit instrument, 0.019)
+        expect instrument.buzzing().has(paper) == (strength == 1.0)
+      }
+    }
+  }
+}
+
 test "a blow too gentle to reach the paper sounds just as if there were none" {
   papered = middle_c_with([thing(:paper, 34, 40, 39)], strength: 0.15)
 
