@@ -126,7 +126,8 @@ class Tab:
           ({{ x: box.x + box.width / 2, y: box.y + box.height / 2 }});
         }}""")
         for event in "mousePressed", "mouseReleased":
-            self.call("Input.dispatchMouseEvent", type=event, button="left", clickCount=1, **place)
+            self.call("Input.dispatchMouseEvent", type=event, button="left", clickCount=1,
+                      modifiers=self.modifiers(), **place)
 
     def press(self, key):
         code = key if len(key) > 1 else f"Digit{key}" if key.isdigit() else f"Key{key.upper()}"
@@ -138,8 +139,10 @@ class Tab:
         self.key_event("keyDown" if is_down else "keyUp", "Shift", "ShiftLeft")
 
     def key_event(self, event, key, code):
-        self.call("Input.dispatchKeyEvent", type=event, key=key, code=code,
-                  modifiers=8 if self.is_shift_down else 0)
+        self.call("Input.dispatchKeyEvent", type=event, key=key, code=code, modifiers=self.modifiers())
+
+    def modifiers(self):
+        return 8 if self.is_shift_down else 0
 
     def close(self):
         self.browser.call("Target.disposeBrowserContext", **self.visitor)
