@@ -10,6 +10,24 @@ It's written in Stet, whose pages are experimental. It has been tried only in Ch
     stet prove --thorough
     stet test --thorough --scripts    # needs Chromium and Python 3
 
+## Open questions
+
+- **Should the setup outlast a browser's crash?** One that's killed can lose its last changes, up to
+  a minute's worth. Stet's `:unsent` storage would keep them, but saved setups would have to move
+  there, where an older build wouldn't find them.
+- **Should Undo outlast the tab?** It ends at a reload, or when another tab makes a change. After
+  that, Empty it, Blank roll and a load can't be taken back.
+- **Should the printed chart have the roll?** It has only the objects and the title, so typing it
+  back in gives a blank roll. Rows that name no roll could also leave the present one alone.
+- **Should an object slide to fit a shorter string?** Widening `Bolt G3.1 G3.3 96 cm` moves it to
+  90 cm, where it stays if it's narrowed again. That could be refused instead.
+- **Should the soft pedal silence a linked third string?** It isn't struck, but an object that links
+  it sets it moving, as any that covers a whole note does.
+- **Should paper join voices while no string reaches it?** It's silent then, but its strings are
+  heard from one place between the speakers. A chain of papers moves C3 from the left to the middle.
+- **How long may a loaded title be?** The field takes 40 characters, but a link or pasted text has
+  no limit. A title near 100 KB makes a saved file too large to open, though it can still be pasted.
+
 ## Using it
 
 - **Play** by clicking the keys or typing their letters, or press **Play the roll** and let the
@@ -20,7 +38,8 @@ It's written in Stet, whose pages are experimental. It has been tried only in Ch
 - **The soft pedal** latches with a click, and Shift holds it down. Try it with the example
   “Drums under the pedal”.
 - **The chart** can be printed, saved as text or sent as a link. A printed one can be typed back
-  in, as rows such as `Bolt C4.1 C4.3 40 cm`. The text and the link carry the roll too.
+  in, as rows such as `Bolt C4.1 C4.3 40 cm`, and those are kept until they're loaded. The text and
+  the link carry the roll too. Any chart or example asks before it replaces your own work.
 
 The browser keeps your setup, and changes to it can be undone. An object covers 1 to 9 neighboring
 strings and 6 cm of their length, and the tray has 48.
@@ -39,10 +58,10 @@ make up a voice. These are proved:
 - Each voice's strings move exactly as they would with nothing else in the piano. Within a voice, an
   object's push moves no string but those under it.
 
-The proofs stop at the strings. How hard an object pushes and damps, how a new one is fitted to its
-strings, that a voice rings on through a change, and mixing the voices are only tested. Generated
-pianos are compared with a plain one that has no voices, and with themselves after objects are
-added, moved, resized and taken out.
+The proofs stop at the strings. How hard an object pushes and damps, which of a string's samples lie
+at its distance, that a voice rings on through a change, and mixing the voices are only tested.
+Generated pianos are compared with a plain one that has no voices, and with themselves after objects
+are added, moved, resized and taken out.
 
 **The soft pedal strikes exactly two of a note's three strings, always the same two.** It's proved
 that each key that's sent to the piano is struck once, with the pedal that it was sent with, and that
@@ -51,7 +70,8 @@ pedal down, on all three with it up, and changes no other string. That a struck 
 tested, for every note. The third still sounds if an object links it to a string that's struck.
 
 A key keeps the pedal and the touch that it was pressed with, even if it has to wait for the sound to
-start. That the page sends the right pedal, and the right objects, is only tested.
+start. It's proved that blows which wait on one string don't add up, since only the latest lands.
+That the page sends the right pedal, and the right objects, is only tested.
 
 **Overlapping placements are refused.** It's proved that no spot on a string is ever under two
 objects, whether they were dropped, moved or loaded. It's also proved that a refusal changes
@@ -64,15 +84,19 @@ text at all, it's proved that loading gives just the objects that its rows name,
 when it's blank, has a bad line or an overlap, or lists more than 48. rules/notation.stet says what
 a row means. The proof stops at the text. Carrying that in a file, a link or the browser's storage is
 only tested, and so are the printed sheet, getting the title and the roll back, and a refusal's
-wording and line number.
+wording and line number. site/test/copy_chart.py copies the sheet's table in Chromium, and loads it.
+
+**Your work isn't replaced unasked.** It's proved that a chart is loaded only after a yes, or after
+the page has found none of your own work in the piano. Finding that is only tested. So are keeping
+what's half typed, and keeping another tab's changes.
 
 **Paper buzzes only while a string swings far enough to touch it.** It's proved that paper makes no
 sound and pushes no string unless its running measure of a string's swing is wider than its gap. That
 this is the real swing, and that it does buzz then, are only tested.
 
 How things sound is only tested, by measuring the samples: the strings are in tune, a bolt adds a low
-hum and overtones that aren't the note's, and rubber shortens the note. The proofs about sound say
-nothing of a call that panics, and its indexes are checked as it runs.
+hum and overtones that aren't the note's, and rubber shortens the note. It's proved that no request
+and no stretch of sound makes the piano panic, once it has been made.
 
 The way from a key to the speakers is only tested. The page's tests can't run the audio thread, so
 they watch the same piano running silently. site/test/listen.py plays the built page in Chromium and
