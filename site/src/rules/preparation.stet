@@ -109,9 +109,7 @@ pub fn Preparation.room_for(self, wanted: Thing) -> Thing? {
   for shift in 0..piano.longest_string {
     invariant shift == 0 or @obstacle(wanted) is not none
 
-    for tried, distance in [wanted.distance + shift, wanted.distance - shift] {
-      invariant (shift == 0 and tried == 0) or @obstacle(wanted) is not none
-
+    for distance in [wanted.distance + shift, wanted.distance - shift] {
       slid = Thing.near(wanted.kind, wanted.first, wanted.width(), distance)
       if @obstacle(slid) is none { return slid }
     }
