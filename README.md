@@ -12,21 +12,11 @@ It's written in Stet, whose pages are experimental. It has been tried only in Ch
 
 ## Open questions
 
-- **Should the setup outlast a browser's crash?** One that's killed can lose its last changes, up to
-  a minute's worth. Stet's `:unsent` storage would keep them, but saved setups would have to move
-  there, where an older build wouldn't find them.
-- **Should Undo outlast the tab?** It ends at a reload, or when another tab makes a change. After
-  that, Empty it, Blank roll and a load can't be taken back.
-- **Should the printed chart have the roll?** It has only the objects and the title, so typing it
-  back in gives a blank roll. Rows that name no roll could also leave the present one alone.
-- **Should an object slide to fit a shorter string?** Widening `Bolt G3.1 G3.3 96 cm` moves it to
-  90 cm, where it stays if it's narrowed again. That could be refused instead.
-- **Should the soft pedal silence a linked third string?** It isn't struck, but an object that links
-  it sets it moving, as any that covers a whole note does.
-- **Should paper join voices while no string reaches it?** It's silent then, but its strings are
-  heard from one place between the speakers. A chain of papers moves C3 from the left to the middle.
-- **How long may a loaded title be?** The field takes 40 characters, but a link or pasted text has
-  no limit. A title near 100 KB makes a saved file too large to open, though it can still be pasted.
+- **Should the roll play on when a change ends a take?** It stops, so that nobody goes on playing in
+  the belief that it's being kept.
+- **Should recording allow for slow speakers?** A key is timed by when the piano makes its sound, so
+  a take plays back as it was heard. With wireless headphones, a finger that lands on the click may
+  be punched a step late.
 
 ## Using it
 
@@ -37,12 +27,37 @@ It's written in Stet, whose pages are experimental. It has been tried only in Ch
   `-`, `=` and Delete do the same.
 - **The soft pedal** latches with a click, and Shift holds it down. Try it with the example
   “Drums under the pedal”.
+- **The roll** has 1 to 256 steps, two to a beat, and loops at its end. Shortening it removes the
+  later holes. A plain hole follows the touch slider and the pedal. A marked one has its own touch,
+  from 10 to 100, and its own pedal, soft or full.
+- **Record** counts in four beats, and then plays the roll round and round, with a click on each
+  beat. Each key that you play punches a marked hole at the nearest step, or the later on a tie, in
+  place of any that its note had there. In the count-in, that's only within half a step of step 1. A
+  key that's ahead of its step isn't struck again until the next time round. Stopping, Hush or any
+  other change to the chart ends the take. It's saved as it's played, and one Undo takes it back.
 - **The chart** can be printed, saved as text or sent as a link. A printed one can be typed back
-  in, as rows such as `Bolt C4.1 C4.3 40 cm`, and those are kept until they're loaded. The text and
-  the link carry the roll too. Any chart or example asks before it replaces your own work.
+  in, as rows such as `Bolt C4.1 C4.3 40 cm`, and those are kept until they're loaded. Any chart or
+  example asks before it replaces your own work.
+- **A chart's roll** is lines such as `Tempo: 120`, `Length: 48` and `Step 3: C4/85/soft G4`, where
+  G4 is plain. The sheet prints them under its table, unless the roll has no holes. They may stand
+  anywhere. The last length counts, or 16 if there's none, and so does the last hole for a note and
+  step. A bad length, a bad mark or a step past the length refuses the chart, and names its line.
 
 The browser keeps your setup, and changes to it can be undone. An object covers 1 to 9 neighboring
 strings and 6 cm of their length, and the tray has 48.
+
+## Smaller rules, and limits
+
+- A browser that's killed can lose up to a minute of changes.
+- Undo ends at a reload, or when another tab makes a change. After that, Empty it, Blank roll and a
+  load can't be taken back.
+- An object slides to fit a shorter string. Widening `Bolt G3.1 G3.3 96 cm` moves it to 90 cm, where
+  it stays if it's narrowed again.
+- The soft pedal doesn't silence a third string that an object links to one that's struck.
+- Paper joins its strings into one voice even while none of them reaches it, so they're heard from
+  one place between the speakers.
+- The title's field takes 40 characters, but a loaded title has no limit. A file over 100 KB can't
+  be opened, though its text can be pasted. The fullest chart takes 84 KB, apart from its title.
 
 ## The rules, and how each is kept
 
