@@ -32,10 +32,15 @@ button:not(.plain, .ghost, .primary, [role], :hover) { background: #fffaf0; box-
 .scroller { overflow: auto hidden; }
 .piano { container-type: inline-size; min-width: 960px; }
 
-/* Toasts would otherwise cover the button that plays the roll. */
-.toasts { --toasts-inset: 0.6rem auto auto 1rem; }
+/* Toasts go under the masthead, where they cover neither the title nor the button that plays the roll. */
+.toasts { --toasts-inset: 4rem auto auto 1rem; }
 dialog h2 { margin-bottom: 0.75rem; }
 .swipe-hint { display: none; margin: 0 0 0.4rem; color: var(--muted-foreground); font-size: 0.8rem; text-align: center; }
+
+/* Here the tray is above the piano, so they go under that too. */
+@media (width < 1120px) {
+  .toasts { --toasts-inset: 16rem auto auto 1rem; }
+}
 
 @media (max-width: 990px) {
   .swipe-hint { display: block; }

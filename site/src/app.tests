@@ -30,6 +30,17 @@ test "the page fits a phone, a tablet and a laptop" {
   expect pedal.y + pedal.height < 800.0
 }
 
+test "a message covers neither the title nor the main buttons, on any screen" {
+  tab = open_tab("/#chart=damaged")
+  for width in [360, 768, 1024, 1280, 1920] {
+    tab.resize(width, 800)
+    message = tab.bounding_box(css(".toast"))
+    for kept_clear in tab.bounding_boxes(css(".masthead, .tray, .console")) {
+      expect not message.overlaps(kept_clear)
+    }
+  }
+}
+
 test "nothing that's clicked or typed at random breaks the page" {
   set_time_limit(120s)
   tab = open_tab("/")
