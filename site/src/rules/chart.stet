@@ -3,7 +3,7 @@
 import ./notation { is_allowed, lists, object_in, objects_on }
 import ./piano { Note, StringId }
 import ./preparation { Preparation, Refusal }
-import ./roll { Hole, Roll, Step, Tempo }
+import ./roll { Hole, Length, Roll, Step, Tempo }
 import ./text_facts { is_one_line, is_word }
 import ./things { Kind, Thing }
 
@@ -13,7 +13,7 @@ const columns = ["Object", "From", "To", "Distance"]
 pub data Chart {
   title: Text = "Untitled",
   preparation: Preparation = Preparation(),
-  roll: Roll = Roll {},
+  roll: Roll = Roll(),
 }
 
 pub type Problem =
@@ -25,7 +25,9 @@ pub type Problem =
   | off_the_string(farthest: Int)
   | refused(Refusal)
   | not_a_tempo
+  | not_a_length
   | not_a_step
+  | past_the_end(length: Int)
 
 pub type Unreadable = blank | line(number: Int, problem: Problem)
 
@@ -71,10 +73,10 @@ pub fn write(chart: Chart) -> Text {
 fn roll_text(punched: Roll) -> Text {
   claim lists(result, [])
 
-  if punched == Roll {} { return "" }
-  var text = "\nTempo: {punched.tempo}\n"
+  if punched == Roll() { return "" }
+  var text = "\nTempo: {punched.tempo}\nLength: {punched.length()}\n"
   proof notation.tempo_lists_nothing(punched.tempo)
-  for step in 0..roll.step_count {
+  for step in 0..punched.length() {
     next = step_text(step, punched.notes_at(step))
     text.add(next)
   }
@@ -146,7 +148,7 @@ pub fn parse(text: Str) -> Chart fails Unreadable {
       and preparation.are_apart(listed))
 
   if text.is_blank() { fail Unreadable.blank }
-  var chart = Chart {}
+  var chart = Chart { roll: Roll(length_in(text.lines())) }
   for index, line in text.lines() {
     invariant chart.preparation.things == lines[..index].flat_map(done => objects_on(done))
     invariant every done in lines[..index] { is_allowed(done) }
@@ -159,6 +161,19 @@ pub fn parse(text: Str) -> Chart fails Unreadable {
   }
 
   chart
+}
+
+// The length may stand after the steps, so it's found first. If it's bad, every step is let in, so
+// that the chart is refused at the length's own line.
+fn length_in(lines: [Str]) -> Length {
+  var length: Length = roll.usual_length
+  for line in lines {
+    if line.trim().strip_prefix("Length:") is some(number) {
+      length = parse_length(number) else roll.max_length
+    }
+  }
+
+  length
 }
 
 fn Chart.add_line(edit self, typed: Str) fails Problem {
@@ -177,9 +192,10 @@ fn Chart.add_line(edit self, typed: Str) fails Problem {
     @title = tidy_title(title)
   } else if line.strip_prefix("Tempo:") is some(tempo) {
     @roll.tempo = parse_tempo(tempo) else fail Problem.not_a_tempo
+  } else if line.strip_prefix("Length:") is some(length) {
+    if parse_length(length) is none { fail Problem.not_a_length }
   } else if line.strip_prefix("Step ") is some(step) {
-    holes = parse_holes(step) else fail Problem.not_a_step
-    for hole in holes { @roll.holes.add(hole) }
+    punch_step(edit @roll, step)
   } else {
     thing = parse_thing(words)
     @preparation.place(thing) catch refusal { fail Problem.refused(refusal) }
@@ -211,15 +227,18 @@ fn parse_tempo(text: Str) -> Tempo? {
   Tempo.of(try text.trim().to_int())
 }
 
-// Reads a step's number and its notes, as in "3: C4 G4".
-fn parse_holes(text: Str) -> List<Hole>? {
-  claim (result is not none) == notation.is_step(text)
+fn parse_length(text: Str) -> Length? { Length.of(try text.trim().to_int()) }
 
-  (number, some(names)) = text.cut(':') else return none
-  step = try Step.of(try number.parse_digits(10) - 1)
-  var holes = List<Hole>()
-  for name in names.words() { holes.push(Hole { step, note: try piano.note_named(name) }) }
-  holes
+// Reads a step's number and its notes, as in "3: C4 G4".
+fn punch_step(edit punched: Roll, text: Str) fails Problem {
+  (digits, some(names)) = text.cut(':') else fail Problem.not_a_step
+  number = digits.parse_digits(10) else fail Problem.not_a_step
+  if number < 1 { fail Problem.not_a_step }
+  if number > punched.length() { fail Problem.past_the_end(punched.length()) }
+  for name in names.words() {
+    note = piano.note_named(name) else fail Problem.not_a_step
+    punched.punch(Hole { step: number - 1, note })
+  }
 }
 
 pub fn Unreadable.reason(self) -> Text {
@@ -239,6 +258,8 @@ fn Problem.reason(self) -> Text {
     :off_the_string(farthest) => "Those strings have room from {things.nearest} to {farthest} cm."
     :refused(refusal) => refusal.reason()
     :not_a_tempo => "The tempo should be from {roll.slowest} to {roll.fastest}."
-    :not_a_step => "One of the roll's {roll.step_count} steps should look like “Step 3: C4 G4”."
+    :not_a_length => "The length should be from 1 to {roll.max_length} steps."
+    :not_a_step => "A step should look like “Step 3: C4 G4”."
+    :past_the_end(length) => "That's past the roll's end, since its length is {length}."
   }
 }

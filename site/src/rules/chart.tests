@@ -68,12 +68,36 @@ expect parse(each("Bolt C4.1 C4.3 40 in", "Bolt C4.1 C4.3 4.5 cm", "hello")) fai
   :not_a_row,
 )
 
-expect parse("Tempo: 90\nStep 16: C3 c#4").roll
-  == Roll { tempo: 90, holes: Set.of([Hole { step: 15, note: 0 }, Hole { step: 15, note: 13 }]) }
+test "a chart with no length has 16 steps" {
+  loaded = parse("Tempo: 90\nStep 16: C3 c#4").roll
+  expect loaded.tempo == 90 and loaded.notes_at(15) == [0, 13]
+  expect loaded.rows.map(row => row.size) == List.filled(15, 0) + [2]
+}
+
+test "the length may stand anywhere, and the last one counts" {
+  text = each(
+    "Step 20: C4\nLength: 20",
+    " Length:20 \nStep 20: C4",
+    "Length: 256\nLength: 4\nStep 20: C4\nLength: 20\nTitle: Length: 3",
+  )
+  expect parse(text).roll.length() == 20 and parse(text).roll.notes_at(19) == [12]
+}
+
+test "a roll with no holes keeps its length" {
+  chart = Chart { roll: Roll(each(1, 48, 256)) }
+  expect parse(write(chart)) == chart
+}
 
 expect parse(each("Tempo: 39", "Tempo: fast")) fails :line(1, :not_a_tempo)
+expect parse(each("Step 0: C4", "Step 1: C9", "Step 1 C4")) fails :line(1, :not_a_step)
+expect parse(each("Step 17: C4", "Step 17:", "Step 257: C4")) fails :line(1, :past_the_end(16))
 
-expect parse(each("Step 0: C4", "Step 17: C4", "Step 1: C9", "Step 1 C4")) fails :line(
+expect parse(each("Length: 0", "Length: 257", "Length:", "Length: 2.5\nLength: 4")) fails :line(
   1,
-  :not_a_step,
+  :not_a_length,
 )
+
+expect complaint("Length: 20\nStep 20: C4\nLength: 19")
+  == "Line 2: That's past the roll's end, since its length is 19."
+
+expect complaint("Step 20: C4\nLength: 300") == "Line 2: The length should be from 1 to 256 steps."

@@ -110,7 +110,8 @@ fn Player.turn_roll(edit self, frames: Int) {
   turning = @latest.roll else return
   var due = List<Note>()
   if @samples_to_next_step <= 0.0 {
-    step = if @step is some(last) { (last + 1) % roll.step_count } else { 0 }
+    // The roll may have been shortened since the last step.
+    step = if @step is some(last) and last + 1 < turning.length() { last + 1 } else { 0 }
     due = turning.notes_at(step)
     @step = step
     @samples_to_next_step += turning.step_seconds() * sample_rate

@@ -1,9 +1,10 @@
-import ../rules/roll { Hole }
+import ../rules/chart
 
-const two_notes = Roll {
-  tempo: 120,
-  holes: Set.of([Hole { step: 0, note: 0 }, Hole { step: 3, note: 12 }]),
+fn roll_of(text: Str) -> Roll {
+  chart.parse(text).roll catch _ { panic("a test's roll can't be read") }
 }
+
+const two_notes = roll_of("Step 1: C3\nStep 4: C4")
 
 // Plays in blocks of 10 ms.
 fn after(edit player: Player, milliseconds: Int, request: Request) -> Report {
@@ -65,4 +66,28 @@ test "gentle taps that wait for a suspended sound come out as one gentle note" {
   _ = once.answer(tap)
   for _ in 0..8 { _ = often.answer(tap) }
   expect after(edit often, 10, Request {}) == after(edit once, 10, Request {})
+}
+
+// The times in milliseconds at which a note is struck, over the next stretch of 5 ms blocks.
+fn times_struck(edit player: Player, note: Note, from: Int, to: Int) -> List<Int> {
+  var times = List<Int>()
+  for time in from..to by 5 {
+    var block = List.filled(480, F32(0.0))
+    player.fill(edit block)
+    if player.keys_down.get(note) == key_travel - 240 { times.push(time) }
+  }
+
+  times
+}
+
+test "a roll loops at its own length" {
+  var player = Player()
+  _ = player.answer(Request { roll: roll_of("Length: 3\nStep 1: C4") })
+  expect times_struck(edit player, 12, 0, 2000) == [0, 750, 1500]
+}
+
+test "a roll that's cut short behind the playing step goes back to the top" {
+  var player = Player()
+  expect after(edit player, 1400, Request { roll: two_notes }).step == 5
+  expect after(edit player, 110, Request { roll: roll_of("Length: 4") }).step == 0
 }

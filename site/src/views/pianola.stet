@@ -23,7 +23,7 @@ pub view Pianola() {
     <header>
       <h2>"The roll"</h2>
       <p>
-        if setup.punched.holes.is_empty() {
+        if setup.punched.is_blank() {
           "It's blank. Punch some holes, and the piano can play itself."
         } else {
           "Each hole strikes a note, so the piano can play itself while you work inside it."
@@ -42,8 +42,8 @@ pub view Pianola() {
       </label>
       <button
         class="ghost"
-        disabled={setup.punched.holes.is_empty()}
-        on.click={setup.change(it => it.roll.holes.clear())}
+        disabled={setup.punched.is_blank()}
+        on.click={setup.change(it => it.roll.blank())}
       >
         <Icon name={icons.eraser}/>"Blank roll"
       </button>
@@ -54,7 +54,7 @@ pub view Pianola() {
           <span></span>
           for note in 0..piano.note_count { <span>{piano.note_name(note)}</span> }
         </div>
-        for step in 0..roll.step_count { <StepRow step={step}/> }
+        for step in 0..setup.punched.length() { <StepRow step={step}/> }
       </div>
     </div>
   </section>
@@ -73,7 +73,7 @@ view StepRow(step: Step) {
         class.sharp={piano.is_black(note)}
         tabindex={if @focused == hole { 0 } else { -1 }}
         aria-label="{piano.note_name(note)} at step {step + 1}"
-        aria-pressed={setup.punched.holes.has(hole)}
+        aria-pressed={setup.punched.has(hole)}
         on.focus={@focused = hole}
         on.click={toggle(hole)}
       ></button>
@@ -83,7 +83,7 @@ view StepRow(step: Step) {
 
 fn toggle(hole: Hole) {
   setup.change(it => it.roll.toggle(hole))
-  if setup.punched.holes.has(hole) and not playing.is_rolling { playing.strike(hole.note) }
+  if setup.punched.has(hole) and not playing.is_rolling { playing.strike(hole.note) }
 }
 
 fn move_focus(event: KeyEvent) {
@@ -96,6 +96,6 @@ fn move_focus(event: KeyEvent) {
   }
 
   event.prevent_default()
-  step = (@focused.step + down).floor_mod(roll.step_count)
+  step = (@focused.step + down).floor_mod(setup.punched.length())
   Window.focus("hole-{step}-{(@focused.note + across).floor_mod(piano.note_count)}")
 }
