@@ -1,4 +1,4 @@
-import test_tabs { css, wait }
+import test_tabs { BrowserTab, css, wait }
 import ./state/speakers { Speakers }
 import ./visitor { NoSpeakers, moving_strings, open_with }
 
@@ -32,4 +32,55 @@ test "blanking the roll can be undone" {
   expect tab.count(holes) == 0 and tab.is_disabled("Blank roll")
   tab.click("Undo")
   expect tab.count(holes) == 2
+}
+
+fn set_length(tab: BrowserTab, length: Str) {
+  tab.type("Length", length)
+  tab.press("enter")
+}
+
+test "shortening the roll removes its later holes, as one change for Undo" {
+  tab = open_with("Length: 32\nStep 16: C4\nStep 17: D4")
+  set_length(tab, "16")
+  expect tab.count(css(".hole")) == 16 * 25 and tab.name_of(holes) == "C4 at step 16"
+  tab.click("Undo")
+  expect tab.value("Length") == "32" and tab.count(holes) == 2 and tab.is_disabled("Undo")
+
+  tab.click("Redo")
+  set_length(tab, "20")
+  tab.reload()
+  expect tab.count(css(".hole")) == 20 * 25 and tab.name_of(holes) == "C4 at step 16"
+}
+
+test "a length that isn't from 1 to 256 changes nothing" {
+  tab = open_with("Step 16: C4")
+  set_length(tab, each("0", "257", "", "2.5", "-1"))
+  tab.focus("Hush")
+  expect tab.count(css(".hole")) == 16 * 25 and tab.count(holes) == 1 and tab.is_disabled("Undo")
+  expect tab.value("Length") == "16"
+}
+
+test "Tab still reaches the roll once the focused hole's step has gone" {
+  tab = open_with("Step 1: C3")
+  tab.focus("D3 at step 9")
+  set_length(tab, "3")
+  expect tab.name_of(css(".hole[tabindex='0']")) == "D3 at step 3"
+  tab.press_in("D3 at step 3", "down")
+  expect tab.is_focused("D3 at step 1")
+}
+
+test "a long roll follows the playing step in its own frame, and the page stays still" {
+  set_time_limit(120s)
+  tab = open_with("Length: 40\nTempo: 120")
+  tab.set_frame_rate(20)
+  tab.click("Play the roll")
+  frame = tab.bounding_box(css(".spool"))
+  wait(125ms)
+  for turn in 0..43 {
+    (row, names) = (tab.bounding_box(css(".playing")), tab.bounding_box(css(".names")))
+    expect tab.texts(css(".playing")) == ["{turn % 40 + 1}"]
+    expect names.y + names.height <= row.y + 1.0 and row.y + row.height < frame.y + frame.height
+    expect tab.bounding_box(css(".spool")) == frame and names.overlaps(frame)
+    wait(250ms)
+  }
 }

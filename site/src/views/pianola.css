@@ -4,15 +4,17 @@ header { display: flex; flex-wrap: wrap; align-items: center; gap: 0.3rem 1rem; 
 header p { flex: 1 0 17rem; margin: 0; color: var(--muted-foreground); }
 label { display: flex; align-items: center; gap: 0.5rem; white-space: nowrap; }
 input { width: 6.5rem; }
+input[type="number"] { width: 4.6rem; }
 
-.spool { overflow-x: auto; border-block: 0.45rem solid #3a2a1c; border-radius: 0.4rem; box-shadow: 0 8px 20px rgb(60 35 10 / 0.2); }
-.roll { min-width: 960px; padding-bottom: 0.5rem; background: linear-gradient(#dcc89f, #faf1da 7% 94%, #dcc89f); user-select: none; }
+/* The frame keeps its height, so that a new length moves nothing under the pointer. */
+.spool { position: relative; box-sizing: content-box; height: 26.5rem; overflow: auto; scroll-padding-top: 2rem; scrollbar-width: thin; border-block: 0.45rem solid #3a2a1c; border-radius: 0.4rem; background: linear-gradient(#dcc89f, #faf1da 7% 94%, #dcc89f); box-shadow: 0 8px 20px rgb(60 35 10 / 0.2); }
+.roll { min-width: 960px; padding-bottom: 0.5rem; user-select: none; }
 
 /* These shares are the piano's own, so that each column is under its key. */
 .step { display: grid; grid-template-columns: 60fr repeat(25, 48fr) 60fr; color: #6b5b3e; font-size: 0.7rem; line-height: 1.5rem; text-align: center; }
 .step:nth-child(4n + 2) { box-shadow: 0 -1px rgb(90 60 20 / 0.25); }
 .step > * { min-width: 0; }
-.names { font-weight: 600; line-height: 2rem; }
+.names { position: sticky; top: 0; z-index: 1; background: linear-gradient(#dcc89f, #faf1da); font-weight: 600; line-height: 2rem; }
 .playing { background: var(--glow); }
 
 .hole { display: grid; place-items: center; height: 1.5rem; min-height: 0; border-radius: 0; cursor: pointer; }

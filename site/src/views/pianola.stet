@@ -1,12 +1,18 @@
 // The piano roll, which has a column under each key and a row for each step.
+import browser
 import icons { Icon }
+import page
 import ../rules/piano
 import ../rules/roll { Hole, Step }
 import ../state/playing
 import ../state/setup
 
 // Tab stops at just this hole, and the arrow keys move on from it.
-var focused = Hole { step: 0, note: 0 }
+var last_focused = Hole { step: 0, note: 0 }
+live focused = Hole { ..@last_focused, step: min(@last_focused.step, @length - 1) }
+
+live length = setup.punched.length()
+live playing_step = playing.report.step
 
 pub view PlayButton() {
   <button class="primary play" on.click={playing.toggle_roll()}>
@@ -40,6 +46,17 @@ pub view Pianola() {
           on.change={setup.change(it => it.roll.tempo = value)}
         />
       </label>
+      <label>
+        "Length"
+        // This waits for Enter, or typing 32 would first cut the roll to 3.
+        <input
+          type="number"
+          min="1"
+          max={roll.max_length}
+          value={@length}
+          on.change={setup.change(it => it.roll.set_length(value))}
+        />
+      </label>
       <button
         class="ghost"
         disabled={setup.punched.is_blank()}
@@ -48,22 +65,22 @@ pub view Pianola() {
         <Icon name={icons.eraser}/>"Blank roll"
       </button>
     </header>
-    <div class="spool">
+    <div id="spool" class="spool">
       <div class="roll" role="group" aria-label="Holes" on.keydown={move_focus(event)}>
-        <div class="step names" aria-hidden="true">
+        <div id="note-names" class="step names" aria-hidden="true">
           <span></span>
           for note in 0..piano.note_count { <span>{piano.note_name(note)}</span> }
         </div>
-        for step in 0..setup.punched.length() { <StepRow step={step}/> }
+        for step in 0..@length { <StepRow step={step}/> }
       </div>
     </div>
   </section>
 }
 
 view StepRow(step: Step) {
-  live is_playing = playing.report.step == step
+  live is_playing = @playing_step == step
 
-  <div class="step" class.playing={@is_playing}>
+  <div id="step-{step}" class="step" class.playing={@is_playing}>
     <span aria-hidden="true">"{step + 1}"</span>
     for note in 0..piano.note_count {
       hole = Hole { step, note }
@@ -74,11 +91,25 @@ view StepRow(step: Step) {
         tabindex={if @focused == hole { 0 } else { -1 }}
         aria-label="{piano.note_name(note)} at step {step + 1}"
         aria-pressed={setup.punched.has(hole)}
-        on.focus={@focused = hole}
+        on.focus={@last_focused = hole}
         on.click={toggle(hole)}
       ></button>
     }
   </div>
+}
+
+// The frame holds a roll of the usual length. A longer one turns like a page when the playing step
+// leaves it. Only the frame is scrolled, where scrolling the step into view would move the page too.
+task follow_playing_step {
+  run while @length > roll.usual_length
+  restart on @playing_step
+
+  row = page.rect("#step-{@playing_step else return}") else return
+  names = page.rect("#note-names") else panic("the roll is always drawn")
+  frame = document.element("div#spool")
+  below_names = row.y - (names.y + names.height)
+  room = F64(frame.client_height) - names.height - row.height
+  if not (-1.0 <= below_names <= room) { frame.scroll_top += below_names }
 }
 
 fn toggle(hole: Hole) {
@@ -96,6 +127,6 @@ fn move_focus(event: KeyEvent) {
   }
 
   event.prevent_default()
-  step = (@focused.step + down).floor_mod(setup.punched.length())
+  step = (@focused.step + down).floor_mod(@length)
   Window.focus("hole-{step}-{(@focused.note + across).floor_mod(piano.note_count)}")
 }
