@@ -1,4 +1,4 @@
-import test_tabs { BrowserTab, css, wait }
+import test_tabs { BrowserTab, becomes_true, css, wait }
 import ./state/speakers { Speakers }
 import ./visitor { NoSpeakers, moving_strings, open_with }
 
@@ -83,4 +83,25 @@ test "a long roll follows the playing step in its own frame, and the page stays 
     expect tab.bounding_box(css(".spool")) == frame and names.overlaps(frame)
     wait(250ms)
   }
+}
+
+test "a marked hole keeps its own pedal, and a plain one follows the pedal" {
+  (is_down, hole, moved) = each<(Bool, Text, List<Int>)>(
+    (false, "C4/70/soft", [36, 37]),
+    (true, "C4/70/full", [36, 37, 38]),
+    (true, "C4", [36, 37]),
+  )
+  tab = open_with("Rubber C4.1 C4.2 39 cm\nBolt C4.3 C4.3 42 cm\nStep 1: {hole}")
+  if is_down { tab.click("Soft pedal") }
+  tab.click("Play the roll")
+  expect moving_strings(tab) == moved
+}
+
+test "a marked hole's own touch decides whether it reaches the paper" {
+  (touch, slider, buzzes) = each((25, 100, false), (100, 10, true))
+  tab = open_with("Paper C4.1 C4.3 39 cm\nStep 1: C4/{touch}/full")
+  tab.type("Touch", "{slider}")
+  tab.click("Play the roll")
+  expect becomes_true(1s, () => tab.count(css(".buzzing")) == 1) == buzzes
+  expect moving_strings(tab) == [36, 37, 38]
 }

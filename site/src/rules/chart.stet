@@ -1,9 +1,9 @@
 // The chart that records a setup. Its text has the same columns as the printed sheet, so a chart
 // that exists only on paper can be typed back in.
 import ./notation { is_allowed, lists, object_in, objects_on }
-import ./piano { Note, StringId }
+import ./piano { Note, SoftPedal, StringId, Touch }
 import ./preparation { Preparation, Refusal }
-import ./roll { Hole, Length, Roll, Step, Tempo }
+import ./roll { Hole, Length, Mark, Punch, Roll, Step, Tempo }
 import ./text_facts { is_one_line, is_word }
 import ./things { Kind, Thing }
 
@@ -28,6 +28,7 @@ pub type Problem =
   | not_a_length
   | not_a_step
   | past_the_end(length: Int)
+  | not_a_mark(Text)
 
 pub type Unreadable = blank | line(number: Int, problem: Problem)
 
@@ -77,24 +78,29 @@ fn roll_text(punched: Roll) -> Text {
   var text = "\nTempo: {punched.tempo}\nLength: {punched.length()}\n"
   proof notation.tempo_lists_nothing(punched.tempo)
   for step in 0..punched.length() {
-    next = step_text(step, punched.notes_at(step))
+    next = step_text(step, punched.holes_at(step))
     text.add(next)
   }
 
   text
 }
 
-fn step_text(step: Step, notes: [Note]) -> Text {
+fn step_text(step: Step, holes: [(Note, Punch)]) -> Text {
   claim lists(result, [])
 
-  if notes.is_empty() { return "" }
-  names = notes.map(piano.note_name)
-  prove every i, name in names { is_word(name) and piano.note_spelled(name) is not none } by {
-    piano.note_reads_back(notes[i])
-  }
+  if holes.is_empty() { return "" }
+  words = holes.map(((note, punch)) => hole_text(note, punch))
+  "Step {step + 1}: {words.join(" ")}\n"
+}
 
-  proof notation.step_lists_nothing(step + 1, names)
-  "Step {step + 1}: {names.join(" ")}\n"
+fn hole_text(note: Note, punch: Punch) -> Text {
+  :marked(mark) = punch else return piano.note_name(note)
+  "{piano.note_name(note)}/{mark.touch}/{pedal_word(mark.pedal)}"
+}
+
+pub table pedal_word(pedal: SoftPedal) -> Str {
+  :down => "soft"
+  :up   => "full"
 }
 
 fn column_names() -> Text {
@@ -229,16 +235,32 @@ fn parse_tempo(text: Str) -> Tempo? {
 
 fn parse_length(text: Str) -> Length? { Length.of(try text.trim().to_int()) }
 
-// Reads a step's number and its notes, as in "3: C4 G4".
+// Reads a step's number and its holes, as in "3: C4/85/soft G4".
 fn punch_step(edit punched: Roll, text: Str) fails Problem {
-  (digits, some(names)) = text.cut(':') else fail Problem.not_a_step
+  (digits, some(holes)) = text.cut(':') else fail Problem.not_a_step
   number = digits.parse_digits(10) else fail Problem.not_a_step
   if number < 1 { fail Problem.not_a_step }
   if number > punched.length() { fail Problem.past_the_end(punched.length()) }
-  for name in names.words() {
-    note = piano.note_named(name) else fail Problem.not_a_step
-    punched.punch(Hole { step: number - 1, note })
+  for word in holes.words() {
+    (note, punch) = parse_hole(word)
+    punched.punch(Hole { step: number - 1, note }, punch)
   }
+}
+
+fn parse_hole(word: Str) -> (Note, Punch) fails Problem {
+  (name, rest) = word.cut('/')
+  note = piano.note_named(name) else fail Problem.not_a_step
+  written = rest else return (note, :plain)
+  mark = parse_mark(written) else fail Problem.not_a_mark(word)
+  (note, :marked(mark))
+}
+
+fn parse_mark(text: Str) -> Mark? {
+  (number, some(name)) = text.cut('/') else return none
+  touch = try Touch.of(try number.parse_digits(10))
+  if name.equals_no_case_ascii("soft") { return Mark { touch, pedal: :down } }
+  if name.equals_no_case_ascii("full") { return Mark { touch, pedal: :up } }
+  none
 }
 
 pub fn Unreadable.reason(self) -> Text {
@@ -260,6 +282,7 @@ fn Problem.reason(self) -> Text {
     :not_a_tempo => "The tempo should be from {roll.slowest} to {roll.fastest}."
     :not_a_length => "The length should be from 1 to {roll.max_length} steps."
     :not_a_step => "A step should look like “Step 3: C4 G4”."
+    :not_a_mark(word) => "“{word}” should look like “C4/85/soft” or “C4/85/full”, with a touch from {piano.softest} to {piano.hardest}."
     :past_the_end(length) => "That's past the roll's end, since its length is {length}."
   }
 }

@@ -70,7 +70,7 @@ expect parse(each("Bolt C4.1 C4.3 40 in", "Bolt C4.1 C4.3 4.5 cm", "hello")) fai
 
 test "a chart with no length has 16 steps" {
   loaded = parse("Tempo: 90\nStep 16: C3 c#4").roll
-  expect loaded.tempo == 90 and loaded.notes_at(15) == [0, 13]
+  expect loaded.tempo == 90 and loaded.holes_at(15) == [(0, :plain), (13, :plain)]
   expect loaded.rows.map(row => row.size) == List.filled(15, 0) + [2]
 }
 
@@ -80,7 +80,7 @@ test "the length may stand anywhere, and the last one counts" {
     " Length:20 \nStep 20: C4",
     "Length: 256\nLength: 4\nStep 20: C4\nLength: 20\nTitle: Length: 3",
   )
-  expect parse(text).roll.length() == 20 and parse(text).roll.notes_at(19) == [12]
+  expect parse(text).roll.length() == 20 and parse(text).roll.holes_at(19) == [(12, :plain)]
 }
 
 test "a roll with no holes keeps its length" {
@@ -101,3 +101,27 @@ expect complaint("Length: 20\nStep 20: C4\nLength: 19")
   == "Line 2: That's past the roll's end, since its length is 19."
 
 expect complaint("Step 20: C4\nLength: 300") == "Line 2: The length should be from 1 to 256 steps."
+
+test "a marked hole is written with its touch and its pedal" {
+  var punched = Roll(48)
+  punched.punch(Hole { step: 2, note: 19 }, :plain)
+  punched.punch(Hole { step: 2, note: 16 }, :marked(Mark { touch: 40, pedal: :up }))
+  punched.punch(Hole { step: 2, note: 12 }, :marked(Mark { touch: 85, pedal: :down }))
+  text = write(Chart { roll: punched })
+  expect text.ends_with("Distance\n\nTempo: 120\nLength: 48\nStep 3: C4/85/soft E4/40/full G4\n")
+  expect parse(text).roll == punched
+}
+
+test "if a step names a note twice, the last counts" {
+  loaded = parse("Step 1: C4/10/soft D4 C4 E4\nStep 1: d4/100/FULL").roll
+  expect loaded.holes_at(0)
+    == [(12, :plain), (14, :marked(Mark { touch: 100, pedal: :up })), (16, :plain)]
+}
+
+test "a bad mark refuses the chart, even if a good one follows it" {
+  word = each("C4/9/soft", "C4/101/full", "C4/70", "C4/70/loud", "C4/", "C4//soft", "C4/70/soft/")
+  expect parse("Step 1: {word}{each("", " C4")}") fails :line(1, :not_a_mark(_))
+}
+
+expect complaint("\nStep 1: C4/70")
+  == "Line 2: “C4/70” should look like “C4/85/soft” or “C4/85/full”, with a touch from 10 to 100."

@@ -25,6 +25,11 @@ const letters: List<Text> = ["C", "C#", "D", "D#", "E", "F", "F#", "G", "G#", "A
 
 pub type SoftPedal = up | down
 
+// How hard a key is struck, in percent.
+pub const softest = 10
+pub const hardest = 100
+pub type Touch = Int where softest <= it <= hardest
+
 pub fn note_of(string: StringId) -> Note { string / 3 }
 pub fn first_string(note: Note) -> StringId { note * 3 }
 pub fn last_string(note: Note) -> StringId { note * 3 + 2 }

@@ -1,5 +1,5 @@
 // A loop of punched paper that plays the piano, which leaves both hands free to prepare it.
-import ./piano { Note }
+import ./piano { Note, SoftPedal, Touch }
 
 pub const usual_length = 16
 pub const max_length = 256
@@ -14,42 +14,50 @@ pub type Tempo = Int where slowest <= it <= fastest
 
 pub data Hole { step: Step, note: Note }
 
+// How a note is struck. A plain hole has no mark of its own, so it follows the slider and the pedal.
+pub data Mark { touch: Touch, pedal: SoftPedal }
+pub type Punch = plain | marked(Mark)
+
 // The holes at one step.
-pub type Row = Set<Note>
+pub type Row = Map<Note, Punch>
 
 pub type Roll { pub tempo: Tempo = 120, pub readonly rows: List<Row> }
   claim 1 <= @rows.size <= max_length
 
-pub fn Roll.new(length: Length = usual_length) -> Roll { Roll { rows: List.filled(length, Set()) } }
+pub fn Roll.new(length: Length = usual_length) -> Roll { Roll { rows: List.filled(length, Map()) } }
 
 pub fn Roll.length(self) -> Length { @rows.size }
 pub fn Roll.is_blank(self) -> Bool { @rows.all(row => row.is_empty()) }
-pub fn Roll.has(self, hole: Hole) -> Bool { hole.step < @rows.size and @rows[hole.step].has(hole.note) }
+
+pub fn Roll.punch_at(self, hole: Hole) -> Punch? {
+  if hole.step < @rows.size { @rows[hole.step].get(hole.note) } else { none }
+}
 
 // Shortening the roll removes its later holes.
 pub fn Roll.set_length(edit self, length: Length) {
-  if length < @rows.size { @rows.truncate(length) } else { @rows.grow_by(length - @rows.size, Set()) }
+  if length < @rows.size { @rows.truncate(length) } else { @rows.grow_by(length - @rows.size, Map()) }
 }
 
-pub fn Roll.blank(edit self) { @rows.fill(Set()) }
+pub fn Roll.blank(edit self) { @rows.fill(Map()) }
 
 // Past the roll's end, which another tab may just have moved, there's no paper to punch.
-pub fn Roll.punch(edit self, hole: Hole) {
-  if hole.step < @rows.size { @rows[hole.step].add(hole.note) }
+pub fn Roll.punch(edit self, hole: Hole, punch: Punch) {
+  if hole.step < @rows.size { @rows[hole.step][hole.note] = punch }
 }
 
-pub fn Roll.toggle(edit self, hole: Hole) {
-  if @has(hole) { @rows[hole.step].swap_remove(hole.note) } else { @punch(hole) }
+// Punches a hole, or fills it if it's already just like that.
+pub fn Roll.toggle(edit self, hole: Hole, punch: Punch) {
+  if @punch_at(hole) == punch { @rows[hole.step].swap_remove(hole.note) } else { @punch(hole, punch) }
 }
 
 // From the bass up.
-pub fn Roll.notes_at(self, step: Step) -> List<Note> {
-  var notes = List<Note>()
+pub fn Roll.holes_at(self, step: Step) -> List<(Note, Punch)> {
+  var holes = List<(Note, Punch)>()
   for note in 0..piano.note_count {
-    if @has(Hole { step, note }) { notes.push(note) }
+    if @punch_at(Hole { step, note }) is some(punch) { holes.push((note, punch)) }
   }
 
-  notes
+  holes
 }
 
 pub fn Roll.step_seconds(self) -> F64 { 30.0 / F64(@tempo) }

@@ -1,8 +1,8 @@
 // What lives on the audio thread. The page sends it requests, and draws what it reports.
 // A panic there would silence the piano until the page was reloaded.
-import ../rules/piano { Note, SoftPedal }
+import ../rules/piano { Note }
 import ../rules/preparation { Preparation }
-import ../rules/roll { Roll, Step }
+import ../rules/roll { Hole, Mark, Punch, Roll, Step }
 import ../rules/things { Thing }
 import ../rules/voices
 import ./instrument { Instrument }
@@ -12,16 +12,15 @@ import ./wire { sample_rate }
 const key_travel = 6000
 
 // A key that was pressed, with the pedal and the touch as they were at that moment.
-pub data Stroke { note: Note, pedal: SoftPedal, strength: F64 }
+pub data Stroke { note: Note, mark: Mark }
 
 pub data Request {
   preparation: Preparation = Preparation(),
   hushes: Bool = false,
   strokes: List<Stroke> = [],
-  // The roll that should be playing, if any, and how its notes are struck.
+  // The roll that should be playing, if any, and how its plain holes are struck.
   roll: Roll? = none,
-  pedal: SoftPedal = :up,
-  strength: F64 = 0.7,
+  plain: Mark = Mark { touch: 70, pedal: :up },
 }
 
 pub data Report {
@@ -55,8 +54,8 @@ pub fn Player.answer(edit self, request: Request) -> Report {
   claim Instrument.strike.calls.size == request.strokes.size
   claim before Instrument.strike(_, note, pedal, strength) {
     request.strokes.get(Instrument.strike.calls.size) is some(stroke)
-      and (note, pedal) == (stroke.note, stroke.pedal)
-      and identical(strength, stroke.strength)
+      and (note, pedal) == (stroke.note, stroke.mark.pedal)
+      and identical(strength, F64(stroke.mark.touch) / 100.0)
   }
 
   if request.preparation != @latest.preparation { @instrument.prepare(request.preparation) }
@@ -84,7 +83,7 @@ fn Player.hush(edit self) {
 }
 
 fn Player.strike(edit self, stroke: Stroke) {
-  @instrument.strike(stroke.note, stroke.pedal, stroke.strength)
+  @instrument.strike(stroke.note, stroke.mark.pedal, F64(stroke.mark.touch) / 100.0)
   @keys_down[stroke.note] = key_travel
 }
 
@@ -92,8 +91,17 @@ fn Player.strike(edit self, stroke: Stroke) {
 pub fn Player.fill(edit self, edit block: [F32]) {
   claim never panics
 
-  // The roll follows the pedal too.
-  claim before Instrument.strike(_, _, pedal, _) { pedal == old @latest.pedal }
+  // The roll strikes only its step's holes. A marked one has its own touch and pedal, just as a key
+  // does, and a plain one has the latest.
+  claim before Instrument.strike(_, note, pedal, strength) {
+    old @latest.roll is some(turning)
+      and turning.punch_at(Hole { step: (old self).next_step(turning), note }) is some(punch)
+      and match punch {
+        :marked(mark) => pedal == mark.pedal and identical(strength, F64(mark.touch) / 100.0)
+        :plain => pedal == old @latest.plain.pedal
+          and identical(strength, F64(old @latest.plain.touch) / 100.0)
+      }
+  }
 
   frames = block.size / 2
   @turn_roll(frames)
@@ -108,17 +116,21 @@ pub fn Player.fill(edit self, edit block: [F32]) {
 // The roll is timed by counting samples, so it keeps its rhythm however busy the page is.
 fn Player.turn_roll(edit self, frames: Int) {
   turning = @latest.roll else return
-  var due = List<Note>()
+  var due = List<(Note, Punch)>()
   if @samples_to_next_step <= 0.0 {
-    // The roll may have been shortened since the last step.
-    step = if @step is some(last) and last + 1 < turning.length() { last + 1 } else { 0 }
-    due = turning.notes_at(step)
+    step = @next_step(turning)
+    due = turning.holes_at(step)
     @step = step
     @samples_to_next_step += turning.step_seconds() * sample_rate
   }
 
   @samples_to_next_step -= F64(frames)
-  for note in due {
-    @strike(Stroke { note, pedal: @latest.pedal, strength: @latest.strength })
+  for (note, punch) in due {
+    @strike(Stroke { note, mark: if punch is :marked(mark) { mark } else { @latest.plain } })
   }
+}
+
+// The roll may have been shortened since the last step.
+fn Player.next_step(self, turning: Roll) -> Step {
+  if @step is some(last) and last + 1 < turning.length() { last + 1 } else { 0 }
 }

@@ -1,10 +1,15 @@
 import ../rules/chart
+import ../rules/piano { SoftPedal, Touch }
 
 fn roll_of(text: Str) -> Roll {
   chart.parse(text).roll catch _ { panic("a test's roll can't be read") }
 }
 
 const two_notes = roll_of("Step 1: C3\nStep 4: C4")
+
+fn stroke(note: Note, touch: Touch, pedal: SoftPedal) -> Stroke {
+  Stroke { note, mark: Mark { touch, pedal } }
+}
 
 // Plays in blocks of 10 ms.
 fn after(edit player: Player, milliseconds: Int, request: Request) -> Report {
@@ -37,20 +42,22 @@ test "a roll that's stopped strikes nothing, and starts again from the top" {
 
 test "the soft pedal shifts the hammers for the roll too" {
   var player = Player()
-  expect after(edit player, 50, Request { roll: two_notes, pedal: :down }).shapes.keys() == [0, 1]
+  plain = Mark { touch: 70, pedal: :down }
+  expect after(edit player, 50, Request { roll: two_notes, plain }).shapes.keys() == [0, 1]
 }
 
 test "each key is struck with the pedal that it was pressed with, wherever that is now" {
   var player = Player()
-  soft = Stroke { note: 0, pedal: :down, strength: 0.7 }
-  full = Stroke { note: 12, pedal: :up, strength: 0.7 }
-  _ = player.answer(Request { strokes: [soft, full], pedal: each(SoftPedal.up, SoftPedal.down) })
+  soft = stroke(0, 70, :down)
+  full = stroke(12, 70, :up)
+  plain = Mark { touch: 70, pedal: each(SoftPedal.up, SoftPedal.down) }
+  _ = player.answer(Request { strokes: [soft, full], plain })
   expect after(edit player, 50, Request {}).shapes.keys() == [0, 1, 36, 37, 38]
 }
 
 test "a hush fades out within 10 ms" {
   var player = Player()
-  _ = player.answer(Request { strokes: [Stroke { note: 12, pedal: :up, strength: 0.7 }] })
+  _ = player.answer(Request { strokes: [stroke(12, 70, :up)] })
   _ = after(edit player, 50, Request {})
   _ = player.answer(Request { hushes: true })
   var block = List.filled(1920, F32(0.0))
@@ -61,7 +68,7 @@ test "a hush fades out within 10 ms" {
 }
 
 test "gentle taps that wait for a suspended sound come out as one gentle note" {
-  tap = Request { strokes: [Stroke { note: 12, pedal: :up, strength: 0.1 }] }
+  tap = Request { strokes: [stroke(12, 10, :up)] }
   var once = Player(), often = Player()
   _ = once.answer(tap)
   for _ in 0..8 { _ = often.answer(tap) }
@@ -90,4 +97,26 @@ test "a roll that's cut short behind the playing step goes back to the top" {
   var player = Player()
   expect after(edit player, 1400, Request { roll: two_notes }).step == 5
   expect after(edit player, 110, Request { roll: roll_of("Length: 4") }).step == 0
+}
+
+fn first_samples(request: Request) -> List<F32> {
+  var player = Player(), block = List.filled(1920, F32(0.0))
+  _ = player.answer(request)
+  player.fill(edit block)
+  block
+}
+
+test "a hole sounds just as its key does, with its own mark or else the latest" (
+  note: Note,
+  mark: Mark,
+  other: Mark,
+) {
+  by_key = first_samples(Request { strokes: [Stroke { note, mark }] })
+  expect by_key.any(sample => sample != 0.0)
+
+  var punched = Roll()
+  punched.punch(Hole { step: 0, note }, :marked(mark))
+  expect first_samples(Request { roll: punched, plain: other }) == by_key
+  punched.punch(Hole { step: 0, note }, :plain)
+  expect first_samples(Request { roll: punched, plain: mark }) == by_key
 }

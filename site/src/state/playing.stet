@@ -1,7 +1,8 @@
 // Playing the piano, and what it's doing as a result.
 import browser
 import sound
-import ../rules/piano { Note, SoftPedal }
+import ../rules/piano { Note, SoftPedal, Touch }
+import ../rules/roll { Mark }
 import ../sound/player { Player, Report, Request, Stroke }
 import ../sound/wire { sample_rate }
 import ./hand
@@ -13,14 +14,15 @@ pub var is_mute = false
 pub var is_rolling = false
 pub var latest_note: Note = 12
 
-// How hard the keys are struck, in percent.
-pub var touch = 70
-live strength = F64(@touch) / 100.0
+pub var touch: Touch = 70
 
 // A click latches the pedal. Shift holds it down only for as long as the key is held.
 var is_pedal_latched = false
 var is_pedal_held = false
 pub live pedal = if @is_pedal_latched or @is_pedal_held { SoftPedal.down } else { SoftPedal.up }
+
+// How a key or a plain hole would be struck now.
+live mark = Mark { touch: @touch, pedal: @pedal }
 
 var has_begun = false
 var is_request_due = false
@@ -30,7 +32,7 @@ var hushes = false
 
 // A stroke may have to wait while the sound starts, so it takes its pedal and touch along.
 pub fn strike(note: Note) {
-  @strokes.push(Stroke { note, pedal: @pedal, strength: @strength })
+  @strokes.push(Stroke { note, mark: @mark })
   @latest_note = note
   wake()
 }
@@ -51,7 +53,7 @@ pub fn damp_strings() {
   @is_request_due = true
 }
 
-pub fn set_touch(percent: Int) { @touch = percent }
+pub fn set_touch(percent: Touch) { @touch = percent }
 pub fn toggle_pedal() { @is_pedal_latched = not @is_pedal_latched }
 pub fn hold_pedal(is_held: Bool) { @is_pedal_held = is_held }
 
@@ -74,8 +76,7 @@ fn next_request() -> Request {
   @is_request_due = false
   Request {
     preparation: hand.preview,
-    pedal: @pedal,
-    strength: @strength,
+    plain: @mark,
     hushes: replace(edit @hushes, false),
     strokes: replace(edit @strokes, []),
     roll: if @is_rolling { setup.punched } else { none },

@@ -1,5 +1,6 @@
 // The pedal and the controls under the keyboard.
 import icons { Icon }
+import ../rules/piano
 import ../state/playing
 import ./pianola { PlayButton }
 
@@ -32,8 +33,8 @@ pub view Controls() {
       <input
         type="range"
         aria-label="Touch"
-        min="10"
-        max="100"
+        min={piano.softest}
+        max={piano.hardest}
         value={playing.touch}
         on.input={playing.set_touch(value)}
       />

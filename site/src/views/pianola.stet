@@ -90,7 +90,7 @@ view StepRow(step: Step) {
         class.sharp={piano.is_black(note)}
         tabindex={if @focused == hole { 0 } else { -1 }}
         aria-label="{piano.note_name(note)} at step {step + 1}"
-        aria-pressed={setup.punched.has(hole)}
+        aria-pressed={setup.punched.punch_at(hole) is not none}
         on.focus={@last_focused = hole}
         on.click={toggle(hole)}
       ></button>
@@ -113,8 +113,8 @@ task follow_playing_step {
 }
 
 fn toggle(hole: Hole) {
-  setup.change(it => it.roll.toggle(hole))
-  if setup.punched.has(hole) and not playing.is_rolling { playing.strike(hole.note) }
+  setup.change(it => it.roll.toggle(hole, :plain))
+  if setup.punched.punch_at(hole) is not none and not playing.is_rolling { playing.strike(hole.note) }
 }
 
 fn move_focus(event: KeyEvent) {
