@@ -6,6 +6,9 @@
   --lacquer: #171413;
   --brass: #d9b45f;
   --glow: #ffe08a;
+  --hole: #2a1c10;
+  --soft-hole: #e4f1fa;
+  --soft-rim: #1f5a85;
   --wall: #f1eadc;
   --font-heading: "Iowan Old Style", "Palatino Linotype", Palatino, Georgia, serif;
 }
@@ -20,7 +23,7 @@ main { max-width: clamp(1120px, (100dvh - 160px) * 2.02, 1700px); margin: 0 auto
 .masthead > p { flex: 1 0 15rem; margin: 0.4rem 0 0; color: var(--muted-foreground); }
 h1 { margin: 0; font-size: 1.9rem; font-style: italic; font-weight: 500; }
 h2 { margin: 0; font: italic 500 1.5rem var(--font-heading); }
-button:not(.plain, .ghost, .primary, [role], :hover) { background: #fffaf0; box-shadow: 0 0 0 1px rgb(60 35 10 / 0.16); }
+:where(main) button:not(.plain, .ghost, .primary, [role], .segmented > *, :hover) { background: #fffaf0; box-shadow: 0 0 0 1px rgb(60 35 10 / 0.16); }
 
 /* The picture is in layers, so that the strings can move without the rest being painted again. */
 .layers { position: relative; display: grid; user-select: none; }

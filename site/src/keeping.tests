@@ -1,6 +1,6 @@
 import test_tabs { BrowserTab, css, open_blank_tab, open_tab }
 import ./state/speakers { Speakers }
-import ./visitor { NoSpeakers, objects, open_with }
+import ./visitor { NoSpeakers, objects, open_with, stored_chart }
 
 with test_tabs, Speakers = NoSpeakers {}
 
@@ -46,10 +46,6 @@ test "the piano can still be prepared when nothing can be saved" {
   expect objects(tab).size == 15
   tab.click("Redo")
   expect objects(tab).size == 16
-}
-
-fn stored_chart(tab: BrowserTab) -> Text {
-  tab.stored(:local, "piano-chart") else panic("nothing was saved")
 }
 
 // A tab that's frozen in the background may not hear of another's saves.

@@ -1,6 +1,6 @@
 import test_tabs { BrowserTab, becomes_true, css, wait }
 import ./state/speakers { Speakers }
-import ./visitor { NoSpeakers, moving_strings, open_with }
+import ./visitor { NoSpeakers, moving_strings, open_with, saved_steps }
 
 with test_tabs, Speakers = NoSpeakers {}
 
@@ -104,4 +104,39 @@ test "a marked hole's own touch decides whether it reaches the paper" {
   tab.click("Play the roll")
   expect becomes_true(1s, () => tab.count(css(".buzzing")) == 1) == buzzes
   expect moving_strings(tab) == [36, 37, 38]
+}
+
+test "the roll shows each marked hole's touch and pedal" {
+  tab = open_with("Step 3: C4/85/soft E4/40/full G4")
+  expect tab.name_of(css(".hole.soft[data-touch='85']")) == "C4 at step 3"
+  expect tab.name_of(css(".hole[data-touch='40']:not(.soft)")) == "E4 at step 3"
+  expect tab.count(holes) == 3 and tab.count(css("[data-touch]")) == 2
+  expect ["C4", "E4", "G4"].map(note => tab.attribute("{note} at step 3", "aria-description"))
+    == [some("Touch 85, soft"), some("Touch 40, full"), none]
+}
+
+test "a hole is marked, changed, unmarked and filled, by pointer or by keyboard" {
+  tab = open_with("Step 3: C4 G4/20/full")
+  is_by_key = each(false, true)
+  for (kind, touch, left) in [
+    ("Soft", "85", " C4/85/soft"),
+    ("Soft", "10", " C4/10/soft"),
+    ("Full", "10", " C4/10/full"),
+    ("Plain", "", " C4"),
+    ("Plain", "", ""),
+    ("Full", "100", " C4/100/full"),
+    ("Full", "100", ""),
+  ] {
+    if is_by_key { tab.press_in(kind, "enter") } else { tab.click(kind) }
+    if touch != "" { tab.type("Touch to mark", touch) }
+    if is_by_key { tab.press_in("C4 at step 3", "enter") } else { tab.click("C4 at step 3") }
+    expect saved_steps(tab) == ["Step 3:{left} G4/20/full"]
+  }
+}
+
+test "a hole that has just been marked is heard with its mark" {
+  tab = open_with("Title: Bare")
+  tab.click("Soft")
+  tab.click("C4 at step 1")
+  expect moving_strings(tab) == [36, 37]
 }

@@ -40,3 +40,11 @@ pub fn open_with(chart: Str) -> BrowserTab {
   tab.visit("/")
   tab
 }
+
+pub fn stored_chart(tab: BrowserTab) -> Text {
+  tab.stored(:local, "piano-chart") else panic("nothing was saved")
+}
+
+pub fn saved_steps(tab: BrowserTab) -> List<Text> {
+  stored_chart(tab).lines().filter(line => line.starts_with("Step ")).map(line => "{line}")
+}

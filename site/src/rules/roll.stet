@@ -18,6 +18,10 @@ pub data Hole { step: Step, note: Note }
 pub data Mark { touch: Touch, pedal: SoftPedal }
 pub type Punch = plain | marked(Mark)
 
+pub fn Punch.mark_or(self, plain: Mark) -> Mark {
+  if self is :marked(own) { own } else { plain }
+}
+
 // The holes at one step.
 pub type Row = Map<Note, Punch>
 

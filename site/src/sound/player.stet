@@ -126,7 +126,7 @@ fn Player.turn_roll(edit self, frames: Int) {
 
   @samples_to_next_step -= F64(frames)
   for (note, punch) in due {
-    @strike(Stroke { note, mark: if punch is :marked(mark) { mark } else { @latest.plain } })
+    @strike(Stroke { note, mark: punch.mark_or(@latest.plain) })
   }
 }
 

@@ -2,7 +2,7 @@
 import browser
 import sound
 import ../rules/piano { Note, SoftPedal, Touch }
-import ../rules/roll { Mark }
+import ../rules/roll { Mark, Punch }
 import ../sound/player { Player, Report, Request, Stroke }
 import ../sound/wire { sample_rate }
 import ./hand
@@ -31,8 +31,8 @@ var strokes: List<Stroke> = []
 var hushes = false
 
 // A stroke may have to wait while the sound starts, so it takes its pedal and touch along.
-pub fn strike(note: Note) {
-  @strokes.push(Stroke { note, mark: @mark })
+pub fn strike(note: Note, punch: Punch = :plain) {
+  @strokes.push(Stroke { note, mark: punch.mark_or(@mark) })
   @latest_note = note
   wake()
 }

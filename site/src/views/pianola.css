@@ -20,6 +20,11 @@ input[type="number"] { width: 4.6rem; }
 .hole { display: grid; place-items: center; height: 1.5rem; min-height: 0; border-radius: 0; cursor: pointer; }
 .hole::after { content: ""; width: 3px; height: 3px; border-radius: 0.5rem; background: rgb(90 60 20 / 0.3); }
 .hole:hover::after, .hole[aria-pressed="true"]::after { width: 0.8rem; height: 1.15rem; }
-.hole[aria-pressed="true"]::after { background: #2a1c10; box-shadow: 0 1px #fff; }
+.hole[aria-pressed="true"]::after { background: var(--hole); box-shadow: 0 1px #fff; }
 .playing .hole[aria-pressed="true"]::after { background: #8f1d26; }
+
+/* A marked hole shows its touch. It's square and dark if it's full, and round and pale if it's soft. */
+.hole[data-touch]::after { content: attr(data-touch); width: 1.8rem; border-radius: 0.2rem; color: #fff; font-size: 0.7rem; font-weight: 600; line-height: 1.15rem; }
+.roll .step .soft[data-touch]::after { border-radius: 1rem; background: var(--soft-hole); box-shadow: inset 0 0 0 2px var(--soft-rim); color: var(--soft-rim); }
+
 .sharp { background: rgb(90 60 20 / 0.07); }

@@ -2,10 +2,12 @@
 import browser
 import icons { Icon }
 import page
+import ../rules/chart
 import ../rules/piano
-import ../rules/roll { Hole, Step }
+import ../rules/roll { Hole, Punch, Row, Step }
 import ../state/playing
 import ../state/setup
+import ./puncher { Puncher }
 
 // Tab stops at just this hole, and the arrow keys move on from it.
 var last_focused = Hole { step: 0, note: 0 }
@@ -65,34 +67,39 @@ pub view Pianola() {
         <Icon name={icons.eraser}/>"Blank roll"
       </button>
     </header>
+    <Puncher/>
     <div id="spool" class="spool">
       <div class="roll" role="group" aria-label="Holes" on.keydown={move_focus(event)}>
         <div id="note-names" class="step names" aria-hidden="true">
           <span></span>
           for note in 0..piano.note_count { <span>{piano.note_name(note)}</span> }
         </div>
-        for step in 0..@length { <StepRow step={step}/> }
+        for step, row in setup.punched.rows key step { <StepRow step={step} row={row}/> }
       </div>
     </div>
   </section>
 }
 
-view StepRow(step: Step) {
+view StepRow(step: Step, row: Row) {
   live is_playing = @playing_step == step
 
   <div id="step-{step}" class="step" class.playing={@is_playing}>
     <span aria-hidden="true">"{step + 1}"</span>
     for note in 0..piano.note_count {
       hole = Hole { step, note }
+      mark = if row.get(note) is some(:marked(own)) { some(own) } else { none }
       <button
         id="hole-{step}-{note}"
         class="plain hole"
         class.sharp={piano.is_black(note)}
+        class.soft={mark?.pedal == :down}
+        data-touch={mark?.touch}
         tabindex={if @focused == hole { 0 } else { -1 }}
         aria-label="{piano.note_name(note)} at step {step + 1}"
-        aria-pressed={setup.punched.punch_at(hole) is not none}
+        aria-description={mark.map(own => "Touch {own.touch}, {chart.pedal_word(own.pedal)}")}
+        aria-pressed={row.has(note)}
         on.focus={@last_focused = hole}
-        on.click={toggle(hole)}
+        on.click={toggle(hole, puncher.punch)}
       ></button>
     }
   </div>
@@ -112,9 +119,11 @@ task follow_playing_step {
   if not (-1.0 <= below_names <= room) { frame.scroll_top += below_names }
 }
 
-fn toggle(hole: Hole) {
-  setup.change(it => it.roll.toggle(hole, :plain))
-  if setup.punched.punch_at(hole) is not none and not playing.is_rolling { playing.strike(hole.note) }
+fn toggle(hole: Hole, punch: Punch) {
+  setup.change(it => it.roll.toggle(hole, punch))
+  if setup.punched.punch_at(hole) is not none and not playing.is_rolling {
+    playing.strike(hole.note, punch)
+  }
 }
 
 fn move_focus(event: KeyEvent) {
