@@ -1,7 +1,7 @@
 import test_tabs { BrowserTab, css, open_tab, role }
 import ./rules/piano
 import ./state/speakers { Speakers }
-import ./visitor { NoSpeakers, moving_strings, objects, open_with }
+import ./visitor { NoSpeakers, moving_strings, objects, open_with, stored_chart }
 
 with test_tabs, Speakers = NoSpeakers {}
 
@@ -227,4 +227,49 @@ test "what's typed in any field outlasts any interruption" {
   later = open_tab("/")
   if field != "Title" { later.click("Load") }
   expect later.value(field) == "Bolt C4"
+}
+
+const roll_lines = css(".chart .roll-lines > div")
+
+test "the sheet prints the roll under its table, as lines that can be typed back in" {
+  tab = open_with(duet + "\nStep 40: G4 C4/85/soft\nLength: 48\nStep 3: E4/40/full\nTempo: 90")
+  tab.set_printing(true)
+  expect tab.texts(roll_lines)
+    == ["Tempo: 90", "Length: 48", "Step 3: E4/40/full", "Step 40: C4/85/soft G4"]
+  table = tab.bounding_box(css(".chart table"))
+  expect tab.bounding_box(css(".roll-lines")).y >= table.y + table.height
+
+  other = open_tab("/", browser: "other")
+  other.click("Load")
+  other.paste(css("textarea"), (rows(tab) + tab.texts(roll_lines)).join("\n"))
+  other.click("Load these rows")
+  expect rows(other) == duet_rows and other.texts(roll_lines) == tab.texts(roll_lines)
+}
+
+test "a blank roll prints nothing, but keeps its tempo and its length" {
+  tab = open_with("Tempo: 90\nLength: 4\nStep 1: C4")
+  expect tab.count(roll_lines) == 3
+  tab.click("Blank roll")
+  tab.reload()
+  expect tab.count(roll_lines) == 0 and tab.value("Tempo") == "90" and tab.value("Length") == "4"
+}
+
+test "a bad length, mark or step is refused at its line, and changes nothing" {
+  set_time_limit(120s)
+  tab = open_with(duet)
+  tab.click("Load")
+  for text in [
+    "Step 17: C4",
+    "Length: 0",
+    "Length: 257",
+    "Step 1: C4/9/soft",
+    "Step 1: C4/101/full",
+    "Step 1: C4/70",
+    "Step 1: C4/70/loud",
+  ] {
+    tab.type(css("textarea"), text)
+    tab.click("Load these rows")
+    expect tab.texts(css("dialog .alert"))[0].starts_with("Line 1: ")
+    expect tab.count(css("dialog")) == 1 and stored_chart(tab) == duet
+  }
 }

@@ -25,6 +25,15 @@ class Copying(unittest.TestCase):
         tab.run("getSelection().selectAllChildren(document.querySelector('.chart table'))")
         return tab.run("getSelection().toString()")
 
+    def load(self, tab, text):
+        tab.click("Load")
+        tab.wait_for("document.activeElement.matches('textarea')")
+        tab.call("Input.insertText", text=text)
+        tab.run("document.activeElement.form.requestSubmit()")
+        tab.wait_for("document.querySelectorAll('dialog[open], dialog .alert').length == 2")
+        self.assertIsNone(tab.run("document.querySelector('dialog .alert')?.textContent"))
+        tab.click("Load it")
+
     def test_a_copied_row_is_one_line(self):
         copied = self.copy_table(self.open_with("Bolt C4.1 C4.3 40 cm"))
         self.assertEqual(copied.strip().splitlines()[-1].split(), ["Bolt", "C4.1", "C4.3", "40", "cm"])
@@ -38,15 +47,25 @@ class Copying(unittest.TestCase):
             source.call("Emulation.setDeviceMetricsOverride", width=width, height=800,
                         deviceScaleFactor=1, mobile=False)
             tab = self.open_with("Title: Untitled")
-            tab.click("Load")
-            tab.wait_for("document.activeElement.matches('textarea')")
-            tab.call("Input.insertText", text=self.copy_table(source))
-            tab.run("document.activeElement.form.requestSubmit()")
-            tab.wait_for("document.querySelectorAll('dialog[open], dialog .alert').length == 2")
-            self.assertIsNone(tab.run("document.querySelector('dialog .alert')?.textContent"))
-            tab.click("Load it")
+            self.load(tab, self.copy_table(source))
             tab.wait_for(f"{OBJECTS}.length == 48")
             self.assertEqual(tab.run(OBJECTS), source.run(OBJECTS))
+
+    def test_the_roll_is_copied_with_the_table_even_where_its_lines_wrap(self):
+        chord = " ".join(f"{note}{octave}/100/soft" for octave in (3, 4) for note in "CDEFGAB")
+        roll = f"Tempo: 90\nLength: 48\nStep 3: C4/85/full G4\nStep 48: {chord}\n"
+        for objects in "Bolt    C4.1    C4.3    40 cm\n", "":
+            source = self.open_with(objects + roll)
+            source.call("Emulation.setDeviceMetricsOverride", width=360, height=800,
+                        deviceScaleFactor=1, mobile=False)
+            copied = source.run("""
+              getSelection().setBaseAndExtent(document.querySelector('.chart table'), 0,
+                document.querySelector('.chart .footnote'), 0);
+              getSelection().toString()""")
+            tab = self.open_with("Title: Untitled")
+            self.load(tab, copied)
+            tab.wait_for("document.querySelector('.roll-lines') != null")
+            self.assertEqual(tab.run("localStorage['piano-chart']").split("Distance\n")[1], f"{objects}\n{roll}")
 
 
 if __name__ == "__main__":

@@ -71,7 +71,7 @@ pub fn write(chart: Chart) -> Text {
   text + ending
 }
 
-fn roll_text(punched: Roll) -> Text {
+pub fn roll_text(punched: Roll) -> Text {
   claim lists(result, [])
 
   if punched == Roll() { return "" }

@@ -14,7 +14,8 @@ pub type Tempo = Int where slowest <= it <= fastest
 
 pub data Hole { step: Step, note: Note }
 
-// How a note is struck. A plain hole has no mark of its own, so it follows the slider and the pedal.
+// How a note is struck. A plain hole has no mark of its own, so it follows the slider and the
+// pedal.
 pub data Mark { touch: Touch, pedal: SoftPedal }
 pub type Punch = plain | marked(Mark)
 
@@ -39,7 +40,11 @@ pub fn Roll.punch_at(self, hole: Hole) -> Punch? {
 
 // Shortening the roll removes its later holes.
 pub fn Roll.set_length(edit self, length: Length) {
-  if length < @rows.size { @rows.truncate(length) } else { @rows.grow_by(length - @rows.size, Map()) }
+  if length < @rows.size {
+    @rows.truncate(length)
+  } else {
+    @rows.grow_by(length - @rows.size, Map())
+  }
 }
 
 pub fn Roll.blank(edit self) { @rows.fill(Map()) }
@@ -51,7 +56,11 @@ pub fn Roll.punch(edit self, hole: Hole, punch: Punch) {
 
 // Punches a hole, or fills it if it's already just like that.
 pub fn Roll.toggle(edit self, hole: Hole, punch: Punch) {
-  if @punch_at(hole) == punch { @rows[hole.step].swap_remove(hole.note) } else { @punch(hole, punch) }
+  if @punch_at(hole) == punch {
+    @rows[hole.step].swap_remove(hole.note)
+  } else {
+    @punch(hole, punch)
+  }
 }
 
 // From the bass up.

@@ -125,9 +125,7 @@ fn Player.turn_roll(edit self, frames: Int) {
   }
 
   @samples_to_next_step -= F64(frames)
-  for (note, punch) in due {
-    @strike(Stroke { note, mark: punch.mark_or(@latest.plain) })
-  }
+  for (note, punch) in due { @strike(Stroke { note, mark: punch.mark_or(@latest.plain) }) }
 }
 
 // The roll may have been shortened since the last step.

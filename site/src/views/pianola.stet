@@ -106,7 +106,8 @@ view StepRow(step: Step, row: Row) {
 }
 
 // The frame holds a roll of the usual length. A longer one turns like a page when the playing step
-// leaves it. Only the frame is scrolled, where scrolling the step into view would move the page too.
+// leaves it. Only the frame is scrolled, where scrolling the step into view would move the page
+// too.
 task follow_playing_step {
   run while @length > roll.usual_length
   restart on @playing_step

@@ -16,7 +16,12 @@ svg { width: 100%; margin: 0.5rem 0 1rem; }
 path { stroke: #8d8474; stroke-width: 1.2; }
 text { fill: #4b4438; font-size: 19px; text-anchor: middle; }
 .chart :global(td) { height: auto; padding-block: 0.2rem; }
+.roll-lines { margin-top: 1rem; font: 0.8rem/1.5 monospace; }
+.roll-lines > div { padding-left: 2em; text-indent: -2em; break-inside: avoid; }
 .footnote { margin: 1rem 0 0; color: var(--muted-foreground); font: italic 0.9rem var(--font-heading); }
+
+/* The note that the piano is empty isn't a row, so it's left out of a copy. */
+.chart :global(.table-message) { user-select: none; }
 
 /* A block or a flex box in a cell would break a copied row in two. */
 .kind { white-space: nowrap; }

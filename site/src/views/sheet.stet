@@ -1,6 +1,7 @@
 // The chart, as a sheet of paper. It's all that the page prints.
 import fields
 import extra/data_table
+import ../rules/chart
 import ../rules/layout { bridge_y, distance_y, string_x }
 import ../rules/piano
 import ../rules/things { Kind, Thing }
@@ -27,6 +28,7 @@ pub view Sheet() {
     <Title/>
     <Diagram/>
     <Rows/>
+    if not setup.punched.is_blank() { <RollLines/> }
     <p class="footnote">
       "Distances are measured from the end nearest the keys. Each note's strings are numbered from the bass, and the soft pedal strikes only 1 and 2."
     </p>
@@ -96,4 +98,11 @@ view Rows() {
       }
     }
   </data_table.Table>
+}
+
+// These have no heading, so that they can be copied along with the table and loaded.
+view RollLines() {
+  <div class="roll-lines">
+    for i, line in chart.roll_text(setup.punched).trim().lines() key i { <div>{line}</div> }
+  </div>
 }
