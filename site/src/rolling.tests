@@ -140,3 +140,15 @@ test "a hole that has just been marked is heard with its mark" {
   tab.click("C4 at step 1")
   expect moving_strings(tab) == [36, 37]
 }
+
+test "a roll that's playing hears of each hole that's punched or undone" {
+  tab = open_with("Length: 2")
+  tab.click("Play the roll")
+  tab.click("C3 at step 2")
+  wait(300ms)
+  expect tab.name_of(css(".key.down")) == "Play C3"
+  tab.click("Undo")
+  tab.click("C4 at step 2")
+  wait(500ms)
+  expect tab.name_of(css(".key.down")) == "Play C4"
+}

@@ -14,12 +14,16 @@ const key_travel = 6000
 // A key that was pressed, with the pedal and the touch as they were at that moment.
 pub data Stroke { note: Note, mark: Mark }
 
+pub type Motion = stopped | playing
+
 pub data Request {
   preparation: Preparation = Preparation(),
   hushes: Bool = false,
   strokes: List<Stroke> = [],
-  // The roll that should be playing, if any, and how its plain holes are struck.
-  roll: Roll? = none,
+  // A request goes at every frame, and a roll can be large, so it's sent only when it has changed.
+  new_roll: Roll? = none,
+  motion: Motion = :stopped,
+  // How the roll's plain holes are struck.
   plain: Mark = Mark { touch: 70, pedal: :up },
 }
 
@@ -34,6 +38,7 @@ pub data Report {
 pub type Player {
   instrument: Instrument = Instrument(),
   latest: Request = Request {},
+  roll: Roll = Roll(),
   // How much longer each key that's down will stay there.
   keys_down: Map<Note, Int> = Map(),
   step: Step? = none,
@@ -49,6 +54,7 @@ pub fn Player.new() -> Player { Player {} }
 pub fn Player.answer(edit self, request: Request) -> Report {
   claim never panics
   claim identical(@latest, request)
+  claim identical(@roll, request.new_roll else old @roll)
 
   // Each stroke is played once, with its own pedal and touch.
   claim Instrument.strike.calls.size == request.strokes.size
@@ -61,11 +67,14 @@ pub fn Player.answer(edit self, request: Request) -> Report {
   if request.preparation != @latest.preparation { @instrument.prepare(request.preparation) }
   @latest = request
   if request.hushes { @hush() }
-  if request.roll is none { (@step, @samples_to_next_step) = (none, 0.0) }
+  if request.new_roll is some(changed) { @roll = changed }
+  if request.motion == :stopped { (@step, @samples_to_next_step) = (none, 0.0) }
   for stroke in request.strokes { @strike(stroke) }
 
   Report {
-    is_sounding: @instrument.is_sounding() or not @keys_down.is_empty() or request.roll is not none,
+    is_sounding: @instrument.is_sounding()
+      or not @keys_down.is_empty()
+      or request.motion != :stopped,
     shapes: @instrument.shapes(),
     buzzing: @instrument.buzzing(),
     keys_down: @keys_down.keys(),
@@ -94,8 +103,8 @@ pub fn Player.fill(edit self, edit block: [F32]) {
   // The roll strikes only its step's holes. A marked one has its own touch and pedal, just as a key
   // does, and a plain one has the latest.
   claim before Instrument.strike(_, note, pedal, strength) {
-    old @latest.roll is some(turning)
-      and turning.punch_at(Hole { step: (old self).next_step(turning), note }) is some(punch)
+    old @latest.motion != :stopped
+      and (old @roll).punch_at(Hole { step: (old self).next_step(), note }) is some(punch)
       and match punch {
         :marked(mark) => pedal == mark.pedal and identical(strength, F64(mark.touch) / 100.0)
         :plain => pedal == old @latest.plain.pedal
@@ -115,13 +124,13 @@ pub fn Player.fill(edit self, edit block: [F32]) {
 
 // The roll is timed by counting samples, so it keeps its rhythm however busy the page is.
 fn Player.turn_roll(edit self, frames: Int) {
-  turning = @latest.roll else return
+  if @latest.motion == :stopped { return }
   var due = List<(Note, Punch)>()
   if @samples_to_next_step <= 0.0 {
-    step = @next_step(turning)
-    due = turning.holes_at(step)
+    step = @next_step()
+    due = @roll.holes_at(step)
     @step = step
-    @samples_to_next_step += turning.step_seconds() * sample_rate
+    @samples_to_next_step += @roll.step_seconds() * sample_rate
   }
 
   @samples_to_next_step -= F64(frames)
@@ -129,6 +138,6 @@ fn Player.turn_roll(edit self, frames: Int) {
 }
 
 // The roll may have been shortened since the last step.
-fn Player.next_step(self, turning: Roll) -> Step {
-  if @step is some(last) and last + 1 < turning.length() { last + 1 } else { 0 }
+fn Player.next_step(self) -> Step {
+  if @step is some(last) and last + 1 < @roll.length() { last + 1 } else { 0 }
 }

@@ -7,6 +7,8 @@ fn roll_of(text: Str) -> Roll {
 
 const two_notes = roll_of("Step 1: C3\nStep 4: C4")
 
+fn playing(punched: Roll) -> Request { Request { new_roll: punched, motion: :playing } }
+
 fn stroke(note: Note, touch: Touch, pedal: SoftPedal) -> Stroke {
   Stroke { note, mark: Mark { touch, pedal } }
 }
@@ -24,7 +26,7 @@ fn after(edit player: Player, milliseconds: Int, request: Request) -> Report {
 
 test "the roll strikes each hole on time, and goes round again" {
   var player = Player()
-  rolling = Request { roll: two_notes }
+  rolling = playing(two_notes)
   expect after(edit player, 10, rolling).keys_down == [0]
   expect after(edit player, 740, rolling).step == 2
   expect after(edit player, 10, rolling).keys_down == [12]
@@ -34,16 +36,16 @@ test "the roll strikes each hole on time, and goes round again" {
 
 test "a roll that's stopped strikes nothing, and starts again from the top" {
   var player = Player()
-  _ = after(edit player, 700, Request { roll: two_notes })
+  _ = after(edit player, 700, playing(two_notes))
   stopped = after(edit player, 100, Request {})
   expect stopped.keys_down.is_empty() and stopped.step is none
-  expect after(edit player, 10, Request { roll: two_notes }).keys_down == [0]
+  expect after(edit player, 10, playing(two_notes)).keys_down == [0]
 }
 
 test "the soft pedal shifts the hammers for the roll too" {
   var player = Player()
   plain = Mark { touch: 70, pedal: :down }
-  expect after(edit player, 50, Request { roll: two_notes, plain }).shapes.keys() == [0, 1]
+  expect after(edit player, 50, Request { ..playing(two_notes), plain }).shapes.keys() == [0, 1]
 }
 
 test "each key is struck with the pedal that it was pressed with, wherever that is now" {
@@ -89,14 +91,14 @@ fn times_struck(edit player: Player, note: Note, from: Int, to: Int) -> List<Int
 
 test "a roll loops at its own length" {
   var player = Player()
-  _ = player.answer(Request { roll: roll_of("Length: 3\nStep 1: C4") })
+  _ = player.answer(playing(roll_of("Length: 3\nStep 1: C4")))
   expect times_struck(edit player, 12, 0, 2000) == [0, 750, 1500]
 }
 
 test "a roll that's cut short behind the playing step goes back to the top" {
   var player = Player()
-  expect after(edit player, 1400, Request { roll: two_notes }).step == 5
-  expect after(edit player, 110, Request { roll: roll_of("Length: 4") }).step == 0
+  expect after(edit player, 1400, playing(two_notes)).step == 5
+  expect after(edit player, 110, playing(roll_of("Length: 4"))).step == 0
 }
 
 fn first_samples(request: Request) -> List<F32> {
@@ -116,7 +118,7 @@ test "a hole sounds just as its key does, with its own mark or else the latest" 
 
   var punched = Roll()
   punched.punch(Hole { step: 0, note }, :marked(mark))
-  expect first_samples(Request { roll: punched, plain: other }) == by_key
+  expect first_samples(Request { ..playing(punched), plain: other }) == by_key
   punched.punch(Hole { step: 0, note }, :plain)
-  expect first_samples(Request { roll: punched, plain: mark }) == by_key
+  expect first_samples(Request { ..playing(punched), plain: mark }) == by_key
 }

@@ -2,7 +2,7 @@
 import browser
 import sound
 import ../rules/piano { Note, SoftPedal, Touch }
-import ../rules/roll { Mark, Punch }
+import ../rules/roll { Mark, Punch, Roll }
 import ../sound/player { Player, Report, Request, Stroke }
 import ../sound/wire { sample_rate }
 import ./hand
@@ -29,6 +29,8 @@ var is_request_due = false
 var frame_time = 0.0
 var strokes: List<Stroke> = []
 var hushes = false
+var sent_roll = Roll()
+live is_roll_new = setup.punched != @sent_roll
 
 // A stroke may have to wait while the sound starts, so it takes its pedal and touch along.
 pub fn strike(note: Note, punch: Punch = :plain) {
@@ -74,12 +76,15 @@ fn wake() {
 fn next_request() -> Request {
   await until @is_request_due
   @is_request_due = false
+  new_roll = if @is_roll_new { some(setup.punched) } else { none }
+  if new_roll is some(changed) { @sent_roll = changed }
   Request {
     preparation: hand.preview,
     plain: @mark,
     hushes: replace(edit @hushes, false),
     strokes: replace(edit @strokes, []),
-    roll: if @is_rolling { setup.punched } else { none },
+    new_roll,
+    motion: if @is_rolling { :playing } else { :stopped },
   }
 }
 
