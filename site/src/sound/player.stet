@@ -1,7 +1,9 @@
 // What lives on the audio thread. The page sends it requests, and draws what it reports.
 // A panic there would silence the piano until the page was reloaded.
+import math { tau }
 import ../rules/piano { Note }
 import ../rules/preparation { Preparation }
+import ../rules/recording { Landing, count_in_steps }
 import ../rules/roll { Hole, Mark, Punch, Roll, Step }
 import ../rules/things { Thing }
 import ../rules/voices
@@ -11,15 +13,24 @@ import ./wire { sample_rate }
 // How long a key stays down after it's struck, in samples.
 const key_travel = 6000
 
+// The metronome, which is a short, high blip in both ears.
+const click = List.filled_by(2400, i => {
+  seconds = F64(i / 2) / sample_rate
+  F32(0.3 * (tau * 1900.0 * seconds).sin() * (-seconds / 0.004).exp())
+})
+
 // A key that was pressed, with the pedal and the touch as they were at that moment.
 pub data Stroke { note: Note, mark: Mark }
 
-pub type Motion = stopped | playing
+// Takes are numbered, so that one which follows straight after another has its own count-in.
+pub type Motion = stopped | playing | recording(take_number: Int)
 
 pub data Request {
   preparation: Preparation = Preparation(),
   hushes: Bool = false,
   strokes: List<Stroke> = [],
+  // Where those of them that are being recorded have been punched.
+  landings: List<Landing> = [],
   // A request goes at every frame, and a roll can be large, so it's sent only when it has changed.
   new_roll: Roll? = none,
   motion: Motion = :stopped,
@@ -33,6 +44,8 @@ pub data Report {
   buzzing: List<Thing> = [],
   keys_down: List<Note> = [],
   step: Step? = none,
+  // While recording, how long it is since step 1 first began. That's negative in the count-in.
+  take_time: Duration? = none,
 }
 
 pub type Player {
@@ -43,7 +56,11 @@ pub type Player {
   keys_down: Map<Note, Int> = Map(),
   step: Step? = none,
   samples_to_next_step: F64 = 0.0,
-  // The end of a sound that has been hushed.
+  // The next step's count, as in a Landing.
+  count: Int = 0,
+  // Keys that were played ahead of their steps, which mustn't strike them again.
+  played_ahead: List<Landing> = [],
+  // What no string is playing: a click, or the end of a sound that has been hushed.
   tail: List<F32> = [],
 }
   // The piano that's heard has just the objects that were last asked for.
@@ -65,10 +82,11 @@ pub fn Player.answer(edit self, request: Request) -> Report {
   }
 
   if request.preparation != @latest.preparation { @instrument.prepare(request.preparation) }
+  if request.motion != @latest.motion { @rewind(request.motion) }
   @latest = request
   if request.hushes { @hush() }
   if request.new_roll is some(changed) { @roll = changed }
-  if request.motion == :stopped { (@step, @samples_to_next_step) = (none, 0.0) }
+  @played_ahead.extend(request.landings)
   for stroke in request.strokes { @strike(stroke) }
 
   Report {
@@ -79,7 +97,20 @@ pub fn Player.answer(edit self, request: Request) -> Report {
     buzzing: @instrument.buzzing(),
     keys_down: @keys_down.keys(),
     step: @step,
+    take_time: if request.motion is :recording(_) { @take_time() } else { none },
   }
+}
+
+fn Player.rewind(edit self, motion: Motion) {
+  (@step, @samples_to_next_step) = (none, 0.0)
+  @count = if motion is :recording(_) { -count_in_steps } else { 0 }
+  @played_ahead.clear()
+}
+
+fn Player.take_time(self) -> Duration? {
+  Duration.from_float_seconds(
+    F64(@count) * @roll.step_seconds() - @samples_to_next_step / sample_rate
+  )
 }
 
 // Stopping dead would click, so this keeps the next few milliseconds and fades them out.
@@ -125,16 +156,25 @@ pub fn Player.fill(edit self, edit block: [F32]) {
 // The roll is timed by counting samples, so it keeps its rhythm however busy the page is.
 fn Player.turn_roll(edit self, frames: Int) {
   if @latest.motion == :stopped { return }
-  var due = List<(Note, Punch)>()
   if @samples_to_next_step <= 0.0 {
-    step = @next_step()
-    due = @roll.holes_at(step)
-    @step = step
+    if @latest.motion is :recording(_) and @count % 2 == 0 { @tail = click }
+    if @count >= 0 { @play_step() }
+    @count += 1
     @samples_to_next_step += @roll.step_seconds() * sample_rate
   }
 
   @samples_to_next_step -= F64(frames)
-  for (note, punch) in due { @strike(Stroke { note, mark: punch.mark_or(@latest.plain) }) }
+}
+
+fn Player.play_step(edit self) {
+  (step, count) = (@next_step(), copy @count)
+  for (note, punch) in @roll.holes_at(step) {
+    if @played_ahead.any(key => key.count == count and key.note == note) { continue }
+    @strike(Stroke { note, mark: punch.mark_or(@latest.plain) })
+  }
+
+  @step = step
+  @played_ahead.retain(key => key.count > count)
 }
 
 // The roll may have been shortened since the last step.

@@ -122,3 +122,47 @@ test "a hole sounds just as its key does, with its own mark or else the latest" 
   punched.punch(Hole { step: 0, note }, :plain)
   expect first_samples(Request { ..playing(punched), plain: mark }) == by_key
 }
+
+fn taking(text: Str, number: Int = 1) -> Request {
+  Request { new_roll: roll_of(text), motion: :recording(number) }
+}
+
+test "a take counts in four beats, and then plays the roll round and round" {
+  var player = Player()
+  expect player.answer(taking("Length: 3\nStep 1: C4")).take_time == -2s
+  expect times_struck(edit player, 12, -2000, 1600) == [0, 750, 1500]
+  expect player.answer(Request { motion: :recording(1) }).take_time == 1600ms
+}
+
+test "a take starts from its count-in, whatever the roll was doing" {
+  var player = Player()
+  _ = after(edit player, 2600, each(playing(two_notes), taking("Step 1: C4")))
+  report = player.answer(taking("Tempo: 60\nStep 1: C4", number: 2))
+  expect report.take_time == -4s and report.step is none
+  expect times_struck(edit player, 12, -4000, 100) == [0]
+}
+
+test "a click gives each beat of a take, even on a roll of odd length, and moves no string" {
+  var player = Player(), clicks = List<Int>()
+  is_recording = each(true, false)
+  request = if is_recording { taking("Length: 3") } else { playing(Roll(3)) }
+  _ = player.answer(request)
+  for time in -2000..2000 by 50 {
+    var block = List.filled(4800, F32(0.0))
+    player.fill(edit block)
+    if block.any(sample => sample > 0.1) { clicks.push(time) }
+    report = player.answer(request)
+    expect report.shapes.is_empty() and report.keys_down.is_empty()
+  }
+
+  expect clicks == if is_recording { [-2000, -1500, -1000, -500, 0, 500, 1000, 1500] } else { [] }
+}
+
+test "a key that's ahead of its step isn't struck again until the next time round" {
+  (note, times) = each<(Note, List<Int>)>((16, [1500]), (14, [500, 1500]))
+  var player = Player()
+  _ = after(edit player, 2400, taking("Length: 4"))
+  landings: List<Landing> = [Landing { count: 2, note: 16 }]
+  _ = player.answer(Request { ..taking("Length: 4\nStep 3: D4 E4/70/soft"), landings })
+  expect times_struck(edit player, note, 400, 2000) == times
+}
