@@ -55,6 +55,7 @@ dialog h2 { margin-bottom: 0.75rem; }
   main { padding-inline: 0.5rem; }
   .masthead > p { display: none; }
   .masthead .row { --gap: 0; }
+  .console > :first-child { grid-row: 3; }
 }
 
 @media print {

@@ -5,6 +5,7 @@ import widgets/tooltips
 import ./state/charts
 import ./state/commands
 import ./state/playing
+import ./state/setup
 import ./state/speakers { BrowserSpeakers, Speakers }
 import ./views/console { Controls, Pedal }
 import ./views/contents { Contents }
@@ -22,6 +23,10 @@ with Speakers = BrowserSpeakers {}
 
 // However a chart arrives, it's loaded only if it may replace what's in the piano.
 claim before charts.load(loaded) { charts.may_replace_with(loaded) returned true }
+
+// A note that the page sounds itself is never recorded.
+claim never uses setup.record except [playing.play_key]
+claim never uses playing.play_key except [keyboard.play_letter, keyboard.PianoKey]
 
 fn press(event: KeyEvent) {
   playing.hold_pedal(event.shift and not event.in_text_field)

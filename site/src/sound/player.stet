@@ -14,10 +14,12 @@ import ./wire { sample_rate }
 const key_travel = 6000
 
 // The metronome, which is a short, high blip in both ears.
-const click = List.filled_by(2400, i => {
-  seconds = F64(i / 2) / sample_rate
-  F32(0.3 * (tau * 1900.0 * seconds).sin() * (-seconds / 0.004).exp())
-})
+fn click() -> List<F32> {
+  List.filled_by(2400, i => {
+    seconds = F64(i / 2) / sample_rate
+    F32(0.3 * (tau * 1900.0 * seconds).sin() * (-seconds / 0.004).exp())
+  })
+}
 
 // A key that was pressed, with the pedal and the touch as they were at that moment.
 pub data Stroke { note: Note, mark: Mark }
@@ -157,7 +159,7 @@ pub fn Player.fill(edit self, edit block: [F32]) {
 fn Player.turn_roll(edit self, frames: Int) {
   if @latest.motion == :stopped { return }
   if @samples_to_next_step <= 0.0 {
-    if @latest.motion is :recording(_) and @count % 2 == 0 { @tail = click }
+    if @latest.motion is :recording(_) and @count % 2 == 0 { @tail = click() }
     if @count >= 0 { @play_step() }
     @count += 1
     @samples_to_next_step += @roll.step_seconds() * sample_rate

@@ -2,8 +2,9 @@
 import browser
 import sound
 import ../rules/piano { Note, SoftPedal, Touch }
+import ../rules/recording { Landing }
 import ../rules/roll { Mark, Punch, Roll }
-import ../sound/player { Player, Report, Request, Stroke }
+import ../sound/player { Motion, Player, Report, Request, Stroke }
 import ../sound/wire { sample_rate }
 import ./hand
 import ./setup
@@ -11,8 +12,31 @@ import ./speakers
 
 pub var report = Report {}
 pub var is_mute = false
-pub var is_rolling = false
 pub var latest_note: Note = 12
+
+// The roll turns for as long as a take lasts, and stops with it.
+var is_playing_back = false
+pub live is_recording = setup.take_number is not none
+pub live is_rolling = @is_playing_back or @is_recording
+live motion: Motion = if setup.take_number is some(number) {
+  :recording(number)
+} else if @is_playing_back {
+  :playing
+} else {
+  :stopped
+}
+
+// When this take's step 1 began or will begin, in milliseconds on the clock that events use. The
+// player keeps the time, so this is set again by each of its reports.
+var step_one_at: F64? = none
+
+pub live beats_to_go = count_down()
+
+fn count_down() -> Int? {
+  time = try @report.take_time
+  if not @is_recording or time >= 0s { return none }
+  (-time.micros() * setup.punched.tempo).ceil_div(60_000_000)
+}
 
 pub var touch: Touch = 70
 
@@ -26,8 +50,8 @@ live mark = Mark { touch: @touch, pedal: @pedal }
 
 var has_begun = false
 var is_request_due = false
-var frame_time = 0.0
 var strokes: List<Stroke> = []
+var landings: List<Landing> = []
 var hushes = false
 var sent_roll = Roll()
 live is_roll_new = setup.punched != @sent_roll
@@ -39,13 +63,41 @@ pub fn strike(note: Note, punch: Punch = :plain) {
   wake()
 }
 
+// Someone has played a key, as opposed to the page sounding a note itself. It goes by its event's
+// time, since a busy page may hear of it late.
+pub fn play_key(note: Note, time_stamp: F64) {
+  strike(note)
+  landing = landing_of(note, time_stamp) else return
+  @landings.push(landing)
+  setup.record(landing, @mark)
+}
+
+fn landing_of(note: Note, time_stamp: F64) -> Landing? {
+  if not @is_recording { return none }
+  time = try Duration.from_float_seconds((time_stamp - try @step_one_at) / 1000.0)
+  recording.landing_at(time, setup.punched.tempo, note)
+}
+
 pub fn toggle_roll() {
-  @is_rolling = not @is_rolling
+  if @is_rolling { stop_roll() } else { @is_playing_back = true }
   wake()
 }
 
+pub fn toggle_recording() {
+  was_recording = copy @is_recording
+  stop_roll()
+  @step_one_at = none
+  if not was_recording { setup.begin_take() }
+  wake()
+}
+
+fn stop_roll() {
+  @is_playing_back = false
+  setup.end_take()
+}
+
 pub fn hush() {
-  @is_rolling = false
+  stop_roll()
   damp_strings()
 }
 
@@ -83,8 +135,17 @@ fn next_request() -> Request {
     plain: @mark,
     hushes: replace(edit @hushes, false),
     strokes: replace(edit @strokes, []),
+    landings: replace(edit @landings, []),
     new_roll,
-    motion: if @is_rolling { :playing } else { :stopped },
+    motion: @motion,
+  }
+}
+
+// The player answers at once, but a busy page may get the answer late, so it's timed by its request.
+fn hear(answer: Report, request: Request, asked_at: F64) {
+  @report = answer
+  if request.motion == @motion and answer.take_time is some(time) {
+    @step_one_at = asked_at - 1000.0 * time.float_seconds()
   }
 }
 
@@ -102,22 +163,24 @@ fn perform_aloud(audio: AudioContext) {
   speakers.plug_in(audio, node)
   loop {
     request = await next_request()
-    @report = await kept.run((edit it) => it.answer(request))
+    now = window.performance.now()
+    hear(await kept.run((edit it) => it.answer(request)), request, now)
   }
 }
 
 // With no sound, the same piano runs here, so that its strings still move.
 fn mime() {
-  var silent = Player(), last_time = @frame_time
+  var silent = Player(), last_time = window.performance.now()
   loop {
     request = await next_request()
+    now = window.performance.now()
 
     // A piano that's idle or hidden gets no frames, so a long gap counts as a short one.
-    seconds = min(@frame_time - last_time, 50.0) / 1000.0
-    last_time = @frame_time
-    var block = List.filled(2 * (seconds * sample_rate).to_int_clamped(), F32(0.0))
+    seconds = min(now - last_time, 50.0) / 1000.0
+    last_time = now
+    var block = List.filled(2 * (seconds * sample_rate).round().to_int_clamped(), F32(0.0))
     silent.fill(edit block)
-    @report = silent.answer(request)
+    hear(silent.answer(request), request, now)
   }
 }
 
@@ -126,14 +189,14 @@ task watch {
   run while @report.is_sounding
 
   loop {
-    @frame_time = await Window.next_frame()
+    _ = await Window.next_frame()
     @is_request_due = true
   }
 }
 
 // A hidden tab gets no frames, but its roll plays on, and has to hear of these changes too.
 task send_changes {
-  restart on @pedal, setup.current
+  restart on @pedal, @motion, setup.current
 
   @is_request_due = true
 }

@@ -3,6 +3,8 @@ import storage
 import extra/undo
 import ../rules/chart { Chart }
 import ../rules/examples
+import ../rules/recording { Landing }
+import ../rules/roll { Mark }
 import ../rules/things { Thing }
 
 var history = undo.History<Chart>.new()
@@ -12,8 +14,14 @@ live saved = storage.slot(
   chart.write(examples.all[0]),
   from_text: if_readable,
   to_text: as_it_is,
-  on.outside_change: @history.clear(),
+  on.outside_change: give_way(),
 )
+
+// Another tab has changed the chart.
+fn give_way() {
+  @history.clear()
+  end_take()
+}
 
 fn if_readable(text: Str) -> Text? {
   _ = chart.parse(text) catch _ { return none }
@@ -45,7 +53,8 @@ pub fn would_be_lost_to(next: Chart) -> Bool {
 }
 
 pub fn change<E>(make_change: pure fn(edit Chart) fails E) fails E {
-  if save(make_change) is some(before) { @history.record(before) }
+  @history.record(save(make_change) else return)
+  end_take()
 }
 
 // Changes the newest chart, which another tab may have saved without this one hearing of it.
@@ -68,9 +77,34 @@ pub fn retitle(typed: Str) {
   before = save(it => it.title = chart.tidy_title(typed)) else return
   if not @is_retitling { @history.record(before) }
   @is_retitling = true
+  end_take()
 }
 
 pub fn finish_title() { @is_retitling = false }
+
+// A take is saved at each key, but undone in one step. Any other change ends it.
+pub var take_number: Int? = none
+var takes_begun = 0
+var is_take_in_history = false
+
+pub fn begin_take() {
+  // A save that this tab missed would otherwise end the take at its first key.
+  @saved.read_again()
+  @takes_begun += 1
+  @take_number = @takes_begun
+  @is_take_in_history = false
+}
+
+pub fn end_take() { @take_number = none }
+
+pub fn record(landing: Landing, mark: Mark) {
+  // If this finds another tab's work, that ends the take.
+  @saved.read_again()
+  if @take_number is none { return }
+  before = save(it => it.record(landing, mark)) else return
+  if not @is_take_in_history { @history.record(before) }
+  @is_take_in_history = true
+}
 
 pub fn step_back() { restore((edit restored) => @history.undo(edit restored)) }
 pub fn step_forward() { restore((edit restored) => @history.redo(edit restored)) }
@@ -80,6 +114,7 @@ fn restore(step: fn(edit Chart) -> Bool) {
   @saved.read_again()
   var restored = copy @current
   if not step(edit restored) { return }
+  end_take()
   if @selected is some(thing) {
     select(restored.preparation.new_place_of(thing, @prepared) else thing)
   }

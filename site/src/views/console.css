@@ -8,12 +8,15 @@
 .pedal[aria-pressed="true"] strong { color: var(--primary-text); }
 
 .controls { display: flex; flex-wrap: wrap; justify-content: end; align-items: center; gap: 0.5rem; }
+.transport { display: flex; gap: 0.5rem; }
 label { display: flex; align-items: center; gap: 0.4rem; margin-right: 0.6rem; }
 input { width: 6.5rem; }
 i { font: italic 700 1.1rem var(--font-heading); }
 
 @media (max-width: 600px) {
-  .controls { padding-top: 0.6rem; }
+  .controls { display: contents; }
+  label { justify-self: end; }
+  .transport { grid-area: 2 / span 2; justify-content: end; }
   .controls button { padding-inline: 0.5rem; }
   .controls button :global(svg) { display: none; }
 }

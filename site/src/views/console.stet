@@ -2,7 +2,7 @@
 import icons { Icon }
 import ../rules/piano
 import ../state/playing
-import ./pianola { PlayButton }
+import ./pianola { PlayButton, RecordButton }
 
 pub view Pedal() {
   live is_down = playing.pedal == :down
@@ -40,7 +40,10 @@ pub view Controls() {
       />
       <i aria-hidden="true">"ff"</i>
     </label>
-    <button on.click={playing.hush()}><Icon name={icons.hand}/>"Hush"</button>
-    <PlayButton/>
+    <div class="transport">
+      <button on.click={playing.hush()}><Icon name={icons.hand}/>"Hush"</button>
+      <RecordButton/>
+      <PlayButton/>
+    </div>
   </div>
 }

@@ -18,7 +18,7 @@ pub fn play_letter(event: KeyEvent) {
   for note in 0..piano.note_count {
     if event.code == "Key{letter_of(note)}" or event.code == "Digit{letter_of(note)}" {
       event.prevent_default()
-      if not event.repeat { playing.strike(note) }
+      if not event.repeat { playing.play_key(note, event.time_stamp) }
     }
   }
 }
@@ -47,10 +47,10 @@ view PianoKey(note: Note) {
     on.pointerdown={
       // The page hears this press only afterward, which is too late for its note.
       playing.hold_pedal(event.shift)
-      if event.button == 0 { playing.strike(note) }
+      if event.button == 0 { playing.play_key(note, event.time_stamp) }
     }
     // Enter, Space and screen readers click without a pointer.
-    on.click={if event.click_count == 0 { playing.strike(note) }}
+    on.click={if event.click_count == 0 { playing.play_key(note, event.time_stamp) }}
   >
     <span class="heard">
       for kind in @kinds { <Emblem kind={kind}/> }

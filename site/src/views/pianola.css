@@ -1,4 +1,7 @@
 .play { min-width: 8.4rem; }
+.lamp { width: 1.15rem; height: 1.15rem; border-radius: 50%; background: #c4262e; color: #fff; font-size: 0.8rem; font-weight: 700; line-height: 1.15rem; scale: 0.65; }
+.record.record[aria-pressed="true"] { background: var(--glow); }
+.record[aria-pressed="true"] .lamp { scale: 1.15; }
 .pianola { margin-top: 1.25rem; }
 header { display: flex; flex-wrap: wrap; align-items: center; gap: 0.3rem 1rem; margin-bottom: 0.5rem; }
 header p { flex: 1 0 17rem; margin: 0; color: var(--muted-foreground); }

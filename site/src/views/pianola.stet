@@ -26,12 +26,28 @@ pub view PlayButton() {
   </button>
 }
 
+pub view RecordButton() {
+  <button
+    class="record"
+    aria-label="Record"
+    aria-pressed={playing.is_recording}
+    on.click={playing.toggle_recording()}
+  >
+    <span class="lamp">
+      if playing.beats_to_go is some(beats) { "{beats}" }
+    </span>
+    "Record"
+  </button>
+}
+
 pub view Pianola() {
   <section class="pianola">
     <header>
       <h2>"The roll"</h2>
       <p>
-        if setup.punched.is_blank() {
+        if playing.is_recording {
+          "Recording. Each key that you play punches a hole, until you stop the roll."
+        } else if setup.punched.is_blank() {
           "It's blank. Punch some holes, and the piano can play itself."
         } else {
           "Each hole strikes a note, so the piano can play itself while you work inside it."
