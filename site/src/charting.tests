@@ -273,3 +273,44 @@ test "a bad length, mark or step is refused at its line, and changes nothing" {
     expect tab.count(css("dialog")) == 1 and stored_chart(tab) == duet
   }
 }
+
+test "the fullest chart comes back the same from a file, a link and a reload, and prints whole" {
+  set_time_limit(5m)
+  listed = List.filled_by(48, i => "Bolt {piano.string_name(i)} {piano.string_name(i)} 20 cm")
+  steps = List.filled_by(256, step => {
+    holes = List.filled_by(25, note => {
+      touch = if note == step % 25 { 10 + step % 91 } else { 100 }
+      "{piano.note_name(note)}/{touch}/{if (step + note) % 3 == 0 { "soft" } else { "full" }}"
+    })
+
+    "Step {step + 1}: {holes.join(" ")}"
+  })
+
+  lines = ["Tempo: 77", "Length: 256"] + steps
+  tab = open_with((listed + lines).join("\n"))
+  way = each("file", "link", "reload")
+  back = if way == "reload" { tab } else { open_tab("/", browser: "other") }
+  if way == "file" {
+    tab.click("Save")
+    back.add_file("full.txt", "text/plain", tab.downloads()[0].body)
+    back.click("Load")
+    back.type(css("input[type=file]"), "full.txt")
+  } else if way == "link" {
+    back.visit(link_from(tab))
+  } else {
+    tab.type("Title", "A")
+  }
+
+  back.reload()
+  expect back.count(css(".hole[data-touch]")) == 6400
+  expect rows(back) == listed and back.texts(roll_lines) == lines
+  if way == "reload" {
+    back.resize(700, 1000)
+    back.set_printing(true)
+    expect back.texts(roll_lines) == lines and not back.overflows_horizontally(roll_lines)
+    (block, sheet) = (back.bounding_box(css(".roll-lines")), back.bounding_box(css(".chart")))
+    last = back.bounding_box(css(".roll-lines > :last-child"))
+    expect block.x >= 0.0 and block.x + block.width <= 700.0
+    expect last.y + last.height < sheet.y + sheet.height
+  }
+}

@@ -8,7 +8,7 @@ import ../rules/chart { Chart }
 import ./playing
 import ./setup
 
-// A full chart is about 3 KB, so a file that's larger than this is something else.
+// A full chart is about 84 KB, so a file that's larger than this is something else.
 const largest_file = 100_000
 
 // Loads a chart, or returns false if the person would rather keep their own.

@@ -60,8 +60,10 @@ pub fn change<E>(make_change: pure fn(edit Chart) fails E) fails E {
 // Changes the newest chart, which another tab may have saved without this one hearing of it.
 // Returns what it was before, unless nothing has changed.
 fn save<E>(make_change: pure fn(edit Chart) fails E) -> Chart? fails E {
+  // A long roll is slow to read, and a key that's being recorded waits for this.
+  (known_text, known) = (copy @saved.value, copy @current)
   @saved.change((edit text) => {
-    newest = chart_in(text)
+    newest = if text == known_text { known } else { chart_in(text) }
     var changed = copy newest
     make_change(edit changed)
     if changed == newest { return none }

@@ -21,6 +21,7 @@ input[type="number"] { width: 4.6rem; }
 .playing { background: var(--glow); }
 
 .hole { display: grid; place-items: center; height: 1.5rem; min-height: 0; border-radius: 0; cursor: pointer; }
+.hole:focus-visible { outline-offset: -2px; }
 .hole::after { content: ""; width: 3px; height: 3px; border-radius: 0.5rem; background: rgb(90 60 20 / 0.3); }
 .hole:hover::after, .hole[aria-pressed="true"]::after { width: 0.8rem; height: 1.15rem; }
 .hole[aria-pressed="true"]::after { background: var(--hole); box-shadow: 0 1px #fff; }
@@ -31,3 +32,6 @@ input[type="number"] { width: 4.6rem; }
 .roll .step .soft[data-touch]::after { border-radius: 1rem; background: var(--soft-hole); box-shadow: inset 0 0 0 2px var(--soft-rim); color: var(--soft-rim); }
 
 .sharp { background: rgb(90 60 20 / 0.07); }
+
+/* A long roll has up to 6,400 holes, and a key would wait for them all to be laid out. */
+.long .step:not(.names) { height: 1.5rem; content-visibility: auto; }

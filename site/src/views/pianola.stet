@@ -14,6 +14,7 @@ var last_focused = Hole { step: 0, note: 0 }
 live focused = Hole { ..@last_focused, step: min(@last_focused.step, @length - 1) }
 
 live length = setup.punched.length()
+live is_long = @length > roll.usual_length
 live playing_step = playing.report.step
 
 pub view PlayButton() {
@@ -84,7 +85,7 @@ pub view Pianola() {
       </button>
     </header>
     <Puncher/>
-    <div id="spool" class="spool">
+    <div id="spool" class="spool" class.long={@is_long}>
       <div class="roll" role="group" aria-label="Holes" on.keydown={move_focus(event)}>
         <div id="note-names" class="step names" aria-hidden="true">
           <span></span>
@@ -125,7 +126,7 @@ view StepRow(step: Step, row: Row) {
 // leaves it. Only the frame is scrolled, where scrolling the step into view would move the page
 // too.
 task follow_playing_step {
-  run while @length > roll.usual_length
+  run while @is_long
   restart on @playing_step
 
   row = page.rect("#step-{@playing_step else return}") else return
