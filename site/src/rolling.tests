@@ -1,4 +1,4 @@
-import test_tabs { BrowserTab, becomes_true, css, wait }
+import test_tabs { BrowserTab, becomes_true, css, open_tab, wait }
 import ./state/speakers { Speakers }
 import ./visitor { NoSpeakers, moving_strings, open_with, saved_steps }
 
@@ -151,4 +151,17 @@ test "a roll that's playing hears of each hole that's punched or undone" {
   tab.click("C4 at step 2")
   wait(500ms)
   expect tab.name_of(css(".key.down")) == "Play C4"
+}
+
+test "the long example uses both instruments, and a range of touch" {
+  tab = open_tab("/")
+  tab.click("Examples")
+  tab.click("Knock and answer")
+  expect tab.value("Length") == "48"
+  expect tab.attribute("C3 at step 1", "aria-description") == "Touch 90, soft"
+  expect tab.attribute("E3 at step 17", "aria-description") == "Touch 15, full"
+  expect tab.attribute("E3 at step 25", "aria-description") == "Touch 100, full"
+  expect tab.attribute("Play C3", "aria-description") == "Bolt and Rubber"
+  tab.click("Soft pedal")
+  expect tab.attribute("Play C3", "aria-description") == "Rubber"
 }

@@ -190,3 +190,9 @@ test "a take goes on when nothing can be saved" {
   tab.press("w")
   expect is_recording(tab) and tab.count(holes) == 2
 }
+
+test "How to play explains recording" {
+  tab = open_tab("/")
+  tab.click("How to play")
+  expect tab.has_text(css("dialog"), "press Record. After four clicks")
+}

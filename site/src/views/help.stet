@@ -15,6 +15,21 @@ pub view Help(on.close) {
       <li>"Pull an object's end across to the next note. Either key now sounds both."</li>
       <li>"Put a bolt on just a note's third string. The soft pedal makes it vanish."</li>
     </ul>
+    <h3>"Recording"</h3>
+    <ul>
+      <li>
+        "Set the roll's length and tempo, and press Record. After four clicks, the roll goes round and round."
+      </li>
+      <li>
+        "Each key that you play punches a hole at the nearest step, marked with your touch and pedal. It replaces only that note's hole, so you can add more each time round."
+      </li>
+      <li>
+        "Stop the roll, Hush or change anything on the chart, and the take ends and is kept. One Undo takes it all back."
+      </li>
+      <li>
+        "A marked hole shows its touch, and is dark for full or pale for soft. To change one, choose Plain, Full or Soft above the roll. Then click the hole, or reach it by the arrow keys and press Enter."
+      </li>
+    </ul>
     <div class="columns">
       <div>
         <h3>"Keys for an object that you've picked"</h3>
