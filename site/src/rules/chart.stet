@@ -1,6 +1,6 @@
 // The chart that records a setup. Its text has the same columns as the printed sheet, so a chart
 // that exists only on paper can be typed back in.
-import ./notation { is_allowed, lists, object_in, objects_on }
+import ./notation { has_no_roll, hole_in, is_allowed, lists, object_in, objects_on }
 import ./piano { Note, SoftPedal, StringId, Touch }
 import ./preparation { Preparation, Refusal }
 import ./recording { Landing }
@@ -59,8 +59,16 @@ pub proof fn every_object_is_restored(chart: Chart) {
   claim parse(write(chart)).preparation.things == chart.preparation.things
 }
 
+// It gives back the whole roll too: its length, its tempo, and every hole with its marks.
+pub proof fn the_whole_roll_is_restored(chart: Chart) {
+  spec loaded = parse(write(chart)).roll
+  claim loaded.length() == chart.roll.length() and loaded.tempo == chart.roll.tempo
+  claim every hole: Hole { loaded.punch_at(hole) == chart.roll.punch_at(hole) }
+}
+
 pub fn write(chart: Chart) -> Text {
   claim result.starts_with(heading) and lists(result, chart.preparation.things)
+  claim notation.describe(result.bytes.line_list(), chart.roll)
   claim never panics
 
   title = tidy_title(chart.title)
@@ -73,7 +81,7 @@ pub fn write(chart: Chart) -> Text {
 
   for done, thing in chart.preparation.things {
     // The text so far is itself a chart, of the objects that are done.
-    invariant lists(text, chart.preparation.things[..done])
+    invariant lists(text, chart.preparation.things[..done]) and has_no_roll(text)
 
     next = row_for(thing)
     proof notation.lists_add_up(text, chart.preparation.things[..done], next, [thing])
@@ -82,32 +90,64 @@ pub fn write(chart: Chart) -> Text {
 
   ending = roll_text(chart.roll)
   proof notation.lists_add_up(text, chart.preparation.things, ending, [])
+  proof notation.roll_may_follow(text.bytes.line_list(), ending.bytes.line_list(), chart.roll)
   text + ending
 }
 
 pub fn roll_text(punched: Roll) -> Text {
-  claim lists(result, [])
+  claim lists(result, []) and notation.describe(result.bytes.line_list(), punched)
 
   if punched == Roll() { return "" }
   var text = "\nTempo: {punched.tempo}\nLength: {punched.length()}\n"
-  proof notation.tempo_lists_nothing(punched.tempo)
+  proof notation.settings_read_back(punched.tempo, punched.length())
   for step in 0..punched.length() {
-    next = step_text(step, punched.holes_at(step))
+    invariant lists(text, [])
+    invariant notation.tempo_of(text.bytes.line_list()) == punched.tempo
+    invariant notation.length_of(text.bytes.line_list()) == punched.length()
+    invariant every line in text.bytes.line_list() { notation.step_on(line) <= step }
+    invariant every hole: Hole {
+      notation.punch_of(text.bytes.line_list(), hole)
+        == if hole.step < step { punched.punch_at(hole) } else { none }
+    }
+
+    next = step_text(punched, step)
+    proof notation.lists_add_up(text, [], next, [])
     text.add(next)
   }
 
   text
 }
 
-fn step_text(step: Step, holes: [(Note, Punch)]) -> Text {
+fn step_text(punched: Roll, step: Step) -> Text {
+  spec lines = result.bytes.line_list()
   claim lists(result, [])
+  claim every line in lines { notation.step_on(line) == step + 1 }
+  claim lines.flat_map(line => notation.tempos_on(line)) == []
+  claim lines.flat_map(line => notation.lengths_on(line)) == []
+  claim every hole: Hole {
+    notation.punch_of(lines, hole) == if hole.step == step { punched.punch_at(hole) } else { none }
+  }
 
-  if holes.is_empty() { return "" }
-  words = holes.map(((note, punch)) => hole_text(note, punch))
+  var words = List<Text>()
+  for note in 0..piano.note_count {
+    invariant every word in words { is_word(word) and hole_in(word) is not none }
+    invariant every other: Note {
+      words.flat_map(word => notation.punches_in(word, other)).last()
+        == if other < note { punched.punch_at(Hole { step, note: other }) } else { none }
+    }
+
+    if punched.punch_at(Hole { step, note }) is some(punch) { words.push(hole_text(note, punch)) }
+  }
+
+  if words.is_empty() { return "" }
+  proof notation.step_reads_back(step + 1, words)
   "Step {step + 1}: {words.join(" ")}\n"
 }
 
 fn hole_text(note: Note, punch: Punch) -> Text {
+  claim is_word(result) and hole_in(result) is some(named) and named.0 == note and named.1 == punch
+
+  proof piano.note_reads_back(note)
   :marked(mark) = punch else return piano.note_name(note)
   "{piano.note_name(note)}/{mark.touch}/{pedal_word(mark.pedal)}"
 }
@@ -118,14 +158,14 @@ pub table pedal_word(pedal: SoftPedal) -> Str {
 }
 
 fn column_names() -> Text {
-  claim lists(result, [])
+  claim lists(result, []) and has_no_roll(result)
 
   proof text_facts.only_word(columns[3])
   row(columns[0], columns[1], columns[2], columns[3])
 }
 
 fn row_for(thing: Thing) -> Text {
-  claim lists(result, [thing])
+  claim lists(result, [thing]) and has_no_roll(result)
 
   (from, to) = (piano.string_name(thing.first), piano.string_name(thing.last))
   spec number = signed_decimal(thing.distance)
@@ -143,6 +183,7 @@ fn row(kind: Str, from: Str, to: Str, distance: Str) -> Text {
   proved require kind.size < 8 and from.size < 8 and to.size < 8
   proved require is_one_line(distance) and distance.size > 0 and distance[distance.size - 1] > ' '
   claim notation.is_line_of(result, [kind.bytes, from.bytes, to.bytes] + distance.word_list())
+  claim result[0] == kind[0]
 
   spec last_two = to.bytes.pad_end(8, ' ') + distance
   spec last_three = from.bytes.pad_end(8, ' ') + last_two
@@ -160,18 +201,28 @@ pub fn parse(text: Str) -> Chart fails Unreadable {
   spec lines = text.lines()
   spec listed = lines.flat_map(line => objects_on(line))
   claim never panics
-  claim if succeeds { result.preparation.things == listed }
+  claim if succeeds {
+    result.preparation.things == listed and notation.describe(lines, result.roll)
+  }
+
   claim succeeds
     == (not text.is_blank()
       and (every line in lines { is_allowed(line) })
+      and (every line in lines { notation.step_on(line) <= notation.length_of(lines) })
       and listed.size <= preparation.max_things
       and preparation.are_apart(listed))
 
   if text.is_blank() { fail Unreadable.blank }
-  var chart = Chart { roll: Roll(length_in(text.lines())) }
+  length = length_in(text.lines())
+  var chart = Chart { roll: Roll(length) }
   for index, line in text.lines() {
     invariant chart.preparation.things == lines[..index].flat_map(done => objects_on(done))
-    invariant every done in lines[..index] { is_allowed(done) }
+    invariant every done in lines[..index] { is_allowed(done) and notation.step_on(done) <= length }
+    invariant chart.roll.length() == length
+      and chart.roll.tempo == notation.tempo_of(lines[..index])
+    invariant every hole: Hole {
+      chart.roll.punch_at(hole) == notation.punch_of(lines[..index], hole)
+    }
 
     prove listed
       == chart.preparation.things
@@ -186,8 +237,15 @@ pub fn parse(text: Str) -> Chart fails Unreadable {
 // The length may stand after the steps, so it's found first. If it's bad, every step is let in, so
 // that the chart is refused at the length's own line.
 fn length_in(lines: [Str]) -> Length {
+  claim if every line in lines { is_allowed(line) } { result == notation.length_of(lines) }
+
   var length: Length = roll.usual_length
-  for line in lines {
+  for index, line in lines {
+    invariant if every done in lines { is_allowed(done) } {
+      length == notation.length_of(lines[..index])
+    }
+
+    proof notation.is_not_a_row(line.trim())
     if line.trim().strip_prefix("Length:") is some(number) {
       length = parse_length(number) else roll.max_length
     }
@@ -196,11 +254,27 @@ fn length_in(lines: [Str]) -> Length {
   length
 }
 
+spec fn or_earlier(punches: [Punch], earlier: Roll, hole: Hole) -> Punch? {
+  if punches.size > 0 { punches.last() } else { earlier.punch_at(hole) }
+}
+
 fn Chart.add_line(edit self, typed: Str) fails Problem {
   spec wanted = old @preparation.things + objects_on(typed)
   claim if succeeds { @preparation.things == wanted }
+  claim @roll.length() == old @roll.length()
+  claim if succeeds {
+    @roll.tempo == (notation.tempos_on(typed).last() else old @roll.tempo)
+  }
+
+  claim if succeeds {
+    every hole: Hole {
+      @roll.punch_at(hole) == or_earlier(notation.punches_on(typed, hole), old @roll, hole)
+    }
+  }
+
   claim succeeds
     == (is_allowed(typed)
+      and notation.step_on(typed) <= old @roll.length()
       and wanted.size <= preparation.max_things
       and preparation.are_apart(wanted))
 
@@ -251,17 +325,41 @@ fn parse_length(text: Str) -> Length? { Length.of(try text.trim().to_int()) }
 
 // Reads a step's number and its holes, as in "3: C4/85/soft G4".
 fn punch_step(edit punched: Roll, text: Str) fails Problem {
+  claim succeeds == (notation.is_step(text) and notation.step_number(text) <= old punched.length())
+  claim punched.length() == old punched.length() and punched.tempo == old punched.tempo
+  claim if succeeds {
+    every hole: Hole {
+      punched.punch_at(hole) == or_earlier(notation.step_punches(text, hole), old punched, hole)
+    }
+  }
+
   (digits, some(holes)) = text.cut(':') else fail Problem.not_a_step
   number = digits.parse_digits(10) else fail Problem.not_a_step
   if number < 1 { fail Problem.not_a_step }
   if number > punched.length() { fail Problem.past_the_end(punched.length()) }
-  for word in holes.words() {
+  words = holes.words().list()
+  for done, word in words {
+    invariant punched.length() == old punched.length() and punched.tempo == old punched.tempo
+    invariant every earlier in words[..done] { hole_in(earlier) is not none }
+    invariant every hole: Hole {
+      named = words[..done].flat_map(earlier => notation.punches_in(earlier, hole.note))
+      punched.punch_at(hole)
+        == or_earlier(if hole.step + 1 == number { named } else { [] }, old punched, hole)
+    }
+
     (note, punch) = parse_hole(word)
     punched.punch(Hole { step: number - 1, note }, punch)
   }
 }
 
 fn parse_hole(word: Str) -> (Note, Punch) fails Problem {
+  spec meant = hole_in(word)
+  claim if succeeds {
+    meant is some(named) and named.0 == result.0 and named.1 == result.1
+  } else {
+    meant is none
+  }
+
   (name, rest) = word.cut('/')
   note = piano.note_named(name) else fail Problem.not_a_step
   written = rest else return (note, :plain)
@@ -270,6 +368,8 @@ fn parse_hole(word: Str) -> (Note, Punch) fails Problem {
 }
 
 fn parse_mark(text: Str) -> Mark? {
+  claim result == notation.mark_in(text)
+
   (number, some(name)) = text.cut('/') else return none
   touch = try Touch.of(try number.parse_digits(10))
   if name.equals_no_case_ascii("soft") { return Mark { touch, pedal: :down } }

@@ -7,7 +7,8 @@ const moths: Str = embed "examples/moths.txt"
 const scrapyard_bells: Str = embed "examples/scrapyard-bells.txt"
 const knock_and_answer: Str = embed "examples/knock-and-answer.txt"
 
-pub const all: List<Chart> = [tin_gamelan, under_the_pedal, moths, scrapyard_bells, knock_and_answer].map(checked)
+pub const all: List<Chart> =
+  [tin_gamelan, under_the_pedal, moths, scrapyard_bells, knock_and_answer].map(checked)
 
 fn checked(text: Str) -> Chart {
   chart.parse(text) catch _ { panic("an example's chart can't be read") }

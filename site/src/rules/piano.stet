@@ -121,6 +121,7 @@ pub proof fn string_reads_back(string: StringId) {
 pub proof fn note_reads_back(note: Note) {
   claim note_spelled(note_spelling(note)) == note
   claim text_facts.is_word(note_spelling(note)) and note_spelling(note).size <= 3
+  claim not note_spelling(note).has('/')
 
   prove every other in 0..note {
     not note_spelling(other).equals_no_case_ascii(note_spelling(note))

@@ -40,6 +40,11 @@ pub fn Roll.punch_at(self, hole: Hole) -> Punch? {
 
 // Shortening the roll removes its later holes.
 pub fn Roll.set_length(edit self, length: Length) {
+  claim @length() == length and @tempo == old @tempo
+  claim every hole: Hole {
+    @punch_at(hole) == if hole.step < length { (old self).punch_at(hole) } else { none }
+  }
+
   if length < @rows.size {
     @rows.truncate(length)
   } else {
@@ -51,6 +56,16 @@ pub fn Roll.blank(edit self) { @rows.fill(Map()) }
 
 // Past the roll's end, which another tab may just have moved, there's no paper to punch.
 pub fn Roll.punch(edit self, hole: Hole, punch: Punch) {
+  claim @length() == old @length() and @tempo == old @tempo
+  claim every other: Hole {
+    @punch_at(other)
+      == if other == hole and hole.step < @length() {
+        some(punch)
+      } else {
+        (old self).punch_at(other)
+      }
+  }
+
   if hole.step < @rows.size { @rows[hole.step][hole.note] = punch }
 }
 
@@ -65,6 +80,8 @@ pub fn Roll.toggle(edit self, hole: Hole, punch: Punch) {
 
 // From the bass up.
 pub fn Roll.holes_at(self, step: Step) -> List<(Note, Punch)> {
+  claim every found in result { @punch_at(Hole { step, note: found.0 }) == found.1 }
+
   var holes = List<(Note, Punch)>()
   for note in 0..piano.note_count {
     if @punch_at(Hole { step, note }) is some(punch) { holes.push((note, punch)) }

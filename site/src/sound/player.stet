@@ -58,8 +58,8 @@ pub type Player {
   keys_down: Map<Note, Int> = Map(),
   step: Step? = none,
   samples_to_next_step: F64 = 0.0,
-  // The next step's count, as in a Landing.
-  count: Int = 0,
+  // The next step's count, as in a Landing. It has no limit, and as a float it can't overflow.
+  count: F64 = 0.0,
   // Keys that were played ahead of their steps, which mustn't strike them again.
   played_ahead: List<Landing> = [],
   // What no string is playing: a click, or the end of a sound that has been hushed.
@@ -83,8 +83,8 @@ pub fn Player.answer(edit self, request: Request) -> Report {
       and identical(strength, F64(stroke.mark.touch) / 100.0)
   }
 
-  if request.preparation != @latest.preparation { @instrument.prepare(request.preparation) }
   if request.motion != @latest.motion { @rewind(request.motion) }
+  if request.preparation != @latest.preparation { @instrument.prepare(request.preparation) }
   @latest = request
   if request.hushes { @hush() }
   if request.new_roll is some(changed) { @roll = changed }
@@ -105,14 +105,12 @@ pub fn Player.answer(edit self, request: Request) -> Report {
 
 fn Player.rewind(edit self, motion: Motion) {
   (@step, @samples_to_next_step) = (none, 0.0)
-  @count = if motion is :recording(_) { -count_in_steps } else { 0 }
+  @count = if motion is :recording(_) { -F64(count_in_steps) } else { 0.0 }
   @played_ahead.clear()
 }
 
 fn Player.take_time(self) -> Duration? {
-  Duration.from_float_seconds(
-    F64(@count) * @roll.step_seconds() - @samples_to_next_step / sample_rate
-  )
+  Duration.from_float_seconds(@count * @roll.step_seconds() - @samples_to_next_step / sample_rate)
 }
 
 // Stopping dead would click, so this keeps the next few milliseconds and fades them out.
@@ -145,6 +143,12 @@ pub fn Player.fill(edit self, edit block: [F32]) {
       }
   }
 
+  // Nothing is struck in the count-in, and nor is a key that was played ahead of this step.
+  claim before Instrument.strike(_, note, _, _) {
+    old @count >= 0.0
+      and not (old @played_ahead).any(key => F64(key.count) == old @count and key.note == note)
+  }
+
   frames = block.size / 2
   @turn_roll(frames)
   @instrument.play(edit block)
@@ -159,9 +163,9 @@ pub fn Player.fill(edit self, edit block: [F32]) {
 fn Player.turn_roll(edit self, frames: Int) {
   if @latest.motion == :stopped { return }
   if @samples_to_next_step <= 0.0 {
-    if @latest.motion is :recording(_) and @count % 2 == 0 { @tail = click() }
-    if @count >= 0 { @play_step() }
-    @count += 1
+    if @latest.motion is :recording(_) and @count.floor_mod(2.0) == 0.0 { @tail = click() }
+    if @count >= 0.0 { @play_step() }
+    @count += 1.0
     @samples_to_next_step += @roll.step_seconds() * sample_rate
   }
 
@@ -171,12 +175,12 @@ fn Player.turn_roll(edit self, frames: Int) {
 fn Player.play_step(edit self) {
   (step, count) = (@next_step(), copy @count)
   for (note, punch) in @roll.holes_at(step) {
-    if @played_ahead.any(key => key.count == count and key.note == note) { continue }
+    if @played_ahead.any(key => F64(key.count) == count and key.note == note) { continue }
     @strike(Stroke { note, mark: punch.mark_or(@latest.plain) })
   }
 
   @step = step
-  @played_ahead.retain(key => key.count > count)
+  @played_ahead.retain(key => F64(key.count) > count)
 }
 
 // The roll may have been shortened since the last step.

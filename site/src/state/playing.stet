@@ -18,6 +18,7 @@ pub var latest_note: Note = 12
 var is_playing_back = false
 pub live is_recording = setup.take_number is not none
 pub live is_rolling = @is_playing_back or @is_recording
+
 live motion: Motion = if setup.take_number is some(number) {
   :recording(number)
 } else if @is_playing_back {
@@ -141,7 +142,8 @@ fn next_request() -> Request {
   }
 }
 
-// The player answers at once, but a busy page may get the answer late, so it's timed by its request.
+// The player answers at once, but a busy page may get the answer late, so it's timed by its
+// request.
 fn hear(answer: Report, request: Request, asked_at: F64) {
   @report = answer
   if request.motion == @motion and answer.take_time is some(time) {
