@@ -1,4 +1,5 @@
 import test_tabs { BrowserTab, css, open_tab, wait }
+import ./rules/piano { Touch }
 import ./state/speakers { Speakers }
 import ./visitor { NoSpeakers, objects, open_with, saved_steps, stored_chart }
 
@@ -195,4 +196,59 @@ test "How to play explains recording" {
   tab = open_tab("/")
   tab.click("How to play")
   expect tab.has_text(css("dialog"), "press Record. After four clicks")
+}
+
+type Pause = Int where 0 <= it <= 300
+type Few = Int where 0 <= it <= 2
+data Played { pause: Pause, key: Few, is_soft: Bool, touch: Touch }
+type Performance = List<Played> where it.size <= 8
+
+// This tries every step, where the page works it out. At a tempo of 200, a step lasts 150 ms.
+fn nearest_step(milliseconds: Int) -> Int {
+  var best = -8
+  for step in -8..30 {
+    if (step * 150 - milliseconds).abs() <= (best * 150 - milliseconds).abs() { best = step }
+  }
+
+  best
+}
+
+test "any take leaves the holes that a plain model does" (played: Performance, extra_steps: Few) {
+  set_time_limit(120s)
+  (length, names) = (1 + extra_steps, ["C4", "D4", "E4"])
+  tab = open_with("Tempo: 200\nLength: {length}\nStep 1: D4 G4")
+  var model = Map<(Int, Text), Text>()
+  for name in ["D4", "G4"] { model[(0, name)] = name }
+  tab.click("Record")
+  wait(975ms)
+  var time = -225
+  for key in played {
+    wait(Duration.from_ms(key.pause))
+    time += key.pause
+    tab.type("Touch", "{key.touch}")
+    if key.is_soft { tab.key_down("shift") }
+    tab.press(["q", "w", "e"][key.key])
+    if key.is_soft { tab.key_up("shift") }
+    (step, name) = (nearest_step(time), names[key.key])
+    pedal = if key.is_soft { "soft" } else { "full" }
+    if step >= 0 { model[(step % length, name)] = "{name}/{key.touch}/{pedal}" }
+  }
+
+  var expected = List<Text>()
+  for step in 0..length {
+    words = ["C4", "D4", "E4", "G4"].filter_map(name => model.get((step, name)))
+    if not words.is_empty() { expected.push("Step {step + 1}: {words.join(" ")}") }
+  }
+
+  expect saved_steps(tab) == expected
+}
+
+test "a key that's exactly between two steps goes to the later" {
+  tab = open_with("Title: Bare")
+  tab.click("Record")
+  wait(1875ms)
+  tab.press("q")
+  wait(250ms)
+  tab.press("w")
+  expect saved_steps(tab) == ["Step 1: C4/70/full", "Step 2: D4/70/full"]
 }
