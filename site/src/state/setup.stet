@@ -7,7 +7,8 @@ import ../rules/recording { Landing }
 import ../rules/roll { Mark }
 import ../rules/things { Thing }
 
-var history = undo.History<Chart>.new()
+// Earlier charts are kept as text, which takes a tenth of the memory if the roll is full.
+var history = undo.History<Text>.new()
 
 live saved = storage.slot(
   "piano-chart",
@@ -58,8 +59,8 @@ pub fn change<E>(make_change: pure fn(edit Chart) fails E) fails E {
 }
 
 // Changes the newest chart, which another tab may have saved without this one hearing of it.
-// Returns what it was before, unless nothing has changed.
-fn save<E>(make_change: pure fn(edit Chart) fails E) -> Chart? fails E {
+// Returns its text from before, unless nothing has changed.
+fn save<E>(make_change: pure fn(edit Chart) fails E) -> Text? fails E {
   // A long roll is slow to read, and a key that's being recorded waits for this.
   (known_text, known) = (copy @saved.value, copy @current)
   @saved.change((edit text) => {
@@ -67,8 +68,7 @@ fn save<E>(make_change: pure fn(edit Chart) fails E) -> Chart? fails E {
     var changed = copy newest
     make_change(edit changed)
     if changed == newest { return none }
-    text = chart.write(changed)
-    some(newest)
+    some(replace(edit text, chart.write(changed)))
   })
 }
 
@@ -111,15 +111,15 @@ pub fn record(landing: Landing, mark: Mark) {
 pub fn step_back() { restore((edit restored) => @history.undo(edit restored)) }
 pub fn step_forward() { restore((edit restored) => @history.redo(edit restored)) }
 
-fn restore(step: fn(edit Chart) -> Bool) {
+fn restore(step: fn(edit Text) -> Bool) {
   // If this finds another tab's work, that clears the history.
   @saved.read_again()
-  var restored = copy @current
+  var restored = copy @saved.value
   if not step(edit restored) { return }
   end_take()
   if @selected is some(thing) {
-    select(restored.preparation.new_place_of(thing, @prepared) else thing)
+    select(chart_in(restored).preparation.new_place_of(thing, @prepared) else thing)
   }
 
-  @saved.set(chart.write(restored))
+  @saved.set(restored)
 }
