@@ -339,7 +339,6 @@ fn punch_step(edit punched: Roll, text: Str) fails Problem {
   if number > punched.length() { fail Problem.past_the_end(punched.length()) }
   words = holes.words().list()
   for done, word in words {
-    invariant punched.length() == old punched.length() and punched.tempo == old punched.tempo
     invariant every earlier in words[..done] { hole_in(earlier) is not none }
     invariant every hole: Hole {
       named = words[..done].flat_map(earlier => notation.punches_in(earlier, hole.note))

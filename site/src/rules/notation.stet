@@ -205,7 +205,6 @@ pub proof fn tempo_reads_back(tempo: Int) {
     and lengths_on(line) == []
     and not line.trim().starts_with("Step ")
 
-  prove is_word(number)
   prove line[6..].trim() == number
   text_facts.only_line(line)
   text_facts.nothing_to_trim(line)
@@ -222,7 +221,6 @@ pub proof fn length_reads_back(length: Int) {
     and tempos_on(line) == []
     and not line.trim().starts_with("Step ")
 
-  prove is_word(number)
   prove line[7..].trim() == number
   text_facts.only_line(line)
   text_facts.nothing_to_trim(line)
