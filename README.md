@@ -29,12 +29,15 @@ It's written in Stet, whose pages are experimental. It has been tried only in Ch
   “Drums under the pedal”.
 - **The roll** has 1 to 256 steps, two to a beat, and loops at its end. Shortening it removes the
   later holes. A plain hole follows the touch slider and the pedal. A marked one has its own touch,
-  from 10 to 100, and its own pedal, soft or full.
+  from 10 to 100, and its own pedal, soft or full. Choose Plain, Full or Soft above the roll, and a
+  click or Enter punches that kind of hole, changes one to it, or fills one that's already like it.
+  The example “Knock and answer” is all marked holes.
 - **Record** counts in four beats, and then plays the roll round and round, with a click on each
   beat. Each key that you play punches a marked hole at the nearest step, or the later on a tie, in
   place of any that its note had there. In the count-in, that's only within half a step of step 1. A
   key that's ahead of its step isn't struck again until the next time round. Stopping, Hush or any
-  other change to the chart ends the take. It's saved as it's played, and one Undo takes it back.
+  other change to the chart ends the take, and stops the roll. It's saved as it's played, and one
+  Undo takes it back.
 - **The chart** can be printed, saved as text or sent as a link. A printed one can be typed back
   in, as rows such as `Bolt C4.1 C4.3 40 cm`, and those are kept until they're loaded. Any chart or
   example asks before it replaces your own work.
@@ -56,6 +59,10 @@ strings and 6 cm of their length, and the tray has 48.
 - The soft pedal doesn't silence a third string that an object links to one that's struck.
 - Paper joins its strings into one voice even while none of them reaches it, so they're heard from
   one place between the speakers.
+- The hammers are drawn where the pedal puts them, even while a marked hole strikes with its own.
+- A change in another tab ends a take too. Undo in the middle of one ends it and takes it back.
+- Blank roll keeps the length and the tempo. Loading rows that name no roll gives a blank one.
+- A step that wraps on the printed sheet has to be typed back in as one line.
 - The title's field takes 40 characters, but a loaded title has no limit. A file over 100 KB can't
   be opened, though its text can be pasted. The fullest chart takes 84 KB, apart from its title.
 
@@ -79,10 +86,11 @@ Generated pianos are compared with a plain one that has no voices, and with them
 are added, moved, resized and taken out.
 
 **The soft pedal strikes exactly two of a note's three strings, always the same two.** It's proved
-that each key that's sent to the piano is struck once, with the pedal that it was sent with, and that
-the roll uses the latest pedal. It's proved that a blow lands on a note's first two strings with the
-pedal down, on all three with it up, and changes no other string. That a struck string then moves is
-tested, for every note. The third still sounds if an object links it to a string that's struck.
+that each key that's sent to the piano is struck once, with the pedal that it was sent with, and
+that a plain hole uses the latest pedal. It's proved that a blow lands on a note's first two strings
+with the pedal down, on all three with it up, and changes no other string. That a struck string then
+moves is tested, for every note. The third still sounds if an object links it to a string that's
+struck.
 
 A key keeps the pedal and the touch that it was pressed with, even if it has to wait for the sound to
 start. It's proved that blows which wait on one string don't add up, since only the latest lands.
@@ -96,10 +104,33 @@ position into a place is only tested.
 **Loading a chart restores every object's kind, strings and position.** It's proved that any chart
 that's written as text is read back with the same objects, whatever its title and its roll. For any
 text at all, it's proved that loading gives just the objects that its rows name, and is refused just
-when it's blank, has a bad line or an overlap, or lists more than 48. rules/notation.stet says what
-a row means. The proof stops at the text. Carrying that in a file, a link or the browser's storage is
-only tested, and so are the printed sheet, getting the title and the roll back, and a refusal's
-wording and line number. site/test/copy_chart.py copies the sheet's table in Chromium, and loads it.
+when it's blank, has a bad line, an overlap or a step past its length, or lists more than 48.
+rules/notation.stet says what a line means. The proof stops at the text. Carrying that in a file, a
+link or the browser's storage is only tested, and so are the printed sheet, getting the title back,
+and a refusal's wording and line number. site/test/copy_chart.py copies the sheet's table and its
+roll in Chromium, and loads them.
+
+**Saving and loading restores the whole roll.** It's proved that any chart that's written as text is
+read back with the same length, the same tempo, and just the same holes with their marks. For any
+text that loads, it's proved that the last tempo, the last length and the last hole for each note and
+step are the ones that count. These proofs stop at the text too. It's also proved that a new length
+removes the holes past it, and changes no other.
+
+**A marked hole strikes the same strings, just as hard, as its key does.** It's proved that whenever
+the roll strikes a note, that note has a hole at the step, and the blow has the hole's own touch and
+pedal if it's marked, exactly as a key with those would. That every hole is struck, in order and on
+time, is only tested. So is the page sending the piano its latest roll. Generated holes are compared
+with their keys, sample for sample.
+
+**Recording changes no object, and no hole but those that were played.** It's proved that recording
+a key gives one hole that key's marks, and leaves the other holes, the objects, the title, the tempo
+and the length as they were. Given a key's time, it's proved that it goes to the nearest step, the
+later on a tie, and nowhere if it's more than half a step before step 1. It's proved that the roll
+strikes nothing while the piano is counting in, and no key that it holds as played ahead of the step.
+The compiler checks that only the keyboard's handlers can record a note.
+
+Finding a key's time, telling the piano which keys were ahead, the count-in's length, the click,
+ending a take and undoing it are only tested. Generated takes are compared with a plain model.
 
 **Your work isn't replaced unasked.** It's proved that a chart is loaded only after a yes, or after
 the page has found none of your own work in the piano. Finding that is only tested. So are keeping
@@ -115,23 +146,29 @@ and no stretch of sound makes the piano panic, once it has been made.
 
 The way from a key to the speakers is only tested. The page's tests can't run the audio thread, so
 they watch the same piano running silently. site/test/listen.py plays the built page in Chromium and
-records its output, to check the pitch, the pedal, the roll, taking rubber out, Hush, the hall's
-echo and the limiter. It imitates a hidden tab by holding back the frames.
+records its output, to check the pitch, the pedal, the roll, a take and its click, taking rubber out,
+Hush, the hall's echo and the limiter. It imitates a hidden tab by holding back the frames.
 
 Sound needs https or localhost, and the page says so when it has none. On the machine where this was
 written, the examples that were measured took 20 to 40% of the audio thread's time. With 45 of the
 longest bolts and every key ringing it took about 90%, so that may crackle on a slower device.
 
+A key that's being recorded is saved before it's sent to the piano. That mostly took under 10 ms on
+a roll of 16 steps, 10 to 45 ms on 256 steps of chords, and up to 75 ms with all 6,400 holes punched.
+The wait doesn't move its hole. On that full roll, each of Undo's 1,000 steps takes 0.35 MB.
+
 ## The code
 
-In site/src, rules/ has the piano, its objects and the chart, and sound/ has the synthesis. Neither
-has vars or views. state/ has the page's vars, and views/ draws them. proofs/ has the proofs that
-took Stet a long search.
+In site/src, rules/ has the piano, its objects, the roll and the chart, and sound/ has the
+synthesis. Neither has vars or views. state/ has the page's vars, and views/ draws them. proofs/ has
+the proofs that took Stet a long search.
 
 The page uses Stet's look, icons, data_table, dialog, menus, shortcuts, toasts, tooltips, uploads and
 undo. These parts were left out:
 
 - extra/sortable puts rows in order, but these objects go anywhere on the strings.
 - extra/zoomable pans by dragging, which here moves objects. On a phone the piano scrolls instead.
+- A loop's `row_height` draws only the rows in view, but Tab has to reach the roll's focused hole
+  wherever the roll has scrolled to. A long roll has the browser skip the other rows' layout instead.
 - widgets/shortcuts isn't used for the letters that play notes, since those go by a key's position
   and have to work with Shift held.

@@ -7,7 +7,7 @@ import ../rules/recording { Landing }
 import ../rules/roll { Mark }
 import ../rules/things { Thing }
 
-// Earlier charts are kept as text, which takes a tenth of the memory if the roll is full.
+// Earlier charts are kept as text, which takes far less memory if the roll is full.
 var history = undo.History<Text>.new()
 
 live saved = storage.slot(
