@@ -12,11 +12,10 @@ It's written in Stet, whose pages are experimental. It has been tried only in Ch
 
 ## Open questions
 
-- **Should the roll play on when a change ends a take?** It stops, so that nobody goes on playing in
-  the belief that it's being kept.
-- **Should recording allow for slow speakers?** A key is timed by when the piano makes its sound, so
-  a take plays back as it was heard. With wireless headphones, a finger that lands on the click may
-  be punched a step late.
+- **What should copying a note do when the copies don't all fit?** One may land on an object that
+  reaches in from the next note, two may meet on shorter strings, or the tray may run out. The whole
+  copy is then refused, with the reason. Overlaps are never allowed, and sliding a copy or leaving
+  one out would give a note that isn't like the first.
 
 ## Using it
 
@@ -25,6 +24,12 @@ It's written in Stet, whose pages are experimental. It has been tried only in Ch
 - **Prepare** it by dragging an object from the tray, or by clicking the strings. Drag an object to
   move it, pull an end to lay it across more strings, or drag it out of the piano. The arrow keys,
   `-`, `=` and Delete do the same.
+- **Copy a note** by selecting an object that lies wholly on it, and choosing another note from
+  **Copy to** under the keys, which Ctrl+C or ⌘C on the object opens too. Every object that lies
+  wholly on the note is copied to the same strings of the new one, at the same fraction of their
+  length. That's rounded to the nearest centimeter, up on a half, and kept clear of the hammers and
+  the bridge. Objects that lay wholly on the new note go back to the tray. The new note sounds unless
+  the roll is playing, the selection stays, and one Undo takes it all back.
 - **The soft pedal** latches with a click, and Shift holds it down. Try it with the example
   “Drums under the pedal”.
 - **The roll** has 1 to 256 steps, two to a beat, and loops at its end. Shortening it removes the
@@ -60,7 +65,13 @@ strings and 6 cm of their length, and the tray has 48.
 - Paper joins its strings into one voice even while none of them reaches it, so they're heard from
   one place between the speakers.
 - The hammers are drawn where the pedal puts them, even while a marked hole strikes with its own.
+- Copying to a note that already has just those objects sounds it, but isn't a change. Like a copy
+  that's refused, it leaves nothing to undo, and doesn't end a take.
+- When a change ends a take, the roll stops, so that nobody goes on playing in the belief that it's
+  being kept.
 - A change in another tab ends a take too. Undo in the middle of one ends it and takes it back.
+- Recording doesn't allow for slow speakers. A key is timed by when the piano makes its sound, so
+  with wireless headphones, a finger that lands on the click may be punched a step late.
 - Blank roll keeps the length and the tempo. Loading rows that name no roll gives a blank one.
 - A step that wraps on the printed sheet has to be typed back in as one line.
 - The title's field takes 40 characters, but a loaded title has no limit. A file over 100 KB can't
