@@ -42,6 +42,10 @@ pub fn Thing.width(self) -> Width { @last - @first + 1 }
 
 pub fn Thing.touches(self, string: StringId) -> Bool { @first <= string <= @last }
 
+pub fn Thing.lies_wholly_on(self, note: Note) -> Bool {
+  piano.note_of(@first) == note and piano.note_of(@last) == note
+}
+
 pub fn Thing.overlaps(self, other: Thing) -> Bool {
   @first <= other.last and other.first <= @last and (@distance - other.distance).abs() < thickness
 }
