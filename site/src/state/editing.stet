@@ -1,8 +1,9 @@
 // Putting objects in, moving them and taking them out. Each change is heard at once, and each
 // refusal is explained.
 import widgets/toasts
+import ../rules/copying
 import ../rules/nudges { Nudge }
-import ../rules/piano
+import ../rules/piano { Note }
 import ../rules/things { Kind, Thing, Width }
 import ./playing
 import ./setup
@@ -40,10 +41,23 @@ pub fn focus_selected() {
 
 pub fn remove(thing: Thing) { setup.change(it => it.preparation.remove(thing)) }
 
-// While the roll is playing, an extra note would spoil its rhythm.
+// The selection stays where it is, ready for the next note.
+pub fn copy_note(selected: Thing, to: Note) {
+  setup.change(it => copying.copy_note(edit it, selected, to)) catch refusal {
+    return explain(refusal.reason())
+  }
+
+  sound(to)
+}
+
 pub fn listen_to(thing: Thing) {
   setup.select(thing)
-  if not playing.is_rolling { playing.strike(thing.note()) }
+  sound(thing.note())
+}
+
+// While the roll is playing, an extra note would spoil its rhythm.
+fn sound(note: Note) {
+  if not playing.is_rolling { playing.strike(note) }
 }
 
 pub fn add_to_latest_note() {

@@ -1,5 +1,6 @@
 // Says where the selected object is and what it joins, and has buttons to adjust it.
 import icons { Icon }
+import widgets/menus
 import ../rules/nudges { Nudge }
 import ../rules/piano
 import ../rules/things { Thing }
@@ -35,6 +36,7 @@ pub view Inspector() {
         >
           <Icon name={icons.trash_2}/>
         </button>
+        <CopyMenu thing={thing}/>
       </div>
     } else {
       <p>
@@ -43,6 +45,25 @@ pub view Inspector() {
       </p>
     }
   </div>
+}
+
+view CopyMenu(thing: Thing) {
+  from = thing.note()
+  is_whole = thing.lies_wholly_on(from)
+
+  <menus.Menu class="ghost small" disabled={not is_whole}>
+    view label() {
+      if is_whole { "Copy {piano.note_name(from)} to" } else { "Copy a note" }
+      <Icon name={icons.chevron_down}/>
+    }
+    <div class="octaves" role="none">
+      for note in 0..piano.note_count {
+        <menus.MenuItem disabled={note == from} on.click={editing.copy_note(thing, note)}>
+          {piano.note_name(note)}
+        </menus.MenuItem>
+      }
+    </div>
+  </menus.Menu>
 }
 
 fn reach_text(thing: Thing) -> Text {
