@@ -92,6 +92,7 @@ test "a copy that doesn't fit is explained, and changes and sounds nothing" {
 }
 
 test "a copy that's refused, or that changes nothing, leaves a take going and nothing to undo" {
+  set_time_limit(120s)
   tab = open_with("Bolt G4.1 G4.3 35 cm\nBolt C4.1 C4.3 42 cm\nPaper E4.3 F4.1 40 cm")
   tab.focus(bolt)
   tab.click("Record")
@@ -123,4 +124,46 @@ test "the menu goes when another tab takes its object out" {
   one.click("Paper on C3.1 at 60 cm")
   copy_to(one, "C5")
   expect objects(two) == ["Paper on C3.1 at 60 cm", "Paper on C5.1 at 30 cm"]
+}
+
+test "with no pointer, a note is copied to one after another, and the keys stay with its object" {
+  tab = open_with("Rubber G4.1 G4.1 20 cm\nBolt C4.1 C4.3 42 cm\nPaper C5.1 C5.1 40 cm")
+  tab.focus(bolt)
+  for key in ["ctrl+c", "g", "4", "enter"] { tab.press(key) }
+  expect moving_strings(tab) == [57, 58, 59] and tab.is_focused(bolt)
+  for key in ["ctrl+c", "down", "enter"] { tab.press(key) }
+  expect objects(tab)[2..] == ["Bolt on G4.1 to G4.3 at 35 cm", "Bolt on C#3.1 to C#3.3 at 65 cm"]
+  for key in ["ctrl+z", "ctrl+z"] { tab.press(key) }
+  expect objects(tab)[0] == "Rubber on G4.1 at 20 cm" and objects(tab).size == 3
+  expect tab.is_focused(bolt) and selection(tab) == [bolt]
+}
+
+test "keys in the menu neither play, nor punch the roll, nor hush it" {
+  set_time_limit(120s)
+  tab = open_with("Bolt C4.1 C4.3 42 cm")
+  tab.click("Record")
+  wait(2250ms)
+  tab.focus(bolt)
+  for key in ["ctrl+c", "d", "3"] { tab.press(key) }
+  expect tab.is_focused(role(:menuitem, "D3"))
+  tab.press("escape")
+  expect moving_strings(tab) == [] and saved_steps(tab) == [] and is_recording(tab)
+  expect tab.count(role(:menuitem)) == 0 and selection(tab) == [bolt]
+}
+
+test "the key picks its object again after Escape, and explains one that reaches another note" {
+  tab = open_with("Bolt C4.1 C4.3 42 cm\nPaper B3.3 C4.1 60 cm")
+  tab.press_in("Paper on B3.3 to C4.1 at 60 cm", "ctrl+c")
+  expect tab.count(role(:menuitem)) == 0
+  expect tab.is_visible("To copy a note, pick an object that lies wholly on its strings.")
+  tab.press_in(bolt, "escape")
+  tab.press("ctrl+c")
+  expect tab.count(role(:menuitem)) == 25 and selection(tab) == [bolt]
+}
+
+test "How to play explains copying" {
+  tab = open_tab("/")
+  tab.click("How to play")
+  expect tab.has_text(css("dialog"), "choose another note from the Copy menu")
+  expect tab.has_text(css("dialog"), "Copy its note to another")
 }

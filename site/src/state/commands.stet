@@ -8,7 +8,7 @@ import ./playing
 import ./setup
 
 pub type PageAction = hush | undo | redo
-pub type ObjectAction = nudge(Nudge) | remove
+pub type ObjectAction = nudge(Nudge) | remove | copy_note
 
 pub const for_page = [
   Command { id: PageAction.hush, label: "Hush, or cancel a drag", keys: "escape" },
@@ -25,6 +25,11 @@ pub const for_object = [
   nudging(:wider, "="),
   Command { id: ObjectAction.remove, label: "Take it out", keys: "delete" },
   Command { id: ObjectAction.remove, label: "Take it out", keys: "backspace" },
+]
+
+// Tab selects each object that it passes, so the keyboard needs its own way to the menu of notes.
+pub const for_object_or_note = for_object[..] + [
+  Command { id: ObjectAction.copy_note, label: "Copy its note to another", keys: "mod+c" },
 ]
 
 fn nudging(nudge: Nudge, keys: shortcuts.Keys) -> Command<ObjectAction> {
@@ -58,9 +63,10 @@ pub fn press_on_page(event: KeyEvent) {
 }
 
 pub fn press_on_object(event: KeyEvent, thing: Thing) {
-  match @listener.press(without_pedal(event), for_object) else return {
+  match @listener.press(without_pedal(event), for_object_or_note) else return {
     :nudge(nudge) => follow_selected(() => editing.nudge(thing, nudge))
     :remove => editing.remove(thing)
+    :copy_note => editing.offer_notes(thing)
   }
 }
 

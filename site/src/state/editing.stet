@@ -1,5 +1,6 @@
 // Putting objects in, moving them and taking them out. Each change is heard at once, and each
 // refusal is explained.
+import widgets/menus
 import widgets/toasts
 import ../rules/copying
 import ../rules/nudges { Nudge }
@@ -40,6 +41,17 @@ pub fn focus_selected() {
 }
 
 pub fn remove(thing: Thing) { setup.change(it => it.preparation.remove(thing)) }
+
+// Opens the menu of notes that this object's own can be copied to.
+pub fn offer_notes(thing: Thing) {
+  if not thing.lies_wholly_on(thing.note()) {
+    return explain(copying.Refusal.reaches_another_note.reason())
+  }
+
+  // Escape drops the selection, but leaves the focus.
+  setup.select(thing)
+  menus.open_menu("copy-note")
+}
 
 // The selection stays where it is, ready for the next note.
 pub fn copy_note(selected: Thing, to: Note) {

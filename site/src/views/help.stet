@@ -15,6 +15,18 @@ pub view Help(on.close) {
       <li>"Pull an object's end across to the next note. Either key now sounds both."</li>
       <li>"Put a bolt on just a note's third string. The soft pedal makes it vanish."</li>
     </ul>
+    <h3>"Preparing one note like another"</h3>
+    <ul>
+      <li>
+        "Pick an object that lies wholly on one note's strings, and choose another note from the Copy menu under the keys. Ctrl+C or ⌘C opens it too. Then type the note's name, or use the up and down arrows, and press Enter."
+      </li>
+      <li>
+        "Every object that lies wholly on the note is copied, to the same fraction of the new note's strings. Those that lay wholly on the new note go back to the tray. One that reaches another note stays as it is."
+      </li>
+      <li>
+        "Your object stays picked, so you can go straight on to the next note. One Undo takes a copy back. If the copies would overlap anything, or the tray has too few, nothing changes."
+      </li>
+    </ul>
     <h3>"Recording"</h3>
     <ul>
       <li>
@@ -33,7 +45,7 @@ pub view Help(on.close) {
     <div class="columns">
       <div>
         <h3>"Keys for an object that you've picked"</h3>
-        <shortcuts.Sheet commands={commands.for_object}/>
+        <shortcuts.Sheet commands={commands.for_object_or_note}/>
       </div>
       <div>
         <h3>"Other keys"</h3>

@@ -51,7 +51,7 @@ view CopyMenu(thing: Thing) {
   from = thing.note()
   is_whole = thing.lies_wholly_on(from)
 
-  <menus.Menu class="ghost small" disabled={not is_whole}>
+  <menus.Menu id="copy-note" class="ghost small" disabled={not is_whole}>
     view label() {
       if is_whole { "Copy {piano.note_name(from)} to" } else { "Copy a note" }
       <Icon name={icons.chevron_down}/>
