@@ -28,9 +28,8 @@ pub const for_object = [
 ]
 
 // Tab selects each object that it passes, so the keyboard needs its own way to the menu of notes.
-pub const for_object_or_note = for_object[..] + [
-  Command { id: ObjectAction.copy_note, label: "Copy its note to another", keys: "mod+c" },
-]
+pub const for_object_or_note = for_object[..]
+  + [Command { id: ObjectAction.copy_note, label: "Copy its note to another", keys: "mod+c" }]
 
 fn nudging(nudge: Nudge, keys: shortcuts.Keys) -> Command<ObjectAction> {
   Command { id: :nudge(nudge), label: nudge.label, keys }
