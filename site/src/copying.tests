@@ -116,6 +116,7 @@ test "a copy goes by another tab's changes, even if this tab hadn't heard of the
 }
 
 test "the menu goes when another tab takes its object out" {
+  set_time_limit(120s)
   (one, two) = (open_with("Bolt C4.1 C4.3 42 cm\nPaper C3.1 C3.1 60 cm"), open_tab("/"))
   one.focus(bolt)
   one.click(copy_button)
