@@ -24,12 +24,12 @@ It's written in Stet, whose pages are experimental. It has been tried only in Ch
 - **Prepare** it by dragging an object from the tray, or by clicking the strings. Drag an object to
   move it, pull an end to lay it across more strings, or drag it out of the piano. The arrow keys,
   `-`, `=` and Delete do the same.
-- **Copy a note** by selecting an object that lies wholly on it, and choosing another note from
-  **Copy to** under the keys, which Ctrl+C or ⌘C on the object opens too. Every object that lies
-  wholly on the note is copied to the same strings of the new one, at the same fraction of their
-  length. That's rounded to the nearest centimeter, up on a half, and kept clear of the hammers and
-  the bridge. Objects that lay wholly on the new note go back to the tray. The new note sounds unless
-  the roll is playing, the selection stays, and one Undo takes it all back.
+- **Copy a note** by selecting an object that lies wholly on it, and choosing another note from the
+  menu under the keys, such as **Copy C4 to**. Ctrl+C or ⌘C on the object opens that too. Every object
+  that lies wholly on the note is copied to the same strings of the new one, at the same fraction of
+  their length. That's rounded to the nearest centimeter, up on a half, and kept clear of the hammers
+  and the bridge. Objects that lay wholly on the new note go back to the tray. The new note sounds
+  unless the roll is playing, the selection stays, and one Undo takes it all back.
 - **The soft pedal** latches with a click, and Shift holds it down. Try it with the example
   “Drums under the pedal”.
 - **The roll** has 1 to 256 steps, two to a beat, and loops at its end. Shortening it removes the
@@ -108,7 +108,7 @@ start. It's proved that blows which wait on one string don't add up, since only 
 That the page sends the right pedal, and the right objects, is only tested.
 
 **Overlapping placements are refused.** It's proved that no spot on a string is ever under two
-objects, whether they were dropped, moved or loaded. It's also proved that a refusal changes
+objects, whether they were dropped, moved, copied or loaded. It's also proved that a refusal changes
 nothing, and that a free place is accepted while the tray has an object left. Turning a pointer's
 position into a place is only tested.
 
@@ -143,9 +143,21 @@ The compiler checks that only the keyboard's handlers can record a note.
 Finding a key's time, telling the piano which keys were ahead, the count-in's length, the click,
 ending a take and undoing it are only tested. Generated takes are compared with a plain model.
 
-**Your work isn't replaced unasked.** It's proved that a chart is loaded only after a yes, or after
-the page has found none of your own work in the piano. Finding that is only tested. So are keeping
-what's half typed, and keeping another tab's changes.
+**Copying a note changes no object but those that lie wholly on the new note, and nothing on the
+roll.** That's proved of the rule that makes the copy. It's also proved that the new note then has
+just the copies, each of the same kind, on the same string numbers, and at the rounded distance or
+the nearest that's allowed. It's proved that a copy is refused just when objects would overlap, the
+tray would run out, or the selected object has gone or reaches another note, and that a refusal
+changes nothing.
+
+**One Undo takes a copy back.** That's only tested, and so are the menu, its keys, the new note's
+sound, the selection and a refusal's wording. Generated copies are compared with taking objects out
+and dropping others in by hand. site/test/copy_note.py copies and undoes in Chromium, with all 48
+objects and a full roll.
+
+**Your work isn't replaced unasked,** except on a note that you copy to. It's proved that a chart is
+loaded only after a yes, or after the page has found none of your own work in the piano. Finding that
+is only tested. So are keeping what's half typed, and keeping another tab's changes.
 
 **Paper buzzes only while a string swings far enough to touch it.** It's proved that paper makes no
 sound and pushes no string unless its running measure of a string's swing is wider than its gap. That
