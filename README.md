@@ -79,98 +79,100 @@ strings and 6 cm of their length, and the tray has 48.
 
 ## The rules, and how each is kept
 
+The proofs are about the rules and the simulated piano. The page around them is only tested: what a
+click or a key does, that it hands the right objects, roll, touch and pedal to a rule or to the
+piano, and that it keeps and shows the answer. REVIEWS.md lists the bugs that have been found there.
+
 **An object affects only the strings that it touches or links.** Strings that objects join together
-make up a voice. These are proved:
+make up a voice.
 
-- Each string is in exactly one voice, with just the strings that objects join it to. Adding an
+- Proved: each string is in just one voice, with just the strings that objects join it to. Adding an
   object changes no voice that it doesn't touch.
-- The piano that makes the sound has just the objects that it was last sent, however they've been
-  added, moved, narrowed or taken out.
-- Each change sets every string's damping from just the objects that are now on it, and does nothing
-  else to a string.
-- Each voice's strings move exactly as they would with nothing else in the piano. Within a voice, an
-  object's push moves no string but those under it.
+- Proved: the piano has just the objects that it was last sent, and a string is damped only by those
+  that are on it now. Each voice's strings move exactly as they would with nothing else in the piano.
+- Only tested: what happens within a voice, which is where an object pushes, and how hard it pushes
+  and damps. So are a voice ringing on through a change, and mixing the voices. Generated pianos are
+  compared with a plain one that has no voices, and with themselves after objects are changed.
 
-The proofs stop at the strings. How hard an object pushes and damps, which of a string's samples lie
-at its distance, that a voice rings on through a change, and mixing the voices are only tested.
-Generated pianos are compared with a plain one that has no voices, and with themselves after objects
-are added, moved, resized and taken out.
+**The soft pedal strikes exactly two of a note's three strings, always the same two.** The third
+still sounds if an object links it to a string that's struck.
 
-**The soft pedal strikes exactly two of a note's three strings, always the same two.** It's proved
-that each key that's sent to the piano is struck once, with the pedal that it was sent with, and
-that a plain hole uses the latest pedal. It's proved that a blow lands on a note's first two strings
-with the pedal down, on all three with it up, and changes no other string. That a struck string then
-moves is tested, for every note. The third still sounds if an object links it to a string that's
-struck.
+- Proved: a blow lands on a note's first two strings with the pedal down, on all three with it up,
+  and on no other. Each key is struck once, with the touch and the pedal that it was sent with. If
+  several blows are waiting on one string, only the latest lands.
+- Only tested: that a struck string then moves, and that a key which has to wait for the sound to
+  start keeps the touch and the pedal that it was pressed with.
 
-A key keeps the pedal and the touch that it was pressed with, even if it has to wait for the sound to
-start. It's proved that blows which wait on one string don't add up, since only the latest lands.
-That the page sends the right pedal, and the right objects, is only tested.
+**Overlapping placements are refused.**
 
-**Overlapping placements are refused.** It's proved that no spot on a string is ever under two
-objects, whether they were dropped, moved, copied or loaded. It's also proved that a refusal changes
-nothing, and that a free place is accepted while the tray has an object left. Turning a pointer's
-position into a place is only tested.
+- Proved: no spot on a string is ever under two objects, whether they were dropped, moved, copied or
+  loaded. A refusal changes nothing, and a free place is accepted while the tray has an object left.
 
-**Loading a chart restores every object's kind, strings and position.** It's proved that any chart
-that's written as text is read back with the same objects, whatever its title and its roll. For any
-text at all, it's proved that loading gives just the objects that its rows name, and is refused just
-when it's blank, has a bad line, an overlap or a step past its length, or lists more than 48.
-rules/notation.stet says what a line means. The proof stops at the text. Carrying that in a file, a
-link or the browser's storage is only tested, and so are the printed sheet, getting the title back,
-and a refusal's wording and line number. site/test/copy_chart.py copies the sheet's table and its
-roll in Chromium, and loads them.
+**Loading a chart restores every object's kind, strings and position, and the whole roll.**
 
-**Saving and loading restores the whole roll.** It's proved that any chart that's written as text is
-read back with the same length, the same tempo, and just the same holes with their marks. For any
-text that loads, it's proved that the last tempo, the last length and the last hole for each note and
-step are the ones that count. These proofs stop at the text too. It's also proved that a new length
-removes the holes past it, and changes no other.
+- Proved: a chart that's written as text is read back with the same objects, length, tempo, holes and
+  marks, whatever its title.
+- Proved: reading any text gives just the objects that its rows name. If it gives a tempo, a length
+  or a hole twice, the last counts. It's refused just when it's blank, or has a bad line, an overlap,
+  a step past its length, or more than 48 objects. rules/notation.stet says what a line means.
+- Only tested: carrying the text in a file, a link or the browser's storage, and putting the chart
+  that was read into the piano. So are the printed sheet, getting the title back, and a refusal's
+  wording and line number. site/test/copy_chart.py copies the sheet in Chromium, and loads it.
 
-**A marked hole strikes the same strings, just as hard, as its key does.** It's proved that whenever
-the roll strikes a note, that note has a hole at the step, and the blow has the hole's own touch and
-pedal if it's marked, exactly as a key with those would. That every hole is struck, in order and on
-time, is only tested. So is the page sending the piano its latest roll. Generated holes are compared
-with their keys, sample for sample.
+**Loading asks before it replaces your work.** Empty it, Blank roll, a shorter length, a take and
+copying a note don't ask, and only Undo brings back what they remove.
 
-**Recording changes no object, and no hole but those that were played.** It's proved that recording
-a key gives one hole that key's marks, and leaves the other holes, the objects, the title, the tempo
-and the length as they were. Given a key's time, it's proved that it goes to the nearest step, the
-later on a tie, and nowhere if it's more than half a step before step 1. It's proved that the roll
-strikes nothing while the piano is counting in, and no key that it holds as played ahead of the step.
-The compiler checks that only the keyboard's handlers can record a note.
+- Proved: a chart is loaded only after a yes, or after the page has found none of your own work in
+  the piano. A new length removes the holes past it, and changes no other.
+- Only tested: finding your own work, keeping what's half typed, and keeping another tab's changes.
 
-Finding a key's time, telling the piano which keys were ahead, the count-in's length, the click,
-ending a take and undoing it are only tested. Generated takes are compared with a plain model.
+**A marked hole strikes the same strings, just as hard, as its key does.**
+
+- Proved: the roll strikes a note only where it has a hole. A marked hole's blow has the hole's own
+  touch and pedal, and a plain hole's has the latest that the piano was sent.
+- Only tested: that every hole is struck, in order and on time. Generated holes are compared with
+  their keys, sample for sample.
+
+**Recording changes no object, and no hole but those that were played.**
+
+- Proved: recording a key marks one hole, and changes nothing else on the chart. Given the key's
+  time, that hole is at the nearest step, or the later on a tie. A key that's more than half a step
+  before step 1 marks none.
+- Proved: the roll strikes nothing in the count-in, and skips a key that it's told was played ahead of
+  its step. The compiler checks that only the keys can record a note, so one that the page sounds by
+  itself isn't recorded.
+- Only tested: that the hole gets the touch and the pedal that the key was played with, finding the
+  key's time, and telling the roll which keys were ahead. So are the count-in's length, the click,
+  ending a take and undoing it. Generated takes are compared with a plain model.
 
 **Copying a note changes no object but those that lie wholly on the new note, and nothing on the
-roll.** That's proved of the rule that makes the copy. It's also proved that the new note then has
-just the copies, each of the same kind, on the same string numbers, and at the rounded distance or
-the nearest that's allowed. It's proved that a copy is refused just when objects would overlap, the
-tray would run out, or the selected object has gone or reaches another note, and that a refusal
-changes nothing.
+roll. One Undo takes it back.**
 
-**One Undo takes a copy back.** That's only tested, and so are the menu, its keys, the new note's
-sound, the selection and a refusal's wording. Generated copies are compared with taking objects out
-and dropping others in by hand. site/test/copy_note.py copies and undoes in Chromium, with all 48
-objects and a full roll.
+- Proved: a copy changes nothing else, and the new note's own objects are then just the copies. Each
+  has the same kind and string numbers, at the rounded distance or the nearest that's allowed.
+- Proved: a copy is refused just when objects would overlap, the tray would run out, or the selected
+  object has gone or reaches another note. A refusal changes nothing.
+- Only tested: Undo, choosing the note from the menu, its sound, the selection and a refusal's
+  wording. Generated copies are compared with moving objects by hand. site/test/copy_note.py copies
+  and undoes in Chromium, with all 48 objects and a full roll.
 
-**Your work isn't replaced unasked,** except on a note that you copy to. It's proved that a chart is
-loaded only after a yes, or after the page has found none of your own work in the piano. Finding that
-is only tested. So are keeping what's half typed, and keeping another tab's changes.
+**Paper buzzes only while a string swings far enough to touch it.**
 
-**Paper buzzes only while a string swings far enough to touch it.** It's proved that paper makes no
-sound and pushes no string unless its running measure of a string's swing is wider than its gap. That
-this is the real swing, and that it does buzz then, are only tested.
+- Proved: paper makes no sound and pushes no string unless the swing that it measures is wider than
+  its gap.
+- Only tested: that it measures the string's real swing, and that it does buzz then.
 
-How things sound is only tested, by measuring the samples: the strings are in tune, a bolt adds a low
-hum and overtones that aren't the note's, and rubber shortens the note. It's proved that no request
-and no stretch of sound makes the piano panic, once it has been made.
+**The piano sounds as it should, and keeps sounding.**
 
-The way from a key to the speakers is only tested. The page's tests can't run the audio thread, so
-they watch the same piano running silently. site/test/listen.py plays the built page in Chromium and
-records its output, to check the pitch, the pedal, the roll, a take and its click, taking rubber out,
-Hush, the hall's echo and the limiter. It imitates a hidden tab by holding back the frames.
+- Proved: once the piano has started, nothing that it's sent or that it plays can crash it.
+- Only tested, by measuring the samples: the strings are in tune, a bolt adds a low hum and overtones
+  that aren't the note's, rubber shortens the note, and a piano that's packed with objects dies away.
+- Only tested: the way from a key to the speakers. The page's tests watch the same piano running
+  silently. site/test/listen.py records the built page in Chromium, to check the pitch, the pedal, the
+  roll, a take and its click, taking rubber out, Hush, the hall's echo and the limiter. It imitates a
+  hidden tab by holding back the frames.
+
+## What it needs, and how fast it is
 
 Sound needs https or localhost, and the page says so when it has none. On the machine where this was
 written, the examples that were measured took 20 to 40% of the audio thread's time. With 45 of the
