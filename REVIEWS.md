@@ -69,3 +69,64 @@ These are deliberate or could be, but each can cost someone work.
 - The recorded sound. C4 is the same with objects on its neighbors, and with the pedal down, with
   objects on its third string. All 25 keys at full touch and tempo 220 don't clip or run away, bare or
   under 30 of the longest bolts or papers, and Hush silences them.
+
+## 2027-01-08, a second review, at 7e0730c
+
+The code hasn't changed since the review above, so its four bugs are still open. These were seen in
+the built page, in Chromium. Touch was emulated.
+
+### Bugs, worst first
+
+1. **Ctrl+Z in the title can cut the roll short, and remove its holes.**
+   - Input: on a blank roll of 16 steps, type 64 as the length and press Enter. Punch C4 at steps 1
+     and 21, and G4 at step 41. Select the title and type `Gongs`. Press Ctrl+Z twice, which is once
+     too often. Then press Save, or click the title and type another.
+   - Right: the roll keeps its 64 steps and all three holes, or else loses just the last hole, as it
+     would with a second Undo anywhere else. Nobody shortened it, and that wasn't the latest change.
+   - Seen: the second Ctrl+Z puts 16 back in the Length field and moves the focus there, while the
+     roll still has 64 steps. The next click cuts it to 16, with no message. The saved file and the
+     browser's copy have only `Step 1: C4`. Undo brings the rest back, but not after a reload.
+
+2. **Ctrl+Z straight after a wrong length seems to undo it, but the holes stay lost.**
+   - Input: load `Length: 48`, `Step 1: C4`, `Step 20: E4` and `Step 48: G4`. Type 4 as the length,
+     press Enter, and press Ctrl+Z. Then click elsewhere, such as on Hush.
+   - Right: the roll has 48 steps and all three holes. How to play gives Ctrl+Z as Undo, and README.md
+     says that Undo brings back what a shorter length removes.
+   - Seen: the field says 48 while the roll has 4 steps. After the click the roll has 48 again, so it
+     looks restored, but steps 20 and 48 are blank. Pressing Undo then shortens it to 4 again, and
+     only a second Undo brings the holes back.
+
+3. **On a touch screen, the soft pedal does nothing while a finger is on a key.**
+   - Input: hold C4 with one finger, and tap the pedal with another. Or press Record, hold the pedal,
+     play C4 with another finger, and let go of both.
+   - Right: the pedal latches, as it does when it's tapped alone. A tablet has no Shift, so that's the
+     only way to change it in the middle of a piece, and chords of several fingers do work.
+   - Seen: the pedal stays up both times, and the take has `C4/70/full`.
+
+### For the owner to decide
+
+- **A chart that was saved as Windows-1252, with a title such as `Étude`,** gets “That file isn't a
+  chart”, and its text isn't shown to be mended.
+- **A long loaded title is cut short on the printed sheet,** at about 60 letters, so two titles that
+  differ only at the end print alike.
+- **While a roll of more than 16 steps plays, it can't be scrolled to another part.** It jumps back
+  to the playing step, so a later hole can't be changed without stopping.
+- The count-in shows 5 for about 20 ms before its 4, at some tempos, such as 90 and 170.
+
+### What was tried, and held
+
+- 2,000 random clicks, drags, stretches, keys, takes and Undos, with keys pressed in mid-drag. The
+  piano, the sheet and the saved chart always agreed, nothing overlapped, and playing or recording
+  changed no object. Undoing everything gave the first chart, and redoing it gave the last.
+- Page breaks in a PDF of 48 objects and 64 steps of chords. Printing in dark mode with Load open.
+- Double clicks on menus, questions and the strings. A held Enter or Delete. Letters typed into a
+  menu or a dialog during a take. The inspector's buttons at eight sizes of screen.
+- Thirteen odd titles, with control characters, half an emoji or Hebrew, through a reload and a link.
+  A link that arrives during another question. Typed rows in a second tab, after closing the first.
+- Two tabs punching in turn, Back to a page whose chart another tab had changed, and sound that's
+  suspended in a take. A browser killed 62 s after a change kept the chart and the typed rows. Five
+  minutes of the roll didn't grow the page's memory.
+- The simulated piano, through `stet eval`. In 30 runs of moving objects on ringing strings, paper
+  began to buzz only when a string's real swing reached it, never missed one, and everything died
+  away. Rubber at ½ leaves the octave on all 25 notes, and rubber deadens four sampled notes at every
+  distance. Repeated blows at pp didn't build up to reach paper.
