@@ -1,4 +1,5 @@
 // Undo and Redo from inside the chart's fields, where the browser has an undo of its own.
+import random
 import test_tabs { BrowserTab, css }
 import ./state/speakers { Speakers }
 import ./visitor { NoSpeakers, open_with, saved_steps }
@@ -39,4 +40,76 @@ test "one Ctrl+Z too many in the title doesn't cut the roll" {
   expect tab.downloads()[0].text().ends_with("Length: 64\nStep 1: C4\nStep 21: C4\n")
   tab.click("Redo")
   expect saved_steps(tab) == ["Step 1: C4", "Step 21: C4", "Step 41: G4"]
+}
+
+// What a person would say is on the chart. Each of its holes is a C4.
+data Sheet { title: Text, length: Int, steps: List<Int> }
+
+// Undo's plain model is a list of every chart so far, and a place in it.
+type Model { sheets: List<Sheet>, at: Int = 0 }
+
+fn Model.now(self) -> Sheet { @sheets[@at] }
+
+fn Model.change_to(edit self, sheet: Sheet) {
+  if sheet == @now() { return }
+  @sheets.truncate(@at + 1)
+  @sheets.push(sheet)
+  @at += 1
+}
+
+test "the length changes only when it's entered, undone or redone, and the field always shows it" {
+  set_time_limit(120s)
+  var dice = random.new(each(0..4))
+
+  // A roll of over 16 steps takes this test to Chromium, whose own undo is the danger.
+  tab = open_with("Title: Mine\nLength: 20\nStep 20: C4")
+  var model = Model { sheets: [Sheet { title: "Mine", length: 20, steps: [20] }] }
+  for turn in 0..30 {
+    now = model.now()
+    length = 1 + dice.below(24)
+    place = ["Length", "Title", "Hush"][dice.below(3)]
+    match dice.below(12) {
+      0 | 1 => {
+        tab.type("Length", "{length}")
+        tab.press("enter")
+        model.change_to(Sheet { ..now, length, steps: now.steps.filter(step => step <= length) })
+      }
+      2 if not now.steps.has(now.length) => {
+        tab.press_in("C4 at step {now.length}", "enter")
+        model.change_to(Sheet { ..now, steps: now.steps + [now.length] })
+      }
+      2 | 3 => {
+        tab.focus("Hush")
+        tab.type("Title", "No. {turn}")
+        model.change_to(Sheet { ..now, title: "No. {turn}" })
+      }
+      4..=6 => {
+        tab.press_in(place, "ctrl+z")
+        model.at = max(model.at - 1, 0)
+      }
+      7 => {
+        tab.press_in(place, "ctrl+shift+z")
+        model.at = min(model.at + 1, model.sheets.size - 1)
+      }
+      8 => {
+        tab.type("Length", ["{now.length + 1}", "", "300"][dice.below(3)])
+        tab.press("ctrl+z")
+      }
+      9 => {
+        tab.type("Length", ["0", "", "300", "2.5"][dice.below(4)])
+        tab.press("enter")
+      }
+
+      // The page hears no keys in a dialog, so these go to the browser's own undo and redo.
+      else => {
+        tab.press_in(["How to play", "Load"][dice.below(2)], "enter")
+        for key in ["ctrl+z", "ctrl+z", "ctrl+shift+z", "escape", "ctrl+y"] { tab.press(key) }
+      }
+    }
+
+    wanted = model.now()
+    expect lengths(tab) == ("{wanted.length}", wanted.length)
+    expect saved_steps(tab) == wanted.steps.map(step => "Step {step}: C4")
+    expect tab.value("Title") == wanted.title
+  }
 }
