@@ -50,6 +50,10 @@ It's written in Stet, whose pages are experimental. It has been tried only in Ch
   G4 is plain. The sheet prints them under its table, unless the roll has no holes. They may stand
   anywhere. The last length counts, or 16 if there's none, and so does the last hole for a note and
   step. A bad length, a bad mark or a step past the length refuses the chart, and names its line.
+- **In the Length field and the title,** Ctrl+Z or ⌘Z first takes back what you're typing, and is
+  then the page's Undo. Redo works there too. A length is entered by Enter, by its arrows or by
+  leaving the field, which otherwise shows the roll's real length. A bad one is dropped, with the
+  reason.
 
 The browser keeps your setup, and changes to it can be undone. An object covers 1 to 9 neighboring
 strings and 6 cm of their length, and the tray has 48.
@@ -59,6 +63,7 @@ strings and 6 cm of their length, and the tray has 48.
 - A browser that's killed can lose up to a minute of changes.
 - Undo ends at a reload, or when another tab makes a change. After that, Empty it, Blank roll and a
   load can't be taken back.
+- The Undo in the browser's own Edit menu does nothing to the length or the title.
 - An object slides to fit a shorter string. Widening `Bolt G3.1 G3.3 96 cm` moves it to 90 cm, where
   it stays if it's narrowed again.
 - The soft pedal doesn't silence a third string that an object links to one that's struck.
@@ -125,6 +130,12 @@ copying a note don't ask, and only Undo brings back what they remove.
 - Proved: a chart is loaded only after a yes, or after the page has found none of your own work in
   the piano. A new length removes the holes past it, and changes no other.
 - Only tested: finding your own work, keeping what's half typed, and keeping another tab's changes.
+
+**The roll's length changes only when you enter one, load a chart, undo or redo. Undoing a shorter
+length brings back every hole that it removed.**
+
+- Only tested: drawn runs of typing, Undo and Redo, in the fields and in the dialogs, are compared
+  in Chromium with a plain model.
 
 **A marked hole strikes the same strings, just as hard, as its key does.**
 

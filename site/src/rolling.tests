@@ -55,6 +55,7 @@ test "shortening the roll removes its later holes, as one change for Undo" {
 test "a length that isn't from 1 to 256 changes nothing" {
   tab = open_with("Step 16: C4")
   set_length(tab, each("0", "257", "", "2.5", "-1"))
+  expect tab.value("Length") == "16" and tab.is_visible("The length should be from 1 to 256 steps.")
   tab.focus("Hush")
   expect tab.count(css(".hole")) == 16 * 25 and tab.count(holes) == 1 and tab.is_disabled("Undo")
   expect tab.value("Length") == "16"

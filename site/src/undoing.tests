@@ -42,6 +42,38 @@ test "one Ctrl+Z too many in the title doesn't cut the roll" {
   expect saved_steps(tab) == ["Step 1: C4", "Step 21: C4", "Step 41: G4"]
 }
 
+test "Ctrl+Z drops a half-typed length before it undoes one, which can then be entered again" {
+  set_time_limit(120s)
+  tab = open_with("Length: 20")
+  tab.type("Length", "48")
+  tab.press("enter")
+  tab.type("Length", "4")
+  for length in [48, 20] {
+    tab.press("ctrl+z")
+    expect lengths(tab) == ("{length}", length)
+  }
+
+  tab.type("Length", "48")
+  tab.press(each("enter", "tab"))
+  expect lengths(tab) == ("48", 48)
+}
+
+test "Ctrl+Z in the title takes back its typing first, even if that changed nothing" {
+  tab = open_with("Title: Mine")
+  tab.click("C4 at step 1")
+  tab.focus("Title")
+  for key in ["end", "space", "ctrl+z"] { tab.press(key) }
+  expect tab.value("Title") == "Mine" and saved_steps(tab) == ["Step 1: C4"]
+  for title in ["Dawn", "Dusk"] {
+    tab.type("Title", title)
+    tab.press("ctrl+z")
+    expect tab.value("Title") == "Mine" and saved_steps(tab) == ["Step 1: C4"]
+  }
+
+  tab.press(each("ctrl+shift+z", "ctrl+y"))
+  expect tab.value("Title") == "Dusk"
+}
+
 // What a person would say is on the chart. Each of its holes is a C4.
 data Sheet { title: Text, length: Int, steps: List<Int> }
 

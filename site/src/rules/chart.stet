@@ -321,7 +321,7 @@ fn parse_tempo(text: Str) -> Tempo? {
   Tempo.of(try text.trim().to_int())
 }
 
-fn parse_length(text: Str) -> Length? { Length.of(try text.trim().to_int()) }
+pub fn parse_length(text: Str) -> Length? { Length.of(try text.trim().to_int()) }
 
 // Reads a step's number and its holes, as in "3: C4/85/soft G4".
 fn punch_step(edit punched: Roll, text: Str) fails Problem {
@@ -383,7 +383,7 @@ pub fn Unreadable.reason(self) -> Text {
   }
 }
 
-fn Problem.reason(self) -> Text {
+pub fn Problem.reason(self) -> Text {
   match self {
     :not_a_row => "A row should look like “Bolt C4.1 C4.3 40 cm”."
     :unknown_object(name) => "“{name}” isn't a bolt, rubber or paper."

@@ -73,7 +73,7 @@ fn save<E>(make_change: pure fn(edit Chart) fails E) -> Text? fails E {
 }
 
 // A title is saved at each letter, but undone in one step.
-var is_retitling = false
+pub var is_retitling = false
 
 pub fn retitle(typed: Str) {
   before = save(it => it.title = chart.tidy_title(typed)) else return

@@ -2,9 +2,11 @@
 import browser
 import icons { Icon }
 import page
+import widgets/toasts
 import ../rules/chart
 import ../rules/piano
 import ../rules/roll { Hole, Punch, Row, Step }
+import ../state/commands
 import ../state/playing
 import ../state/setup
 import ./puncher { Puncher }
@@ -65,17 +67,7 @@ pub view Pianola() {
           on.change={setup.change(it => it.roll.tempo = value)}
         />
       </label>
-      <label>
-        "Length"
-        // This waits for Enter, or typing 32 would first cut the roll to 3.
-        <input
-          type="number"
-          min="1"
-          max={roll.max_length}
-          value={@length}
-          on.change={setup.change(it => it.roll.set_length(value))}
-        />
-      </label>
+      <label>"Length" <LengthField/></label>
       <button
         class="ghost"
         disabled={setup.punched.is_blank()}
@@ -95,6 +87,33 @@ pub view Pianola() {
       </div>
     </div>
   </section>
+}
+
+view LengthField() {
+  // A new number waits here until it's entered, or typing 32 would first cut the roll to 3.
+  var typed: Text? = none
+
+  fn finish() {
+    entered = chart.parse_length(@typed.take() else return)
+      else return toasts.show(chart.Problem.not_a_length.reason(), kind: :warning)
+    setup.change(it => it.roll.set_length(entered))
+  }
+
+  <input
+    type="number"
+    min="1"
+    max={roll.max_length}
+    value={@typed else "{@length}"}
+    on.input={@typed = if value == "{@length}" { none } else { value }}
+    on.keydown={
+      if event.key == "Enter" { finish() }
+      if commands.press_in_field(event, @typed is not none) { @typed = none }
+    }
+    on.beforeinput={commands.refuse_browsers_undo(event.handle)}
+    // This alone wouldn't do, since the browser may take a number that was undone for no change.
+    on.change={finish()}
+    on.blur={finish()}
+  />
 }
 
 view StepRow(step: Step, row: Row) {

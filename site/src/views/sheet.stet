@@ -5,6 +5,7 @@ import ../rules/chart
 import ../rules/layout { bridge_y, distance_y, string_x }
 import ../rules/piano
 import ../rules/things { Kind, Thing }
+import ../state/commands
 import ../state/setup
 import ./objects { Emblem, Placed }
 
@@ -53,6 +54,10 @@ view Title() {
       @typed = value
       setup.retitle(value)
     }
+    on.keydown={
+      if commands.press_in_field(event, @typed is not none and not setup.is_retitling) { finish() }
+    }
+    on.beforeinput={commands.refuse_browsers_undo(event.handle)}
     on.change={finish()}
     on.blur={finish()}
   />
