@@ -1,5 +1,6 @@
 // The box in Load, and the files that are opened in it.
-import test_tabs { BrowserTab, css }
+import random
+import test_tabs { BrowserTab, css, open_tab }
 import ./state/speakers { Speakers }
 import ./visitor { NoSpeakers, objects, open_with }
 
@@ -35,4 +36,73 @@ test "rows that are typed over a file's text are kept until they're loaded" {
   expect objects(tab) == ["Bolt on C4.1 to C4.3 at 40 cm", "Rubber on G4.1 to G4.2 at 27 cm"]
   tab.click("Load")
   expect tab.value(box) == ""
+}
+
+test "whatever was last typed is in the box until it's loaded, whatever happens in between" {
+  set_time_limit(120s)
+  var dice = random.new(each(0..6))
+  tab = open_with("Title: Mine")
+  tab.click("Load")
+
+  // The model is the rows that a person is owed, and the text that they can see.
+  var owed = "", shown = ""
+  for turn in 0..25 {
+    text = ["Title: {turn}", "Eggs {turn}", ""][dice.below(3)]
+    way = dice.below(8)
+    match way {
+      0 | 1 => {
+        shown = "{text} "
+        tab.type(box, shown)
+        owed = shown
+      }
+      2 | 3 => {
+        open_file(tab, text)
+        shown = text
+      }
+      4 | 5 => tab.click("Load these rows")
+      6 => tab.press("escape")
+      else => tab.reload()
+    }
+
+    if tab.count(css("dialog.confirm")) == 1 {
+      is_loaded = dice.below(2) == 0
+      tab.click(if is_loaded { "Load it" } else { "Keep mine" })
+      if is_loaded and shown == owed { owed = "" }
+    }
+
+    if tab.count(box) == 0 {
+      tab.click("Load")
+      shown = owed
+    }
+
+    expect tab.value(box) == shown
+  }
+
+  later = open_tab("/")
+  later.click("Load")
+  expect later.value(box) == owed
+}
+
+test "loading some rows keeps others that a second tab has typed meanwhile" {
+  (one, two) = (open_with("Title: Mine"), open_tab("/"))
+  for tab in [one, two] { tab.click("Load") }
+  one.type(box, "Bolt C4.1 C4.3 40 cm")
+  one.click("Load these rows")
+  two.type(box, "Paper C4")
+  one.click("Load it")
+  expect objects(two) == ["Bolt on C4.1 to C4.3 at 40 cm"] and two.value(box) == "Paper C4"
+}
+
+test "a Ctrl+Z that leaves a file's text as it is doesn't count as editing it" {
+  set_time_limit(120s)
+
+  // A roll of over 16 steps takes this test to Chromium, which reports that key as an edit.
+  tab = open_with("Length: 20")
+  tab.click("Load")
+  tab.type(box, "Bolt C4")
+  open_file(tab, "shopping list")
+  tab.press_in(box, "ctrl+z")
+  tab.press("escape")
+  tab.click("Load")
+  expect tab.value(box) == "Bolt C4"
 }
