@@ -44,8 +44,9 @@ It's written in Stet, whose pages are experimental. It has been tried only in Ch
   other change to the chart ends the take, and stops the roll. It's saved as it's played, and one
   Undo takes it back.
 - **The chart** can be printed, saved as text or sent as a link. A printed one can be typed back
-  in, as rows such as `Bolt C4.1 C4.3 40 cm`, and those are kept until they're loaded. Any chart or
-  example asks before it replaces your own work.
+  in, as rows such as `Bolt C4.1 C4.3 40 cm`. Whatever you last typed or edited in Load is kept
+  until it's loaded. A file that you only open leaves your rows alone, but once you edit its text,
+  that's kept in their place. Any chart or example asks before it replaces your own work.
 - **A chart's roll** is lines such as `Tempo: 120`, `Length: 48` and `Step 3: C4/85/soft G4`, where
   G4 is plain. The sheet prints them under its table, unless the roll has no holes. They may stand
   anywhere. The last length counts, or 16 if there's none, and so does the last hole for a note and
@@ -129,7 +130,11 @@ copying a note don't ask, and only Undo brings back what they remove.
 
 - Proved: a chart is loaded only after a yes, or after the page has found none of your own work in
   the piano. A new length removes the holes past it, and changes no other.
-- Only tested: finding your own work, keeping what's half typed, and keeping another tab's changes.
+- Only tested: finding your own work, and keeping another tab's changes.
+
+**Rows that you typed are kept until they're loaded.**
+
+- Only tested: drawn runs of typing, files, loads, Escapes and reloads are compared with a plain model.
 
 **The roll's length changes only when you enter one, load a chart, undo or redo. Undoing a shorter
 length brings back every hole that it removed.**

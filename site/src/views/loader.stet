@@ -6,14 +6,18 @@ import ../rules/chart
 import ../state/charts
 
 pub view Loader(on.close) {
-  // Typed rows are kept until they're loaded. A file's text is shown in their place, to be mended.
+  // Typed rows are kept until they're loaded. A file's text is shown in their place, and replaces
+  // them only if it's edited.
   live typed = storage.slot("typed-rows", Text(), area: :unsent)
   var opened: Text? = none
   live text = @opened else @typed.value
   var problem: Text? = none
 
   fn set_text(edited: Text) {
-    if @opened is none { @typed.set(edited) } else { @opened = edited }
+    // The browser's undo reports an edit even if it has changed nothing.
+    if edited == @opened { return }
+    @opened = none
+    @typed.set(edited)
   }
 
   action open(file: File) {
@@ -29,14 +33,15 @@ pub view Loader(on.close) {
   }
 
   fn submit() {
-    offered = chart.parse(@text) catch unreadable {
+    rows = copy @text
+    offered = chart.parse(rows) catch unreadable {
       @problem = unreadable.reason()
       return
     }
 
     @problem = none
     if not await charts.offer(offered) { return }
-    set_text("")
+    @typed.change(it => if it == rows { it = "" })
     await on.close()
   }
 
