@@ -1,4 +1,5 @@
 // Typing a note's name in the menu that copies to it.
+import random
 import test_tabs { BrowserTab, css, role, wait }
 import ./state/speakers { Speakers }
 import ./visitor { NoSpeakers, objects, open_with }
@@ -44,4 +45,39 @@ test "anything but another note's name changes nothing, and is explained" {
     },
   )
   expect tab.count(role(:menuitem)) == 0 and tab.is_focused(bolt)
+}
+
+const names = "C3 C#3 D3 D#3 E3 F3 F#3 G3 G#3 A3 A#3 B3 C4 C#4 D4 D#4 E4 F4 F#4 G4 G#4 A4 A#4 B4 C5"
+
+// The keys for a name, in either case and at any speed. Option and AltGr may give the #.
+fn keys_for(name: Str, edit dice: random.Rng) -> Text {
+  var keys = ""
+  for letter in (if dice.below(2) == 0 { name.lower_ascii() } else { "{name}" }).chars {
+    modifiers = if letter == '#' { ["", "shift+", "alt+", "ctrl+alt+"][dice.below(4)] } else { "" }
+    keys.add(" {modifiers}{letter}{if dice.below(3) == 0 { " pause" } else { "" }}")
+  }
+
+  keys
+}
+
+test "however the menu was opened, Enter copies to just the note that was spelled, or to none" {
+  set_time_limit(120s)
+  is_by_pointer = each(false, true)
+  var dice = random.new(Int(is_by_pointer))
+  tab = open_with("Bolt C4.1 C4.3 42 cm")
+  tab.set_frame_rate(4)
+  for name in names.words() {
+    slips = [name[..name.size - 1], name[1..], "{name}4", "{name[..1]}{name}", "{name[..1]}b4"]
+    for typed in [name, slips[dice.below(slips.size)]] {
+      tab.focus(bolt)
+      if is_by_pointer { tab.click("Copy C4 to") } else { tab.press("ctrl+c") }
+      press_all(tab, "{keys_for(typed, edit dice)} enter")
+      if typed == name and name != "C4" {
+        expect objects(tab).size == 2 and objects(tab)[1].starts_with("Bolt on {name}.1 to ")
+        tab.click("Undo")
+      }
+
+      expect objects(tab) == [bolt] and tab.is_disabled("Undo")
+    }
+  }
 }
