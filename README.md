@@ -10,13 +10,6 @@ It's written in Stet, whose pages are experimental. It has been tried only in Ch
     stet prove --thorough
     stet test --thorough --scripts    # needs Chromium and Python 3
 
-## Open questions
-
-- **What should copying a note do when the copies don't all fit?** One may land on an object that
-  reaches in from the next note, two may meet on shorter strings, or the tray may run out. The whole
-  copy is then refused, with the reason. Overlaps are never allowed, and sliding a copy or leaving
-  one out would give a note that isn't like the first.
-
 ## Using it
 
 - **Play** by clicking the keys or typing their letters, or press **Play the roll** and let the
@@ -29,7 +22,13 @@ It's written in Stet, whose pages are experimental. It has been tried only in Ch
   that lies wholly on the note is copied to the same strings of the new one, at the same fraction of
   their length. That's rounded to the nearest centimeter, up on a half, and kept clear of the hammers
   and the bridge. Objects that lay wholly on the new note go back to the tray. The new note sounds
-  unless the roll is playing, the selection stays, and one Undo takes it all back.
+  unless the roll is playing, the selection stays, and one Undo takes it all back. When the copies
+  don't all fit, the whole copy is refused, with the reason. One may land on an object that reaches in
+  from the next note, two may meet on shorter strings, or the tray may run out.
+- **In that menu,** choose by the arrows or the pointer, or type a name. Once you're typing, Enter
+  copies only to the note with exactly that name, in either case and at any speed. Anything else,
+  such as `G`, `Bb3` or the note's own name, changes nothing, and the page says why. The menu shows
+  what you've typed. Backspace mends it, and an arrow that moves in the menu drops it.
 - **The soft pedal** latches with a click, and Shift holds it down. Try it with the example
   “Drums under the pedal”.
 - **The roll** has 1 to 256 steps, two to a beat, and loops at its end. Shortening it removes the
@@ -169,8 +168,9 @@ roll. One Undo takes it back.**
 - Proved: a copy is refused just when objects would overlap, the tray would run out, or the selected
   object has gone or reaches another note. A refusal changes nothing.
 - Only tested: Undo, choosing the note from the menu, its sound, the selection and a refusal's
-  wording. Generated copies are compared with moving objects by hand. site/test/copy_note.py copies
-  and undoes in Chromium, with all 48 objects and a full roll.
+  wording. Generated copies are compared with moving objects by hand, and every note's name is typed,
+  rightly and with a slip. site/test/copy_note.py copies and undoes in Chromium, with all 48 objects
+  and a full roll.
 
 **Paper buzzes only while a string swings far enough to touch it.**
 

@@ -62,6 +62,16 @@ pub fn copy_note(selected: Thing, to: Note) {
   sound(to)
 }
 
+pub fn copy_to_name(selected: Thing, name: Str) {
+  to = piano.note_named(name)
+    else return explain("There's no note “{name}”. They run from C3 to C5, with sharps such as F#4.")
+  if to == selected.note() {
+    return explain("{piano.note_name(to)} is the note that you're copying. Choose another.")
+  }
+
+  copy_note(selected, to)
+}
+
 pub fn listen_to(thing: Thing) {
   setup.select(thing)
   sound(thing.note())

@@ -18,7 +18,7 @@ pub view Help(on.close) {
     <h3>"Preparing one note like another"</h3>
     <ul>
       <li>
-        "Pick an object that lies wholly on one note's strings, and choose another note from the Copy menu under the keys. Ctrl+C or ⌘C opens it too. Then type the note's name, or use the up and down arrows, and press Enter."
+        "Pick an object that lies wholly on one note's strings, and choose another note from the Copy menu under the keys. Ctrl+C or ⌘C opens it too. Then type the note's whole name, such as F#4, or use the up and down arrows, and press Enter."
       </li>
       <li>
         "Every object that lies wholly on the note is copied, to the same fraction of the new note's strings. Those that lay wholly on the new note go back to the tray. One that reaches another note stays as it is."
