@@ -129,8 +129,8 @@ class Tab:
             self.call("Input.dispatchMouseEvent", type=event, button="left", clickCount=1,
                       modifiers=self.modifiers(), **place)
 
-    def press(self, key):
-        code = key if len(key) > 1 else f"Digit{key}" if key.isdigit() else f"Key{key.upper()}"
+    def press(self, key, code=None):
+        code = code or (key if len(key) > 1 else f"Digit{key}" if key.isdigit() else f"Key{key.upper()}")
         for event in "keyDown", "keyUp":
             self.key_event(event, key, code)
 

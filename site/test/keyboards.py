@@ -1,0 +1,53 @@
+#!/usr/bin/env python3
+"""Presses keys as other countries' keyboards send them. Stet's page tests have only a US one."""
+import signal
+import sys
+import unittest
+
+sys.dont_write_bytecode = True
+from listening.browser import Browser, Tab
+
+BOLT = "Bolt C4.1 C4.3 31 cm"
+SAVED = "localStorage['piano-chart']"
+
+
+class Keyboards(unittest.TestCase):
+    @classmethod
+    def setUpClass(cls):
+        cls.browser = Browser()
+        cls.addClassCleanup(cls.browser.close)
+
+    def setUp(self):
+        self.tab = Tab(self.browser, BOLT)
+        self.addCleanup(self.tab.close)
+
+    def focus(self, selector):
+        self.tab.run(f"document.querySelector('{selector}').focus()")
+
+    def press(self, key, code, shift=False):
+        self.tab.hold_shift(shift)
+        self.tab.press(key, code)
+
+    def objects(self):
+        return [" ".join(line.split()) for line in self.tab.run(SAVED).splitlines() if line.endswith("cm")]
+
+    def test_french_and_hungarian_keys_are_recorded_and_resize_nothing(self):
+        tab = self.tab
+        tab.click("Record")
+        tab.wait_for("document.querySelector('.step.playing') != null")
+        self.focus(".object")
+        for key, code, shift, hole in [("-", "Digit6", False, "G#4/70/full"),
+                                       ("+", "Digit3", True, "D#4/70/soft"),
+                                       ("=", "Digit7", True, "A#4/70/soft")]:
+            self.press(key, code, shift)
+            self.assertEqual(self.objects(), [BOLT])
+            self.assertIn(hole, tab.run(SAVED))
+            self.assertEqual(tab.run("document.querySelector('.record').ariaPressed"), "true")
+
+        self.press("-", "Minus")
+        self.assertEqual(self.objects(), ["Bolt C4.1 C4.2 31 cm"])
+
+
+if __name__ == "__main__":
+    signal.alarm(300)  # If Chromium hangs, this ends the script, and that ends Chromium.
+    unittest.main(failfast=True)
