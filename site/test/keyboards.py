@@ -1,6 +1,7 @@
 #!/usr/bin/env python3
 """Presses keys as other countries' keyboards send them. Stet's page tests have only a US one."""
 import signal
+import string
 import sys
 import unittest
 
@@ -9,6 +10,12 @@ from listening.browser import Browser, Tab
 
 BOLT = "Bolt C4.1 C4.3 31 cm"
 SAVED = "localStorage['piano-chart']"
+NOTES = [f"{letter}{octave}" for octave in (3, 4)
+         for letter in "C C# D D# E F F# G G# A A# B".split()] + ["C5"]
+PLACES = [f"Digit{mark}" if mark.isdigit() else f"Key{mark}" for mark in "ZSXDCVGBHNJMQ2W3ER5T6Y7UI"]
+
+# Some layouts put even these among the letters.
+NAMED_KEYS = ["ArrowLeft", "ArrowRight", "ArrowUp", "ArrowDown", "Delete", "Backspace", "Escape", "Enter"]
 
 
 class Keyboards(unittest.TestCase):
@@ -46,6 +53,19 @@ class Keyboards(unittest.TestCase):
 
         self.press("-", "Minus")
         self.assertEqual(self.objects(), ["Bolt C4.1 C4.2 31 cm"])
+
+    def test_a_key_that_plays_a_note_does_nothing_else_whatever_it_types(self):
+        state = f"""[{SAVED}, document.activeElement.id, document.querySelector('.inspector strong').textContent,
+          document.querySelector('.add').textContent]"""
+        self.focus(".object")
+        for focused in ".object", "#hole-1-1":
+            self.focus(focused)
+            before = self.tab.run(state)[:3]
+            for turn, key in enumerate(NAMED_KEYS + list(string.punctuation + " ")):
+                for shift in False, True:
+                    note = (2 * turn + shift) % 25
+                    self.press(key, PLACES[note], shift)
+                    self.assertEqual(self.tab.run(state), before + [f"Add to {NOTES[note]}"], (key, shift))
 
 
 if __name__ == "__main__":
