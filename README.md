@@ -16,7 +16,9 @@ It's written in Stet, whose pages are experimental. It has been tried only in Ch
   piano play itself. You can punch your own roll. There are no dampers, so Escape hushes it.
 - **Prepare** it by dragging an object from the tray, or by clicking the strings. Drag an object to
   move it, pull an end to lay it across more strings, or drag it out of the piano. The arrow keys,
-  `-`, `=` and Delete do the same.
+  `-`, `=` and Delete do the same. A key that plays a note does nothing else, so the two keys before
+  Backspace narrow and widen too: `)` and `=` on a French keyboard, and `ü` and `ó` on a Hungarian
+  one. Wherever else it is, a key that types `-` or `_` narrows, and one that types `=` or `+` widens.
 - **Copy a note** by selecting an object that lies wholly on it, and choosing another note from the
   menu under the keys, such as **Copy C4 to**. Ctrl+C or ⌘C on the object opens that too. Every object
   that lies wholly on the note is copied to the same strings of the new one, at the same fraction of
@@ -148,7 +150,7 @@ length brings back every hole that it removed.**
 - Only tested: that every hole is struck, in order and on time. Generated holes are compared with
   their keys, sample for sample.
 
-**Recording changes no object, and no hole but those that were played.**
+**Playing never changes an object, and recording changes no hole but those that were played.**
 
 - Proved: recording a key marks one hole, and changes nothing else on the chart. Given the key's
   time, that hole is at the nearest step, or the later on a tie. A key that's more than half a step
@@ -159,6 +161,8 @@ length brings back every hole that it removed.**
 - Only tested: that the hole gets the touch and the pedal that the key was played with, finding the
   key's time, and telling the roll which keys were ahead. So are the count-in's length, the click,
   ending a take and undoing it. Generated takes are compared with a plain model.
+- Only tested: that a note's key does nothing else, whatever it types. site/test/keyboards.py imitates
+  other countries' keyboards in Chromium.
 
 **Copying a note changes no object but those that lie wholly on the new note, and nothing on the
 roll. One Undo takes it back.**

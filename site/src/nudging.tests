@@ -45,6 +45,8 @@ test "the help lists the keys" {
   tab = open_tab("/")
   tab.click("How to play")
   expect tab.has_text(css("dialog"), "Cover more strings")
+  expect tab.has_text(css("dialog"), "French keyboard, ) narrows an object and = widens it.")
+  expect tab.has_text(css("dialog"), "Hungarian one, ü narrows and ó widens.")
   tab.click("Close")
   expect tab.count(css("dialog")) == 0
 }

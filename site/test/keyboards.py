@@ -54,6 +54,22 @@ class Keyboards(unittest.TestCase):
         self.press("-", "Minus")
         self.assertEqual(self.objects(), ["Bolt C4.1 C4.2 31 cm"])
 
+    def test_each_keyboard_has_keys_that_narrow_and_widen_with_or_without_the_pedal(self):
+        self.focus(".object")
+        for keyboard, shift, narrowing, widening in [
+            ("US", False, ("-", "Minus"), ("=", "Equal")),
+            ("French", False, (")", "Minus"), ("=", "Equal")),
+            ("French", True, ("°", "Minus"), ("+", "Equal")),
+            ("Hungarian", False, ("ü", "Minus"), ("ó", "Equal")),
+            ("Hungarian", True, ("Ü", "Minus"), ("Ó", "Equal")),
+            ("Swedish", False, ("-", "Slash"), ("+", "Minus")),
+            ("Turkish", True, ("_", "Equal"), ("=", "Digit0")),
+        ]:
+            self.press(*narrowing, shift)
+            self.assertEqual(self.objects(), ["Bolt C4.1 C4.2 31 cm"], keyboard)
+            self.press(*widening, shift)
+            self.assertEqual(self.objects(), [BOLT], keyboard)
+
     def test_a_key_that_plays_a_note_does_nothing_else_whatever_it_types(self):
         state = f"""[{SAVED}, document.activeElement.id, document.querySelector('.inspector strong').textContent,
           document.querySelector('.add').textContent]"""

@@ -1,6 +1,7 @@
 // Keyboard shortcuts, apart from the letters that play notes.
 import browser
 import widgets/shortcuts { Command }
+import ../rules/letters
 import ../rules/nudges { Nudge }
 import ../rules/things { Thing }
 import ./editing
@@ -44,12 +45,20 @@ fn nudging(nudge: Nudge, keys: shortcuts.Keys) -> Command<ObjectAction> {
 
 var listener = shortcuts.Listener()
 
-// By itself, Shift is the soft pedal, so it doesn't change what another key does.
-fn without_pedal(event: KeyEvent) -> KeyEvent {
-  if not event.shift or event.ctrl or event.meta { return event }
-  key = match event.key {
-    "_" => "-"
-    "+" => "="
+fn command_for<T: Copy>(event: KeyEvent, commands: [Command<T>]) -> T? {
+  if letters.note_played_by(event) is not none { return none }
+  @listener.press(as_listed(event), commands)
+}
+
+// By itself, Shift is the soft pedal, so it doesn't change what another key does. Some keyboards
+// have - or = on a note's key, so the keys in their US places work too, unless they type the other.
+fn as_listed(event: KeyEvent) -> KeyEvent {
+  if event.ctrl or event.meta { return event }
+  key = match (event.key, event.code) {
+    ("-" | "_", _) => "-"
+    ("=" | "+", _) => "="
+    (_, "Minus") => "-"
+    (_, "Equal") => "="
     else => event.key
   }
 
@@ -57,7 +66,7 @@ fn without_pedal(event: KeyEvent) -> KeyEvent {
 }
 
 pub fn press_on_page(event: KeyEvent) {
-  match @listener.press(without_pedal(event), for_page) else return {
+  match command_for(event, for_page) else return {
     :hush if hand.is_dragging => hand.cancel()
     :hush => {
       playing.hush()
@@ -89,7 +98,7 @@ pub fn refuse_browsers_undo(handle: EventHandle) {
 }
 
 pub fn press_on_object(event: KeyEvent, thing: Thing) {
-  match @listener.press(without_pedal(event), for_object_or_note) else return {
+  match command_for(event, for_object_or_note) else return {
     :nudge(nudge) => follow_selected(() => editing.nudge(thing, nudge))
     :remove => editing.remove(thing)
     :copy_note => editing.offer_notes(thing)

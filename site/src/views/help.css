@@ -2,3 +2,4 @@
 h2 { outline: none; }
 h3 { margin-bottom: 0.5rem; }
 .columns { --column-width: 14rem; }
+p { margin-top: 1rem; }

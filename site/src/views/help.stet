@@ -52,6 +52,9 @@ pub view Help(on.close) {
         <shortcuts.Sheet commands={commands.for_page}/>
       </div>
     </div>
+    <p>
+      "A key that plays a note does nothing else. If yours has - or = on one, use the two keys before Backspace. On a French keyboard, ) narrows an object and = widens it. On a Hungarian one, ü narrows and ó widens."
+    </p>
     <footer><button on.click={on.close()}>"Close"</button></footer>
   </dialog.Dialog>
 }

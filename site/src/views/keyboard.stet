@@ -1,5 +1,6 @@
 // The piano's keys, and the computer's keys that play them.
 import ../rules/layout
+import ../rules/letters
 import ../rules/piano { Note }
 import ../rules/things { Kind }
 import ../rules/voices
@@ -7,20 +8,10 @@ import ../state/playing
 import ../state/setup
 import ./objects { Emblem }
 
-// The bottom two rows play the lower octave, and the top two play the upper.
-const letters = "ZSXDCVGBHNJMQ2W3ER5T6Y7UI"
-
-fn letter_of(note: Note) -> Str { letters[note..note + 1] }
-
-// This goes by where a key is, so the layout is piano-shaped in any language.
 pub fn play_letter(event: KeyEvent) {
-  if event.in_text_field or event.ctrl or event.meta or event.alt { return }
-  for note in 0..piano.note_count {
-    if event.code == "Key{letter_of(note)}" or event.code == "Digit{letter_of(note)}" {
-      event.prevent_default()
-      if not event.repeat { playing.play_key(note, event.time_stamp) }
-    }
-  }
+  note = letters.note_played_by(event) else return
+  event.prevent_default()
+  if not event.repeat { playing.play_key(note, event.time_stamp) }
 }
 
 pub view Keyboard() {
@@ -55,7 +46,7 @@ view PianoKey(note: Note) {
     <span class="heard">
       for kind in @kinds { <Emblem kind={kind}/> }
     </span>
-    <span class="letter">{letter_of(note)}</span>
+    <span class="letter">{letters.letter_of(note)}</span>
     <span class="name">{piano.note_name(note)}</span>
   </button>
 }

@@ -4,6 +4,7 @@ import icons { Icon }
 import page
 import widgets/toasts
 import ../rules/chart
+import ../rules/letters
 import ../rules/piano
 import ../rules/roll { Hole, Punch, Row, Step }
 import ../state/commands
@@ -164,6 +165,7 @@ fn toggle(hole: Hole, punch: Punch) {
 }
 
 fn move_focus(event: KeyEvent) {
+  if letters.note_played_by(event) is not none { return }
   (down, across) = match event.key {
     "ArrowUp" => (-1, 0)
     "ArrowDown" => (1, 0)
