@@ -31,8 +31,8 @@ It's written in Stet, whose pages are experimental. It has been tried only in Ch
   copies only to the note with exactly that name, in either case and at any speed. Anything else,
   such as `G`, `Bb3` or the note's own name, changes nothing, and the page says why. The menu shows
   what you've typed. Backspace mends it, and an arrow that moves in the menu drops it.
-- **The soft pedal** latches with a click, and Shift holds it down. Try it with the example
-  “Drums under the pedal”.
+- **The soft pedal** latches with a click, and Shift holds it down. A finger latches or releases it as
+  it lands, whatever other fingers are doing. Try it with the example “Drums under the pedal”.
 - **The roll** has 1 to 256 steps, two to a beat, and loops at its end. Shortening it removes the
   later holes. A plain hole follows the touch slider and the pedal. A marked one has its own touch,
   from 10 to 100, and its own pedal, soft or full. Choose Plain, Full or Soft above the roll, and a
@@ -71,6 +71,7 @@ strings and 6 cm of their length, and the tray has 48.
 - The soft pedal doesn't silence a third string that an object links to one that's struck.
 - Paper joins its strings into one voice even while none of them reaches it, so they're heard from
   one place between the speakers.
+- A swipe that begins on the pedal works it, and doesn't scroll the page.
 - The hammers are drawn where the pedal puts them, even while a marked hole strikes with its own.
 - Copying to a note that already has just those objects sounds it, but isn't a change. Like a copy
   that's refused, it leaves nothing to undo, and doesn't end a take.
@@ -108,7 +109,8 @@ still sounds if an object links it to a string that's struck.
   and on no other. Each key is struck once, with the touch and the pedal that it was sent with. If
   several blows are waiting on one string, only the latest lands.
 - Only tested: that a struck string then moves, and that a key which has to wait for the sound to
-  start keeps the touch and the pedal that it was pressed with.
+  start keeps the touch and the pedal that it was pressed with. So is working the pedal, by several
+  fingers at once. Those are emulated, and no real tablet has been tried.
 
 **Overlapping placements are refused.**
 

@@ -1,4 +1,4 @@
-.pedal { display: flex; align-self: start; align-items: center; gap: 0.5rem; width: 10.5rem; cursor: pointer; }
+.pedal { display: flex; align-self: start; align-items: center; gap: 0.5rem; width: 10.5rem; cursor: pointer; touch-action: none; user-select: none; }
 .pedal span { display: grid; }
 .pedal small { color: var(--muted-foreground); }
 .pedal svg { width: 2.75rem; filter: drop-shadow(0 5px 3px rgb(0 0 0 / 0.35)); transform-origin: top; transition: 0.12s; }

@@ -7,11 +7,21 @@ import ./pianola { PlayButton, RecordButton }
 pub view Pedal() {
   live is_down = playing.pedal == :down
 
+  // A browser makes no click while two fingers are down, so a finger works it as it lands. Any click
+  // that follows doesn't count, and not every browser says whether a finger made that.
+  var was_touched = false
+
   <button
     class="pedal plain"
     aria-label="Soft pedal"
     aria-pressed={@is_down}
-    on.click={playing.toggle_pedal()}
+    on.pointerdown={
+      @was_touched = event.touch
+      if event.touch { playing.toggle_pedal() }
+    }
+    on.click={if event.click_count == 0 or not @was_touched { playing.toggle_pedal() }}
+    // A finger that rests here mustn't open a menu.
+    on.contextmenu={if event.touch { event.prevent_default() }}
   >
     <svg viewBox="0 0 44 72" aria-hidden="true">
       <path class="brass" d="M15 0H29V20C29 34 42 36 42 52A20 19 0 0 1 2 52C2 36 15 34 15 20Z"/>
