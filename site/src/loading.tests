@@ -2,7 +2,7 @@
 import random
 import test_tabs { BrowserTab, css, open_tab }
 import ./state/speakers { Speakers }
-import ./visitor { NoSpeakers, objects, open_with }
+import ./visitor { NoSpeakers, objects, open_with, saved_steps }
 
 with test_tabs, Speakers = NoSpeakers {}
 
@@ -105,4 +105,13 @@ test "a Ctrl+Z that leaves a file's text as it is doesn't count as editing it" {
   tab.press("escape")
   tab.click("Load")
   expect tab.value(box) == "Bolt C4"
+}
+
+test "a file whose lines end in a carriage return alone loads whole" {
+  set_time_limit(120s)
+  tab = open_tab("/")
+  tab.click("Load")
+  open_file(tab, "Title: Gongs\rBolt C4.1 C4.3 40 cm\rTempo: 120\rLength: 48\rStep 20: E4\r")
+  expect tab.value("Title") == "Gongs" and objects(tab) == ["Bolt on C4.1 to C4.3 at 40 cm"]
+  expect tab.value("Length") == "48" and saved_steps(tab) == ["Step 20: E4"]
 }
