@@ -259,6 +259,9 @@ spec fn or_earlier(punches: [Punch], earlier: Roll, hole: Hole) -> Punch? {
 }
 
 fn Chart.add_line(edit self, typed: Str) fails Problem {
+  // Otherwise a title could swallow the rows after it.
+  proved require is_one_line(typed)
+
   spec wanted = old @preparation.things + objects_on(typed)
   claim if succeeds { @preparation.things == wanted }
   claim @roll.length() == old @roll.length()

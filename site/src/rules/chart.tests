@@ -52,6 +52,30 @@ test "rows that are typed or copied by hand need no heading" {
   expect parse(typed).preparation.things == [thing(:rubber, 36, 38, 20)]
 }
 
+type Ending = line_feed | carriage_return | both
+
+test "a chart means the same, and a refusal names the same line, however each line ends" (
+  drops: List<Drop>,
+  punched: Roll,
+  endings: List<Ending>,
+) {
+  chart = Chart { title: "Gongs", preparation: prepared_by(drops), roll: punched }
+  lines = write(chart).lines().map(line => "{line} ")
+  var text = ""
+  for i, line in lines {
+    text.add(
+      line + match endings.get(i) else :carriage_return {
+        :line_feed => "\n"
+        :carriage_return => "\r"
+        :both => "\r\n"
+      }
+    )
+  }
+
+  expect parse(text) == chart
+  expect complaint(text + "Eggs").starts_with("Line {lines.size + 1}: ")
+}
+
 expect complaint(duet + "Rubber C#4.2 D4.1 45 cm")
   == "Line 7: That would overlap the bolt on C4.1 to C#4.2 at 40 cm."
 
