@@ -124,6 +124,8 @@ still sounds if an object links it to a string that's struck.
 - Proved: reading any text gives just the objects that its rows name. If it gives a tempo, a length
   or a hole twice, the last counts. It's refused just when it's blank, or has a bad line, an overlap,
   a step past its length, or more than 48 objects. rules/notation.stet says what a line means.
+- Proved: no line that's read has a line break in it, so a title can't swallow the rows after it.
+  That LF, CR and CR LF each end just one line is only tested.
 - Only tested: carrying the text in a file, a link or the browser's storage, and putting the chart
   that was read into the piano. So are the printed sheet, getting the title back, and a refusal's
   wording and line number. site/test/copy_chart.py copies the sheet in Chromium, and loads it.

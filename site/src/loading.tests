@@ -100,7 +100,7 @@ test "a Ctrl+Z that leaves a file's text as it is doesn't count as editing it" {
   tab = open_with("Length: 20")
   tab.click("Load")
   tab.type(box, "Bolt C4")
-  open_file(tab, "shopping list")
+  open_file(tab, "shopping\r\nlist\r")
   tab.press_in(box, "ctrl+z")
   tab.press("escape")
   tab.click("Load")

@@ -196,9 +196,17 @@ fn row(kind: Str, from: Str, to: Str, distance: Str) -> Text {
   "{kind.pad_end(8)}{from.pad_end(8)}{to.pad_end(8)}{distance}\n"
 }
 
+// A line may end in LF, CR or both, as in a browser's text box, which turns them all to LF.
+pub fn with_line_feeds(text: Str) -> Text {
+  claim not result.has('\r')
+  claim if not text.has('\r') { result == text }
+
+  text.replace("\r\n", "\n").replace("\r", "\n")
+}
+
 // A chart is read whole or not at all, so no object is ever dropped or nudged to make it fit.
-pub fn parse(text: Str) -> Chart fails Unreadable {
-  spec lines = text.lines()
+pub fn parse(written: Str) -> Chart fails Unreadable {
+  spec lines = with_line_feeds(written).lines()
   spec listed = lines.flat_map(line => objects_on(line))
   claim never panics
   claim if succeeds {
@@ -206,13 +214,14 @@ pub fn parse(text: Str) -> Chart fails Unreadable {
   }
 
   claim succeeds
-    == (not text.is_blank()
+    == (not written.is_blank()
       and (every line in lines { is_allowed(line) })
       and (every line in lines { notation.step_on(line) <= notation.length_of(lines) })
       and listed.size <= preparation.max_things
       and preparation.are_apart(listed))
 
-  if text.is_blank() { fail Unreadable.blank }
+  if written.is_blank() { fail Unreadable.blank }
+  text = with_line_feeds(written)
   length = length_in(text.lines())
   var chart = Chart { roll: Roll(length) }
   for index, line in text.lines() {

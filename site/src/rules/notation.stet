@@ -152,13 +152,14 @@ pub proof fn is_not_a_row(text: [u8]) {
 // The text is whole lines that a chart may have, and its rows are just these objects, in order.
 pub spec fn lists(text: [u8], objects: [Thing]) -> Bool {
   (text.size == 0 or text[text.size - 1] == '\n')
+    and not text.has('\r')
     and (every line in text.line_list() { is_allowed(line) })
     and text.line_list().flat_map(line => objects_on(line)) == objects
 }
 
 // The text is one line, with its line break, that has just these words and no margins.
 pub spec fn is_line_of(text: [u8], words: [[u8]]) -> Bool {
-  if text.size == 0 or text[text.size - 1] != '\n' { return false }
+  if text.size == 0 or text[text.size - 1] != '\n' or text.has('\r') { return false }
   line = text[..text.size - 1]
   text.line_list() == [line] and line.trim() == line and line.word_list() == words
 }

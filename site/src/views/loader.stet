@@ -28,7 +28,7 @@ pub view Loader(on.close) {
       return
     }
 
-    @opened = contents
+    @opened = chart.with_line_feeds(contents)
     await submit()
   }
 
