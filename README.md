@@ -124,8 +124,8 @@ still sounds if an object links it to a string that's struck.
 - Proved: reading any text gives just the objects that its rows name. If it gives a tempo, a length
   or a hole twice, the last counts. It's refused just when it's blank, or has a bad line, an overlap,
   a step past its length, or more than 48 objects. rules/notation.stet says what a line means.
-- Proved: no line that's read has a line break in it, so a title can't swallow the rows after it.
-  That LF, CR and CR LF each end just one line is only tested.
+- Proved: no line that's read has an LF or a CR left in it. That a CR, alone or before an LF, ends
+  just one line is only tested.
 - Only tested: carrying the text in a file, a link or the browser's storage, and putting the chart
   that was read into the piano. So are the printed sheet, getting the title back, and a refusal's
   wording and line number. site/test/copy_chart.py copies the sheet in Chromium, and loads it.
@@ -221,3 +221,5 @@ undo. These parts were left out:
   wherever the roll has scrolled to. A long roll has the browser skip the other rows' layout instead.
 - widgets/shortcuts isn't used for the letters that play notes, since those go by a key's position
   and have to work with Shift held.
+- widgets/combobox would give the copy menu a field to type in, but would change how its arrows and
+  pointer choose. The menu stays, and the page reads a typed name in place of the menu's own search.

@@ -11,7 +11,9 @@ pub fn letter_of(note: Note) -> Str { letters[note..note + 1] }
 pub fn note_played_by(event: KeyEvent) -> Note? {
   if event.in_text_field or event.ctrl or event.meta or event.alt { return none }
   for note in 0..piano.note_count {
-    if event.code == "Key{letter_of(note)}" or event.code == "Digit{letter_of(note)}" { return note }
+    if event.code == "Key{letter_of(note)}" or event.code == "Digit{letter_of(note)}" {
+      return note
+    }
   }
 
   none

@@ -63,8 +63,9 @@ pub fn copy_note(selected: Thing, to: Note) {
 }
 
 pub fn copy_to_name(selected: Thing, name: Str) {
-  to = piano.note_named(name)
-    else return explain("There's no note “{name}”. They run from C3 to C5, with sharps such as F#4.")
+  to = piano.note_named(name) else return explain(
+    "There's no note “{name}”. They run from C3 to C5, with sharps such as F#4."
+  )
   if to == selected.note() {
     return explain("{piano.note_name(to)} is the note that you're copying. Choose another.")
   }

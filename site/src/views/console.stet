@@ -7,8 +7,8 @@ import ./pianola { PlayButton, RecordButton }
 pub view Pedal() {
   live is_down = playing.pedal == :down
 
-  // A browser makes no click while two fingers are down, so a finger works it as it lands. Any click
-  // that follows doesn't count, and not every browser says whether a finger made that.
+  // A browser makes no click while two fingers are down, so a finger works it as it lands. Any
+  // click that follows doesn't count, and not every browser says whether a finger made that.
   var was_touched = false
 
   <button

@@ -53,7 +53,7 @@ pub view Help(on.close) {
       </div>
     </div>
     <p>
-      "A key that plays a note does nothing else. If yours has - or = on one, use the two keys before Backspace. On a French keyboard, ) narrows an object and = widens it. On a Hungarian one, ü narrows and ó widens."
+      "A key that plays a note does nothing else. If your keyboard has - or = on one, use the two keys before Backspace. On a French keyboard, ) narrows an object and = widens it. On a Hungarian one, ü narrows and ó widens."
     </p>
     <footer><button on.click={on.close()}>"Close"</button></footer>
   </dialog.Dialog>

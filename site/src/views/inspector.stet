@@ -62,7 +62,8 @@ view CopyMenu(thing: Thing) {
   </menus.Menu>
 }
 
-// The menu would take its nearest guess at a typed name, so these keys are read before it sees them.
+// The menu would take its nearest guess at a typed name, so these keys are read before it sees
+// them.
 view Notes(thing: Thing) {
   var typed: Text? = none
 
@@ -76,8 +77,10 @@ view Notes(thing: Thing) {
       }
       ("Backspace", some(name)) => spell(name.first_bytes(max(name.size - 1, 0)))
       (" ", some(name)) => spell("{name} ")
-      (key, name) if key.char_count() == 1 and key != " " and not is_shortcut =>
-        if not event.repeat { spell("{name else ""}{key}") }
+      (key, name)
+        if key.char_count() == 1 and key != " " and not is_shortcut => if not event.repeat {
+          spell("{name else ""}{key}")
+        }
       (key, _) => {
         // The arrows take over from the name, but only those that the menu will follow.
         is_plain = not (event.ctrl_key or event.alt_key or event.meta_key)
