@@ -1,7 +1,10 @@
 import test_tabs { BrowserTab, css, open_tab, role }
 import ./rules/piano
 import ./state/speakers { Speakers }
-import ./visitor { NoSpeakers, moving_strings, objects, open_with, stored_chart }
+import ./visitor {
+  NoSpeakers, choose_example, drop_file, holes, load_box, load_rows, moving_strings, objects,
+  open_file, open_with, stored_chart,
+}
 
 with test_tabs, Speakers = NoSpeakers {}
 
@@ -66,14 +69,8 @@ test "a chart that's saved restores every object on another computer" {
   expect saved.name == "Duet.txt"
 
   other = open_tab("/", browser: "other")
-  other.add_file(saved.name, "text/plain", saved.body)
   other.click("Load")
-  if each(true, false) {
-    other.drop_files(css(".drop-zone"), [saved.name])
-  } else {
-    other.type(css("input[type=file]"), saved.name)
-  }
-
+  if each(true, false) { drop_file(other, saved.body) } else { open_file(other, saved.body) }
   expect objects(other) == ["Bolt on C4.1 to C#4.2 at 40 cm", "Paper on C3.2 at 112 cm"]
   expect other.value("Title") == "Duet" and other.count(css("dialog")) == 0
   other.click("Undo")
@@ -84,12 +81,11 @@ test "the rows of a printed chart can be typed back in" {
   printed = open_tab("/", browser: "other")
   tab = open_with(duet)
   tab.click("Load")
-  tab.paste(css("textarea"), rows(printed).join("\n"))
-  tab.click("Load these rows")
+  load_rows(tab, rows(printed).join("\n"))
   tab.click("Load it")
   expect objects(tab).sorted() == objects(printed).sorted()
   tab.click("Load")
-  expect tab.value(css("textarea")) == ""
+  expect tab.value(load_box) == ""
 }
 
 test "a chart that's blank, overlaps or isn't text is refused, and changes nothing" {
@@ -98,11 +94,10 @@ test "a chart that's blank, overlaps or isn't text is refused, and changes nothi
   tab.click("Load")
   tab.click("Load these rows")
   expect tab.texts(complaint) == ["That chart is blank."]
-  tab.type(css("textarea"), "Bolt E3.1 E3.3 40 cm\nPaper E3.3 F3.1 44 cm")
+  tab.type(load_box, "Bolt E3.1 E3.3 40 cm\nPaper E3.3 F3.1 44 cm")
   tab.click("Load these rows")
   expect tab.texts(complaint) == ["Line 2: That would overlap the bolt on E3.1 to E3.3 at 40 cm."]
-  tab.add_file("photo.txt", "text/plain", [0xff, 0xd8])
-  tab.drop_files(css(".drop-zone"), ["photo.txt"])
+  drop_file(tab, [0xff, 0xd8])
   expect tab.texts(complaint) == ["That file isn't a chart."]
   tab.click("Cancel")
   expect rows(tab) == duet_rows
@@ -136,7 +131,7 @@ test "a link carries a full tray, a full roll and a title in any script" {
   tab = open_with("Title: Étude #1 & 鐘?\n" + (listed + steps).join("\n"))
   friend = open_tab(link_from(tab), browser: "friend")
   expect rows(friend) == listed and friend.value("Title") == "Étude #1 & 鐘?"
-  expect friend.count(css(".hole[aria-pressed=true]")) == 400
+  expect friend.count(holes) == 400
 }
 
 test "a link asks before it replaces someone's own work" {
@@ -158,13 +153,12 @@ test "a link that's damaged or cut short changes nothing" {
 
 test "an example takes the setup's place, and emptying the piano keeps its roll" {
   tab = open_with(duet)
-  tab.click("Examples")
-  tab.click("Moths at the lamp")
+  choose_example(tab, "Moths at the lamp")
   tab.click("Load it")
   expect tab.is_visible("Loaded “Moths at the lamp”, with 9 objects.")
   expect rows(tab)[0] == "Paper C3.1 D3.3 60 cm"
   tab.click("Empty it")
-  expect objects(tab).is_empty() and tab.count(css(".hole[aria-pressed=true]")) == 15
+  expect objects(tab).is_empty() and tab.count(holes) == 15
   tab.click("Undo")
   tab.click("Undo")
   expect rows(tab) == duet_rows
@@ -172,8 +166,7 @@ test "an example takes the setup's place, and emptying the piano keeps its roll"
 
 test "a look at an example doesn't cost someone their own work" {
   tab = open_with(duet)
-  tab.click("Examples")
-  tab.click("Moths at the lamp")
+  choose_example(tab, "Moths at the lamp")
   tab.reload()
   expect rows(tab) == duet_rows
 }
@@ -186,11 +179,9 @@ test "each way to load asks about work that another tab has saved, and no means 
   if way == "example" {
     tab.click("Moths at the lamp")
   } else if way == "rows" {
-    tab.paste(css("textarea"), "Bolt E3.1 E3.3 40 cm")
-    tab.click("Load these rows")
+    load_rows(tab, "Bolt E3.1 E3.3 40 cm")
   } else {
-    tab.add_file("solo.txt", "text/plain", "Bolt E3.1 E3.3 40 cm")
-    tab.type(css("input[type=file]"), "solo.txt")
+    open_file(tab, "Bolt E3.1 E3.3 40 cm")
   }
 
   tab.click("Keep mine")
@@ -201,15 +192,15 @@ test "each way to load asks about work that another tab has saved, and no means 
 test "rows that are half typed in are still there after Escape" {
   tab = open_tab("/")
   tab.click("Load")
-  tab.paste(css("textarea"), "Bolt E3.1 E3.3 40 cm\nPaper C4")
+  tab.paste(load_box, "Bolt E3.1 E3.3 40 cm\nPaper C4")
   tab.press("escape")
   tab.click("Load")
-  expect tab.value(css("textarea")) == "Bolt E3.1 E3.3 40 cm\nPaper C4"
+  expect tab.value(load_box) == "Bolt E3.1 E3.3 40 cm\nPaper C4"
 }
 
 test "what's typed in any field outlasts any interruption" {
   tab = open_tab("/")
-  field = each<Text>("Title", css("textarea"))
+  field = each<Text>("Title", load_box)
   if field != "Title" { tab.click("Load") }
   tab.type(field, "Bolt C4")
   match each("reload", "escape", "close", "a bad file") {
@@ -218,9 +209,8 @@ test "what's typed in any field outlasts any interruption" {
     "close" => tab.close()
     else => {
       if field == "Title" { tab.click("Load") }
-      tab.add_file("list.txt", "text/plain", "Eggs")
-      tab.type(css("input[type=file]"), "list.txt")
-      expect tab.value(css("textarea")) == "Eggs"
+      open_file(tab, "Eggs")
+      expect tab.value(load_box) == "Eggs"
     }
   }
 
@@ -241,8 +231,7 @@ test "the sheet prints the roll under its table, as lines that can be typed back
 
   other = open_tab("/", browser: "other")
   other.click("Load")
-  other.paste(css("textarea"), (rows(tab) + tab.texts(roll_lines)).join("\n"))
-  other.click("Load these rows")
+  load_rows(other, (rows(tab) + tab.texts(roll_lines)).join("\n"))
   expect rows(other) == duet_rows and other.texts(roll_lines) == tab.texts(roll_lines)
 }
 
@@ -267,7 +256,7 @@ test "a bad length, mark or step is refused at its line, and changes nothing" {
     "Step 1: C4/70",
     "Step 1: C4/70/loud",
   ] {
-    tab.type(css("textarea"), text)
+    tab.type(load_box, text)
     tab.click("Load these rows")
     expect tab.texts(css("dialog .alert"))[0].starts_with("Line 1: ")
     expect tab.count(css("dialog")) == 1 and stored_chart(tab) == duet
@@ -278,12 +267,12 @@ test "the fullest chart comes back the same from a file, a link and a reload, an
   set_time_limit(5m)
   listed = List.filled_by(48, i => "Bolt {piano.string_name(i)} {piano.string_name(i)} 20 cm")
   steps = List.filled_by(256, step => {
-    holes = List.filled_by(25, note => {
+    words = List.filled_by(25, note => {
       touch = if note == step % 25 { 10 + step % 91 } else { 100 }
       "{piano.note_name(note)}/{touch}/{if (step + note) % 3 == 0 { "soft" } else { "full" }}"
     })
 
-    "Step {step + 1}: {holes.join(" ")}"
+    "Step {step + 1}: {words.join(" ")}"
   })
 
   lines = ["Tempo: 77", "Length: 256"] + steps
@@ -292,9 +281,8 @@ test "the fullest chart comes back the same from a file, a link and a reload, an
   back = if way == "reload" { tab } else { open_tab("/", browser: "other") }
   if way == "file" {
     tab.click("Save")
-    back.add_file("full.txt", "text/plain", tab.downloads()[0].body)
     back.click("Load")
-    back.type(css("input[type=file]"), "full.txt")
+    open_file(back, tab.downloads()[0].body)
   } else if way == "link" {
     back.visit(link_from(tab))
   } else {

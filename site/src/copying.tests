@@ -1,6 +1,8 @@
 import test_tabs { BrowserTab, css, open_tab, role, wait }
 import ./state/speakers { Speakers }
-import ./visitor { NoSpeakers, moving_strings, objects, open_with, saved_steps, stored_chart }
+import ./visitor {
+  NoSpeakers, is_recording, moving_strings, objects, open_with, saved_steps, stored_chart,
+}
 
 with test_tabs, Speakers = NoSpeakers {}
 
@@ -13,8 +15,6 @@ fn copy_to(tab: BrowserTab, note: Str) {
 }
 
 fn selection(tab: BrowserTab) -> List<Text> { tab.texts(css(".inspector strong")) }
-
-fn is_recording(tab: BrowserTab) -> Bool { tab.attribute("Record", "aria-pressed") == "true" }
 
 test "a note is copied to one note after another, which sounds, and each copy is one Undo" {
   tab = open_with("Rubber C4.1 C4.2 32 cm\nBolt C4.3 C4.3 50 cm")

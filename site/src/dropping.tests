@@ -1,15 +1,8 @@
 import test_tabs { BrowserTab, css, open_tab }
-import ./rules/piano { StringId }
 import ./state/speakers { Speakers }
-import ./visitor { NoSpeakers, moving_strings, objects, picture, point_at }
+import ./visitor { NoSpeakers, carry, moving_strings, objects, picture, point_at }
 
 with test_tabs, Speakers = NoSpeakers {}
-
-fn carry(tab: BrowserTab, kind: Str, string: StringId, distance: Int) {
-  tab.hover(kind)
-  tab.pointer_down()
-  point_at(tab, string, distance)
-}
 
 // The page opens with 14 objects.
 fn added(tab: BrowserTab) -> List<Text> { objects(tab)[14..] }

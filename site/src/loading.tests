@@ -2,16 +2,9 @@
 import random
 import test_tabs { BrowserTab, css, open_tab }
 import ./state/speakers { Speakers }
-import ./visitor { NoSpeakers, objects, open_with, saved_steps }
+import ./visitor { NoSpeakers, load_box, objects, open_file, open_with, saved_steps }
 
 with test_tabs, Speakers = NoSpeakers {}
-
-const box = css("textarea")
-
-fn open_file(tab: BrowserTab, contents: Str) {
-  tab.add_file("chart.txt", "text/plain", contents)
-  tab.type(css("input[type=file]"), "chart.txt")
-}
 
 test "rows that are typed over a file's text are kept until they're loaded" {
   rows = "Bolt C4.1 C4.3 40 cm\nRubber G4.1 G4.2 27 cm"
@@ -20,22 +13,22 @@ test "rows that are typed over a file's text are kept until they're loaded" {
   tab.click("Load")
   open_file(tab, file)
   if file.starts_with("Paper") { tab.click("Keep mine") }
-  tab.type(box, rows)
+  tab.type(load_box, rows)
   if each(true, false) { tab.press("escape") } else { tab.reload() }
   tab.click("Load")
-  expect tab.value(box) == rows
+  expect tab.value(load_box) == rows
 
   open_file(tab, "shopping list")
-  expect tab.value(box) == "shopping list"
+  expect tab.value(load_box) == "shopping list"
   tab.press("escape")
   tab.click("Load")
-  expect tab.value(box) == rows
+  expect tab.value(load_box) == rows
 
   tab.click("Load these rows")
   tab.click("Load it")
   expect objects(tab) == ["Bolt on C4.1 to C4.3 at 40 cm", "Rubber on G4.1 to G4.2 at 27 cm"]
   tab.click("Load")
-  expect tab.value(box) == ""
+  expect tab.value(load_box) == ""
 }
 
 test "whatever was last typed is in the box until it's loaded, whatever happens in between" {
@@ -52,7 +45,7 @@ test "whatever was last typed is in the box until it's loaded, whatever happens 
     match way {
       0 | 1 => {
         shown = "{text} "
-        tab.type(box, shown)
+        tab.type(load_box, shown)
         owed = shown
       }
       2 | 3 => {
@@ -70,27 +63,27 @@ test "whatever was last typed is in the box until it's loaded, whatever happens 
       if is_loaded and shown == owed { owed = "" }
     }
 
-    if tab.count(box) == 0 {
+    if tab.count(load_box) == 0 {
       tab.click("Load")
       shown = owed
     }
 
-    expect tab.value(box) == shown
+    expect tab.value(load_box) == shown
   }
 
   later = open_tab("/")
   later.click("Load")
-  expect later.value(box) == owed
+  expect later.value(load_box) == owed
 }
 
 test "loading some rows keeps others that a second tab has typed meanwhile" {
   (one, two) = (open_with("Title: Mine"), open_tab("/"))
   for tab in [one, two] { tab.click("Load") }
-  one.type(box, "Bolt C4.1 C4.3 40 cm")
+  one.type(load_box, "Bolt C4.1 C4.3 40 cm")
   one.click("Load these rows")
-  two.type(box, "Paper C4")
+  two.type(load_box, "Paper C4")
   one.click("Load it")
-  expect objects(two) == ["Bolt on C4.1 to C4.3 at 40 cm"] and two.value(box) == "Paper C4"
+  expect objects(two) == ["Bolt on C4.1 to C4.3 at 40 cm"] and two.value(load_box) == "Paper C4"
 }
 
 test "a Ctrl+Z that leaves a file's text as it is doesn't count as editing it" {
@@ -99,12 +92,12 @@ test "a Ctrl+Z that leaves a file's text as it is doesn't count as editing it" {
   // A roll of over 16 steps takes this test to Chromium, which reports that key as an edit.
   tab = open_with("Length: 20")
   tab.click("Load")
-  tab.type(box, "Bolt C4")
+  tab.type(load_box, "Bolt C4")
   open_file(tab, "shopping\r\nlist\r")
-  tab.press_in(box, "ctrl+z")
+  tab.press_in(load_box, "ctrl+z")
   tab.press("escape")
   tab.click("Load")
-  expect tab.value(box) == "Bolt C4"
+  expect tab.value(load_box) == "Bolt C4"
 }
 
 test "a file whose lines end in a carriage return alone loads whole" {

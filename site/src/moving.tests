@@ -1,18 +1,11 @@
-import test_tabs { BrowserTab, css, open_tab }
-import ./rules/piano { StringId }
+import test_tabs { css, open_tab }
 import ./state/speakers { Speakers }
-import ./visitor { NoSpeakers, moving_strings, objects, open_with, point_at }
+import ./visitor { NoSpeakers, carry, moving_strings, objects, open_with, point_at }
 
 with test_tabs, Speakers = NoSpeakers {}
 
 // This is the eighth of the objects that the page opens with.
 const bolt = "Bolt on C4.1 to C4.3 at 42 cm"
-
-fn drag(tab: BrowserTab, target: Str, string: StringId, distance: Int) {
-  tab.hover(target)
-  tab.pointer_down()
-  point_at(tab, string, distance)
-}
 
 test "a click on an object plays it, and lights up its strings and their harmonics" {
   tab = open_tab("/")
@@ -24,7 +17,7 @@ test "a click on an object plays it, and lights up its strings and their harmoni
 
 test "an object can be dragged to other strings, and is heard there on the way" {
   tab = open_tab("/")
-  drag(tab, bolt, 35, 20)
+  carry(tab, bolt, 35, 20)
   tab.press("m")
   expect moving_strings(tab) == [33, 34, 35, 36]
   tab.pointer_up()
@@ -34,7 +27,7 @@ test "an object can be dragged to other strings, and is heard there on the way" 
 test "an object that's dragged onto another goes back" {
   tab = open_tab("/")
   before = objects(tab)
-  drag(tab, bolt, 43, 30)
+  carry(tab, bolt, 43, 30)
   tab.pointer_up()
   expect objects(tab) == before
   expect tab.is_visible("That would overlap the rubber on D4.1 to D#4.3 at 28 cm.")
@@ -42,7 +35,7 @@ test "an object that's dragged onto another goes back" {
 
 test "an object that's dragged out of the piano is removed" {
   tab = open_tab("/")
-  drag(tab, bolt, 37, 120)
+  carry(tab, bolt, 37, 120)
   expect tab.is_visible("Let go to take it out")
   tab.pointer_up()
   expect objects(tab).size == 13 and not objects(tab).has(bolt)
@@ -51,14 +44,14 @@ test "an object that's dragged out of the piano is removed" {
 test "pulling an end stretches an object over more strings" {
   tab = open_tab("/")
   tab.click(bolt)
-  drag(tab, "Stretch the treble end", 42, 10)
+  carry(tab, "Stretch the treble end", 42, 10)
   tab.pointer_up()
   expect objects(tab)[7] == "Bolt on C4.1 to C#4.3 at 42 cm"
 }
 
 test "Escape puts back an object that's being dragged" {
   tab = open_tab("/")
-  drag(tab, bolt, 37, each(60, 120))
+  carry(tab, bolt, 37, each(60, 120))
   tab.press("escape")
   tab.pointer_up()
   expect objects(tab)[7] == bolt and tab.is_disabled("Undo")
@@ -66,17 +59,17 @@ test "Escape puts back an object that's being dragged" {
 
 test "deleting an object in mid-drag ends the drag, and the next one works" {
   tab = open_tab("/")
-  drag(tab, "Rubber on C5.1 to C5.3 at 22 cm", 19, 30)
+  carry(tab, "Rubber on C5.1 to C5.3 at 22 cm", 19, 30)
   tab.press("delete")
   tab.pointer_up()
-  drag(tab, bolt, 37, 60)
+  carry(tab, bolt, 37, 60)
   tab.pointer_up()
   expect objects(tab).size == 13 and objects(tab)[7] == "Bolt on C4.1 to C4.3 at 60 cm"
 }
 
 test "a context menu ends a drag" {
   tab = open_tab("/")
-  drag(tab, bolt, 37, 60)
+  carry(tab, bolt, 37, 60)
   tab.fire_event(bolt, "contextmenu")
   tab.pointer_up()
   expect objects(tab)[7] == bolt
@@ -85,7 +78,7 @@ test "a context menu ends a drag" {
 test "a stretch ends when the pointer lets go, even if Tab has picked another object" {
   tab = open_tab("/")
   tab.click(bolt)
-  drag(tab, "Stretch the treble end", 42, 10)
+  carry(tab, "Stretch the treble end", 42, 10)
   tab.press("tab")
   tab.pointer_up()
   expect objects(tab)[7] == "Bolt on C4.1 to C#4.3 at 42 cm"

@@ -1,10 +1,10 @@
-import test_tabs { BrowserTab, becomes_true, css, open_tab, wait }
+import test_tabs { becomes_true, css, open_tab, wait }
 import ./state/speakers { Speakers }
-import ./visitor { NoSpeakers, moving_strings, open_with, saved_steps }
+import ./visitor {
+  NoSpeakers, choose_example, holes, moving_strings, open_with, saved_steps, set_length,
+}
 
 with test_tabs, Speakers = NoSpeakers {}
-
-const holes = css(".hole[aria-pressed=true]")
 
 test "the roll plays its holes in turn, at its tempo, until it's stopped" {
   tab = open_with("Step 1: C3\nStep 3: C4")
@@ -32,11 +32,6 @@ test "blanking the roll can be undone" {
   expect tab.count(holes) == 0 and tab.is_disabled("Blank roll")
   tab.click("Undo")
   expect tab.count(holes) == 2
-}
-
-fn set_length(tab: BrowserTab, length: Str) {
-  tab.type("Length", length)
-  tab.press("enter")
 }
 
 test "shortening the roll removes its later holes, as one change for Undo" {
@@ -156,8 +151,7 @@ test "a roll that's playing hears of each hole that's punched or undone" {
 
 test "the long example uses both instruments, and a range of touch" {
   tab = open_tab("/")
-  tab.click("Examples")
-  tab.click("Knock and answer")
+  choose_example(tab, "Knock and answer")
   expect tab.value("Length") == "48"
   expect tab.attribute("C3 at step 1", "aria-description") == "Touch 90, soft"
   expect tab.attribute("E3 at step 17", "aria-description") == "Touch 15, full"

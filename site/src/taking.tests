@@ -1,19 +1,15 @@
 import test_tabs { BrowserTab, css, open_tab, wait }
 import ./rules/piano { Touch }
 import ./state/speakers { Speakers }
-import ./visitor { NoSpeakers, objects, open_with, saved_steps, stored_chart }
+import ./visitor { NoSpeakers, holes, is_recording, objects, open_with, saved_steps, stored_chart }
 
 with test_tabs, Speakers = NoSpeakers {}
-
-const holes = css(".hole[aria-pressed=true]")
 
 // Returns as step 1 begins, at a tempo of 120.
 fn count_in(tab: BrowserTab) {
   tab.click("Record")
   wait(2s)
 }
-
-fn is_recording(tab: BrowserTab) -> Bool { tab.attribute("Record", "aria-pressed") == "true" }
 
 fn is_down(tab: BrowserTab, note: Str) -> Bool {
   tab.count(css(".down[aria-label='Play {note}']")) == 1

@@ -2,7 +2,7 @@
 import random
 import test_tabs { BrowserTab, css }
 import ./state/speakers { Speakers }
-import ./visitor { NoSpeakers, open_with, saved_steps }
+import ./visitor { NoSpeakers, open_with, saved_steps, set_length }
 
 with test_tabs, Speakers = NoSpeakers {}
 
@@ -16,8 +16,7 @@ test "Ctrl+Z straight after a wrong length brings back its holes" {
   set_time_limit(120s)
   modifier = each("ctrl", "meta")
   tab = open_with(long_roll)
-  tab.type("Length", "4")
-  tab.press("enter")
+  set_length(tab, "4")
   tab.press("{modifier}+z")
   expect lengths(tab) == ("48", 48) and saved_steps(tab) == long_steps
   tab.click("Hush")
@@ -29,8 +28,7 @@ test "Ctrl+Z straight after a wrong length brings back its holes" {
 test "one Ctrl+Z too many in the title doesn't cut the roll" {
   set_time_limit(120s)
   tab = open_with("Title: Untitled")
-  tab.type("Length", "64")
-  tab.press("enter")
+  set_length(tab, "64")
   for hole in ["C4 at step 1", "C4 at step 21", "G4 at step 41"] { tab.click(hole) }
   tab.type("Title", "Gongs")
   for _ in 0..2 { tab.press("ctrl+z") }
@@ -45,8 +43,7 @@ test "one Ctrl+Z too many in the title doesn't cut the roll" {
 test "Ctrl+Z drops a half-typed length before it undoes one, which can then be entered again" {
   set_time_limit(120s)
   tab = open_with("Length: 20")
-  tab.type("Length", "48")
-  tab.press("enter")
+  set_length(tab, "48")
   tab.type("Length", "4")
   for length in [48, 20] {
     tab.press("ctrl+z")
@@ -102,8 +99,7 @@ test "the length changes only when it's entered, undone or redone, and the field
     place = ["Length", "Title", "Hush"][dice.below(3)]
     match dice.below(12) {
       0 | 1 => {
-        tab.type("Length", "{length}")
-        tab.press("enter")
+        set_length(tab, "{length}")
         model.change_to(Sheet { ..now, length, steps: now.steps.filter(step => step <= length) })
       }
       2 if not now.steps.has(now.length) => {
@@ -127,10 +123,7 @@ test "the length changes only when it's entered, undone or redone, and the field
         tab.type("Length", ["{now.length + 1}", "", "300"][dice.below(3)])
         tab.press("ctrl+z")
       }
-      9 => {
-        tab.type("Length", ["0", "", "300", "2.5"][dice.below(4)])
-        tab.press("enter")
-      }
+      9 => { set_length(tab, ["0", "", "300", "2.5"][dice.below(4)]) }
 
       // The page hears no keys in a dialog, so these go to the browser's own undo and redo.
       else => {

@@ -29,6 +29,13 @@ pub fn point_at(tab: BrowserTab, string: StringId, distance: Int) {
   tab.point_at(picture, layout.string_x(string), layout.distance_y(distance))
 }
 
+// Picks up the target, and holds it over the strings without letting go.
+pub fn carry(tab: BrowserTab, target: Str, string: StringId, distance: Int) {
+  tab.hover(target)
+  tab.pointer_down()
+  point_at(tab, string, distance)
+}
+
 // What the objects in the piano are called, in the order that they went in.
 pub fn objects(tab: BrowserTab) -> List<Text> {
   List.filled_by(tab.count(css(".object")), i => tab.name_of(css("#object-{i}")))
@@ -47,4 +54,36 @@ pub fn stored_chart(tab: BrowserTab) -> Text {
 
 pub fn saved_steps(tab: BrowserTab) -> List<Text> {
   stored_chart(tab).lines().filter(line => line.starts_with("Step ")).map(line => "{line}")
+}
+
+pub const holes = css(".hole[aria-pressed=true]")
+
+pub fn set_length(tab: BrowserTab, length: Str) {
+  tab.type("Length", length)
+  tab.press("enter")
+}
+
+pub fn is_recording(tab: BrowserTab) -> Bool { tab.attribute("Record", "aria-pressed") == "true" }
+
+pub fn choose_example(tab: BrowserTab, title: Str) {
+  tab.click("Examples")
+  tab.click(title)
+}
+
+// The rest are for a tab that has Load open.
+pub const load_box = css("textarea")
+
+pub fn load_rows(tab: BrowserTab, rows: Str) {
+  tab.paste(load_box, rows)
+  tab.click("Load these rows")
+}
+
+pub fn open_file(tab: BrowserTab, contents: [u8]) {
+  tab.add_file("chart.txt", "text/plain", contents)
+  tab.type(css("input[type=file]"), "chart.txt")
+}
+
+pub fn drop_file(tab: BrowserTab, contents: [u8]) {
+  tab.add_file("chart.txt", "text/plain", contents)
+  tab.drop_files(css(".drop-zone"), ["chart.txt"])
 }
