@@ -1,30 +1,26 @@
+// The printed sheet, and the ways that a chart travels.
 import test_tabs { BrowserTab, css, open_tab, role }
 import ./rules/piano
 import ./state/speakers { Speakers }
 import ./visitor {
-  NoSpeakers, choose_example, drop_file, holes, load_box, load_rows, moving_strings, objects,
-  open_file, open_with, stored_chart,
+  NoSpeakers, choose_example, drop_file, duet, duet_rows, holes, load_box, load_rows,
+  moving_strings, objects, open_file, open_with, sheet_rows,
 }
 
 with test_tabs, Speakers = NoSpeakers {}
 
-const duet = "Title: Duet\nBolt C4.1 C#4.2 40 cm\nPaper C3.2 C3.2 112 cm"
-const duet_rows: List<Text> = ["Paper C3.2 C3.2 112 cm", "Bolt C4.1 C#4.2 40 cm"]
-
-fn rows(tab: BrowserTab) -> List<Text> { tab.texts(css(".chart tbody tr")) }
-
 test "the chart lists and draws each object, from the bass up, and follows the piano" {
   tab = open_with(duet)
-  expect rows(tab) == duet_rows
+  expect sheet_rows(tab) == duet_rows
   expect tab.count(css(".chart [transform='translate(84 92)'] > .paper")) == 1
   expect tab.count(css(".chart [transform='translate(677 344)'] > .bolt")) == 1
   tab.press_in("Bolt on C4.1 to C#4.2 at 40 cm", "right")
-  expect rows(tab)[1] == "Bolt C4.2 C#4.3 40 cm"
+  expect sheet_rows(tab)[1] == "Bolt C4.2 C#4.3 40 cm"
 }
 
 test "an empty piano's chart says so" {
   tab = open_with("Title: Silence")
-  expect rows(tab).is_empty() and tab.is_visible("There's nothing in the piano yet.")
+  expect sheet_rows(tab).is_empty() and tab.is_visible("There's nothing in the piano yet.")
 }
 
 test "typing a title plays no notes" {
@@ -57,7 +53,7 @@ test "a printout has just the chart, with a row for each of 48 objects" {
   tab = open_with(listed.join("\n"))
   expect tab.is_visible("Soft pedal") and tab.is_visible("Print")
   tab.set_printing(true)
-  expect rows(tab) == listed
+  expect sheet_rows(tab) == listed
   expect not tab.is_visible("Soft pedal") and not tab.is_visible("Print")
 }
 
@@ -81,26 +77,11 @@ test "the rows of a printed chart can be typed back in" {
   printed = open_tab("/", browser: "other")
   tab = open_with(duet)
   tab.click("Load")
-  load_rows(tab, rows(printed).join("\n"))
+  load_rows(tab, sheet_rows(printed).join("\n"))
   tab.click("Load it")
   expect objects(tab).sorted() == objects(printed).sorted()
   tab.click("Load")
   expect tab.value(load_box) == ""
-}
-
-test "a chart that's blank, overlaps or isn't text is refused, and changes nothing" {
-  tab = open_with(duet)
-  complaint = css("dialog .alert")
-  tab.click("Load")
-  tab.click("Load these rows")
-  expect tab.texts(complaint) == ["That chart is blank."]
-  tab.type(load_box, "Bolt E3.1 E3.3 40 cm\nPaper E3.3 F3.1 44 cm")
-  tab.click("Load these rows")
-  expect tab.texts(complaint) == ["Line 2: That would overlap the bolt on E3.1 to E3.3 at 40 cm."]
-  drop_file(tab, [0xff, 0xd8])
-  expect tab.texts(complaint) == ["That file isn't a chart."]
-  tab.click("Cancel")
-  expect rows(tab) == duet_rows
 }
 
 fn link_to_duet() -> Text { link_from(open_with(duet)) }
@@ -113,10 +94,10 @@ fn link_from(tab: BrowserTab) -> Text {
 
 test "a link loads its chart, but only once" {
   friend = open_tab(link_to_duet(), browser: "friend")
-  expect rows(friend) == duet_rows
+  expect sheet_rows(friend) == duet_rows
   friend.click("Add to C4")
   friend.reload()
-  expect rows(friend).size == 3 and friend.count(role(:dialog)) == 0
+  expect sheet_rows(friend).size == 3 and friend.count(role(:dialog)) == 0
 }
 
 test "a link carries a full tray, a full roll and a title in any script" {
@@ -130,7 +111,7 @@ test "a link carries a full tray, a full roll and a title in any script" {
   steps = List.filled_by(16, step => "Step {step + 1}: {notes}")
   tab = open_with("Title: Étude #1 & 鐘?\n" + (listed + steps).join("\n"))
   friend = open_tab(link_from(tab), browser: "friend")
-  expect rows(friend) == listed and friend.value("Title") == "Étude #1 & 鐘?"
+  expect sheet_rows(friend) == listed and friend.value("Title") == "Étude #1 & 鐘?"
   expect friend.count(holes) == 400
 }
 
@@ -141,14 +122,14 @@ test "a link asks before it replaces someone's own work" {
   friend = open_tab(link, browser: "friend")
   accepts = each(true, false)
   friend.click(if accepts { "Load it" } else { "Keep mine" })
-  expect rows(friend).size == if accepts { 2 } else { 15 }
+  expect sheet_rows(friend).size == if accepts { 2 } else { 15 }
 }
 
 test "a link that's damaged or cut short changes nothing" {
   // These say "Bolt" and "Title: Duet".
   tab = open_tab(each("/#chart=Qm9sdA.end", "/#chart=VGl0bGU6IER1ZXQ"))
   expect tab.is_visible("That link's chart is damaged, so it wasn't loaded.")
-  expect rows(tab).size == 14
+  expect sheet_rows(tab).size == 14
 }
 
 test "an example takes the setup's place, and emptying the piano keeps its roll" {
@@ -156,19 +137,19 @@ test "an example takes the setup's place, and emptying the piano keeps its roll"
   choose_example(tab, "Moths at the lamp")
   tab.click("Load it")
   expect tab.is_visible("Loaded “Moths at the lamp”, with 9 objects.")
-  expect rows(tab)[0] == "Paper C3.1 D3.3 60 cm"
+  expect sheet_rows(tab)[0] == "Paper C3.1 D3.3 60 cm"
   tab.click("Empty it")
   expect objects(tab).is_empty() and tab.count(holes) == 15
   tab.click("Undo")
   tab.click("Undo")
-  expect rows(tab) == duet_rows
+  expect sheet_rows(tab) == duet_rows
 }
 
 test "a look at an example doesn't cost someone their own work" {
   tab = open_with(duet)
   choose_example(tab, "Moths at the lamp")
   tab.reload()
-  expect rows(tab) == duet_rows
+  expect sheet_rows(tab) == duet_rows
 }
 
 test "each way to load asks about work that another tab has saved, and no means no" {
@@ -186,37 +167,7 @@ test "each way to load asks about work that another tab has saved, and no means 
 
   tab.click("Keep mine")
   tab.reload()
-  expect rows(tab) == duet_rows
-}
-
-test "rows that are half typed in are still there after Escape" {
-  tab = open_tab("/")
-  tab.click("Load")
-  tab.paste(load_box, "Bolt E3.1 E3.3 40 cm\nPaper C4")
-  tab.press("escape")
-  tab.click("Load")
-  expect tab.value(load_box) == "Bolt E3.1 E3.3 40 cm\nPaper C4"
-}
-
-test "what's typed in any field outlasts any interruption" {
-  tab = open_tab("/")
-  field = each<Text>("Title", load_box)
-  if field != "Title" { tab.click("Load") }
-  tab.type(field, "Bolt C4")
-  match each("reload", "escape", "close", "a bad file") {
-    "reload" => tab.reload()
-    "escape" => tab.press("escape")
-    "close" => tab.close()
-    else => {
-      if field == "Title" { tab.click("Load") }
-      open_file(tab, "Eggs")
-      expect tab.value(load_box) == "Eggs"
-    }
-  }
-
-  later = open_tab("/")
-  if field != "Title" { later.click("Load") }
-  expect later.value(field) == "Bolt C4"
+  expect sheet_rows(tab) == duet_rows
 }
 
 const roll_lines = css(".chart .roll-lines > div")
@@ -231,8 +182,8 @@ test "the sheet prints the roll under its table, as lines that can be typed back
 
   other = open_tab("/", browser: "other")
   other.click("Load")
-  load_rows(other, (rows(tab) + tab.texts(roll_lines)).join("\n"))
-  expect rows(other) == duet_rows and other.texts(roll_lines) == tab.texts(roll_lines)
+  load_rows(other, (sheet_rows(tab) + tab.texts(roll_lines)).join("\n"))
+  expect sheet_rows(other) == duet_rows and other.texts(roll_lines) == tab.texts(roll_lines)
 }
 
 test "a blank roll prints nothing, but keeps its tempo and its length" {
@@ -241,26 +192,6 @@ test "a blank roll prints nothing, but keeps its tempo and its length" {
   tab.click("Blank roll")
   tab.reload()
   expect tab.count(roll_lines) == 0 and tab.value("Tempo") == "90" and tab.value("Length") == "4"
-}
-
-test "a bad length, mark or step is refused at its line, and changes nothing" {
-  set_time_limit(120s)
-  tab = open_with(duet)
-  tab.click("Load")
-  for text in [
-    "Step 17: C4",
-    "Length: 0",
-    "Length: 257",
-    "Step 1: C4/9/soft",
-    "Step 1: C4/101/full",
-    "Step 1: C4/70",
-    "Step 1: C4/70/loud",
-  ] {
-    tab.type(load_box, text)
-    tab.click("Load these rows")
-    expect tab.texts(css("dialog .alert"))[0].starts_with("Line 1: ")
-    expect tab.count(css("dialog")) == 1 and stored_chart(tab) == duet
-  }
 }
 
 test "the fullest chart comes back the same from a file, a link and a reload, and prints whole" {
@@ -291,7 +222,7 @@ test "the fullest chart comes back the same from a file, a link and a reload, an
 
   back.reload()
   expect back.count(css(".hole[data-touch]")) == 6400
-  expect rows(back) == listed and back.texts(roll_lines) == lines
+  expect sheet_rows(back) == listed and back.texts(roll_lines) == lines
   if way == "reload" {
     back.resize(700, 1000)
     back.set_printing(true)

@@ -1,10 +1,78 @@
 // The box in Load, and the files that are opened in it.
 import random
-import test_tabs { BrowserTab, css, open_tab }
+import test_tabs { css, open_tab }
 import ./state/speakers { Speakers }
-import ./visitor { NoSpeakers, load_box, objects, open_file, open_with, saved_steps }
+import ./visitor {
+  NoSpeakers, drop_file, duet, duet_rows, load_box, objects, open_file, open_with, saved_steps,
+  sheet_rows, stored_chart,
+}
 
 with test_tabs, Speakers = NoSpeakers {}
+
+test "a chart that's blank, overlaps or isn't text is refused, and changes nothing" {
+  tab = open_with(duet)
+  complaint = css("dialog .alert")
+  tab.click("Load")
+  tab.click("Load these rows")
+  expect tab.texts(complaint) == ["That chart is blank."]
+  tab.type(load_box, "Bolt E3.1 E3.3 40 cm\nPaper E3.3 F3.1 44 cm")
+  tab.click("Load these rows")
+  expect tab.texts(complaint) == ["Line 2: That would overlap the bolt on E3.1 to E3.3 at 40 cm."]
+  drop_file(tab, [0xff, 0xd8])
+  expect tab.texts(complaint) == ["That file isn't a chart."]
+  tab.click("Cancel")
+  expect sheet_rows(tab) == duet_rows
+}
+
+test "a bad length, mark or step is refused at its line, and changes nothing" {
+  set_time_limit(120s)
+  tab = open_with(duet)
+  tab.click("Load")
+  for text in [
+    "Step 17: C4",
+    "Length: 0",
+    "Length: 257",
+    "Step 1: C4/9/soft",
+    "Step 1: C4/101/full",
+    "Step 1: C4/70",
+    "Step 1: C4/70/loud",
+  ] {
+    tab.type(load_box, text)
+    tab.click("Load these rows")
+    expect tab.texts(css("dialog .alert"))[0].starts_with("Line 1: ")
+    expect tab.count(css("dialog")) == 1 and stored_chart(tab) == duet
+  }
+}
+
+test "rows that are half typed in are still there after Escape" {
+  tab = open_tab("/")
+  tab.click("Load")
+  tab.paste(load_box, "Bolt E3.1 E3.3 40 cm\nPaper C4")
+  tab.press("escape")
+  tab.click("Load")
+  expect tab.value(load_box) == "Bolt E3.1 E3.3 40 cm\nPaper C4"
+}
+
+test "what's typed in any field outlasts any interruption" {
+  tab = open_tab("/")
+  field = each<Text>("Title", load_box)
+  if field != "Title" { tab.click("Load") }
+  tab.type(field, "Bolt C4")
+  match each("reload", "escape", "close", "a bad file") {
+    "reload" => tab.reload()
+    "escape" => tab.press("escape")
+    "close" => tab.close()
+    else => {
+      if field == "Title" { tab.click("Load") }
+      open_file(tab, "Eggs")
+      expect tab.value(load_box) == "Eggs"
+    }
+  }
+
+  later = open_tab("/")
+  if field != "Title" { later.click("Load") }
+  expect later.value(field) == "Bolt C4"
+}
 
 test "rows that are typed over a file's text are kept until they're loaded" {
   rows = "Bolt C4.1 C4.3 40 cm\nRubber G4.1 G4.2 27 cm"

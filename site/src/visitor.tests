@@ -56,6 +56,11 @@ pub fn saved_steps(tab: BrowserTab) -> List<Text> {
   stored_chart(tab).lines().filter(line => line.starts_with("Step ")).map(line => "{line}")
 }
 
+pub const duet = "Title: Duet\nBolt C4.1 C#4.2 40 cm\nPaper C3.2 C3.2 112 cm"
+pub const duet_rows: List<Text> = ["Paper C3.2 C3.2 112 cm", "Bolt C4.1 C#4.2 40 cm"]
+
+pub fn sheet_rows(tab: BrowserTab) -> List<Text> { tab.texts(css(".chart tbody tr")) }
+
 pub const holes = css(".hole[aria-pressed=true]")
 
 pub fn set_length(tab: BrowserTab, length: Str) {
