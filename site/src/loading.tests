@@ -3,8 +3,8 @@ import random
 import test_tabs { css, open_tab }
 import ./state/speakers { Speakers }
 import ./visitor {
-  NoSpeakers, drop_file, duet, duet_rows, load_box, objects, open_file, open_with, saved_steps,
-  sheet_rows, stored_chart,
+  NoSpeakers, drop_file, duet, duet_rows, load_box, objects, open_file, open_in_chromium, open_with,
+  saved_steps, sheet_rows, stored_chart,
 }
 
 with test_tabs, Speakers = NoSpeakers {}
@@ -157,8 +157,8 @@ test "loading some rows keeps others that a second tab has typed meanwhile" {
 test "a Ctrl+Z that leaves a file's text as it is doesn't count as editing it" {
   set_time_limit(120s)
 
-  // A roll of over 16 steps takes this test to Chromium, which reports that key as an edit.
-  tab = open_with("Length: 20")
+  // Chromium reports that key as an edit.
+  tab = open_in_chromium("Title: Mine")
   tab.click("Load")
   tab.type(load_box, "Bolt C4")
   open_file(tab, "shopping\r\nlist\r")

@@ -2,7 +2,7 @@
 import random
 import test_tabs { BrowserTab, css }
 import ./state/speakers { Speakers }
-import ./visitor { NoSpeakers, open_with, saved_steps, set_length }
+import ./visitor { NoSpeakers, open_in_chromium, open_with, saved_steps, set_length }
 
 with test_tabs, Speakers = NoSpeakers {}
 
@@ -15,7 +15,7 @@ fn lengths(tab: BrowserTab) -> (Text, Int) { (tab.value("Length"), tab.count(css
 test "Ctrl+Z straight after a wrong length brings back its holes" {
   set_time_limit(120s)
   modifier = each("ctrl", "meta")
-  tab = open_with(long_roll)
+  tab = open_in_chromium(long_roll)
   set_length(tab, "4")
   tab.press("{modifier}+z")
   expect lengths(tab) == ("48", 48) and saved_steps(tab) == long_steps
@@ -27,7 +27,7 @@ test "Ctrl+Z straight after a wrong length brings back its holes" {
 
 test "one Ctrl+Z too many in the title doesn't cut the roll" {
   set_time_limit(120s)
-  tab = open_with("Title: Untitled")
+  tab = open_in_chromium("Title: Untitled")
   set_length(tab, "64")
   for hole in ["C4 at step 1", "C4 at step 21", "G4 at step 41"] { tab.click(hole) }
   tab.type("Title", "Gongs")
@@ -42,7 +42,7 @@ test "one Ctrl+Z too many in the title doesn't cut the roll" {
 
 test "Ctrl+Z drops a half-typed length before it undoes one, which can then be entered again" {
   set_time_limit(120s)
-  tab = open_with("Length: 20")
+  tab = open_in_chromium("Length: 20")
   set_length(tab, "48")
   tab.type("Length", "4")
   for length in [48, 20] {
@@ -89,9 +89,7 @@ fn Model.change_to(edit self, sheet: Sheet) {
 test "the length changes only when it's entered, undone or redone, and the field always shows it" {
   set_time_limit(120s)
   var dice = random.new(each(0..4))
-
-  // A roll of over 16 steps takes this test to Chromium, whose own undo is the danger.
-  tab = open_with("Title: Mine\nLength: 20\nStep 20: C4")
+  tab = open_in_chromium("Title: Mine\nLength: 20\nStep 20: C4")
   var model = Model { sheets: [Sheet { title: "Mine", length: 20, steps: [20] }] }
   for turn in 0..30 {
     now = model.now()
