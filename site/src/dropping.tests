@@ -1,6 +1,6 @@
 import test_tabs { BrowserTab, css, open_tab }
 import ./state/speakers { Speakers }
-import ./visitor { NoSpeakers, carry, moving_strings, objects, picture, point_at }
+import ./visitor { NoSpeakers, carry, moving_strings, objects, open_with, picture, point_at }
 
 with test_tabs, Speakers = NoSpeakers {}
 
@@ -60,4 +60,13 @@ test "Add finds room on the note that was last played" {
   tab.click("Add to C3")
   tab.click("Add to C3")
   expect added(tab) == ["Bolt on C3.1 to C3.3 at 48 cm", "Bolt on C3.1 to C3.3 at 54 cm"]
+}
+
+test "Add is refused when the note has no room, and leaves nothing to undo" {
+  tab = open_with([20, 30, 40, 50].map(distance => "Bolt C5.3 C5.3 {distance} cm").join("\n"))
+  before = objects(tab)
+  tab.click("Play C5")
+  tab.click("Add to C5")
+  expect tab.is_visible("That would overlap the bolt on C5.3 at 20 cm.")
+  expect objects(tab) == before and before.size == 4 and tab.is_disabled("Undo")
 }

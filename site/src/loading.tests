@@ -3,15 +3,16 @@ import random
 import test_tabs { css, open_tab }
 import ./state/speakers { Speakers }
 import ./visitor {
-  NoSpeakers, drop_file, duet, duet_rows, load_box, objects, open_file, open_in_chromium, open_with,
-  saved_steps, sheet_rows, stored_chart,
+  NoSpeakers, drop_file, duet, duet_rows, load_box, load_rows, objects, open_file, open_in_chromium,
+  open_with, saved_steps, sheet_rows, stored_chart,
 }
 
 with test_tabs, Speakers = NoSpeakers {}
 
+const complaint = css("dialog .alert")
+
 test "a chart that's blank, overlaps or isn't text is refused, and changes nothing" {
   tab = open_with(duet)
-  complaint = css("dialog .alert")
   tab.click("Load")
   tab.click("Load these rows")
   expect tab.texts(complaint) == ["That chart is blank."]
@@ -39,7 +40,7 @@ test "a bad length, mark or step is refused at its line, and changes nothing" {
   ] {
     tab.type(load_box, text)
     tab.click("Load these rows")
-    expect tab.texts(css("dialog .alert"))[0].starts_with("Line 1: ")
+    expect tab.texts(complaint)[0].starts_with("Line 1: ")
     expect tab.count(css("dialog")) == 1 and stored_chart(tab) == duet
   }
 }
@@ -175,4 +176,37 @@ test "a file whose lines end in a carriage return alone loads whole" {
   open_file(tab, "Title: Gongs\rBolt C4.1 C4.3 40 cm\rTempo: 120\rLength: 48\rStep 20: E4\r")
   expect tab.value("Title") == "Gongs" and objects(tab) == ["Bolt on C4.1 to C4.3 at 40 cm"]
   expect tab.value("Length") == "48" and saved_steps(tab) == ["Step 20: E4"]
+}
+
+test "a file may have 100,000 bytes, and pasted text may have more" {
+  set_time_limit(120s)
+  row = "Bolt C4.1 C4.3 40 cm"
+  tab = open_with("Title: Mine")
+  tab.click("Load")
+  tab.type(load_box, "Paper C4")
+  open_file(tab, row.pad_end(100_001))
+  expect tab.texts(complaint) == ["That file isn't a chart."] and tab.value(load_box) == "Paper C4"
+
+  is_pasted = each(true, false)
+  if is_pasted {
+    tab.type(load_box, "")
+    load_rows(tab, row.pad_end(100_001))
+  } else {
+    open_file(tab, row.pad_end(100_000))
+  }
+
+  expect objects(tab).is_empty()
+  tab.click("Load it")
+  expect objects(tab) == ["Bolt on C4.1 to C4.3 at 40 cm"]
+}
+
+test "loading a file leaves the rows that were typed" {
+  tab = open_with("Title: Mine")
+  tab.click("Load")
+  tab.type(load_box, "Bolt C4.1 C4.3 40 cm")
+  open_file(tab, "Paper E3.1 E3.3 40 cm")
+  tab.click("Load it")
+  expect objects(tab) == ["Paper on E3.1 to E3.3 at 40 cm"]
+  tab.click("Load")
+  expect tab.value(load_box) == "Bolt C4.1 C4.3 40 cm"
 }

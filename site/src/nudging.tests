@@ -29,6 +29,17 @@ test "a nudge into another object is refused" {
   expect tab.count(css(".toast")) == 1
 }
 
+test "an object that slid to fit a shorter string stays there when it's narrowed, until Undo" {
+  bolt = "Bolt on G3.1 to G3.3 at 96 cm"
+  tab = open_with("Bolt G3.1 G3.3 96 cm")
+  tab.press_in(bolt, "=")
+  expect objects(tab) == ["Bolt on G3.1 to G#3.1 at 90 cm"]
+  tab.press("-")
+  expect objects(tab) == ["Bolt on G3.1 to G3.3 at 90 cm"]
+  for _ in 0..2 { tab.press("ctrl+z") }
+  expect objects(tab) == [bolt] and tab.is_focused(bolt)
+}
+
 test "the inspector says how far an object's effect reaches" {
   tab = open_tab("/")
   tab.press_in("Rubber on E3.1 to E3.3 at 98 cm", "enter")

@@ -1,7 +1,9 @@
 import test_tabs { BrowserTab, css, open_tab, wait }
 import ./rules/piano { Touch }
 import ./state/speakers { Speakers }
-import ./visitor { NoSpeakers, holes, is_recording, objects, open_with, saved_steps, stored_chart }
+import ./visitor {
+  NoSpeakers, choose_example, holes, is_recording, objects, open_with, saved_steps, stored_chart,
+}
 
 with test_tabs, Speakers = NoSpeakers {}
 
@@ -9,6 +11,14 @@ with test_tabs, Speakers = NoSpeakers {}
 fn count_in(tab: BrowserTab) {
   tab.click("Record")
   wait(2s)
+}
+
+fn is_turning(tab: BrowserTab) -> Bool {
+  tab.is_visible("Stop the roll") and tab.count(css(".playing")) == 1
+}
+
+fn is_stopped(tab: BrowserTab) -> Bool {
+  tab.is_visible("Play the roll") and tab.count(css(".playing")) == 0
 }
 
 fn is_down(tab: BrowserTab, note: Str) -> Bool {
@@ -135,9 +145,7 @@ test "stopping, Hush and every other change end the take and keep it" {
   }
 
   tab.press("w")
-  expect not is_recording(tab)
-    and tab.is_visible("Play the roll")
-    and tab.count(css(".playing")) == 0
+  expect not is_recording(tab) and is_stopped(tab)
   expect saved_steps(tab)[0] == "Step 1: C4/70/full" and not stored_chart(tab).contains("D4")
 }
 
@@ -166,6 +174,36 @@ test "each take is one Undo, which also ends it, and an empty take is none" {
   expect not is_recording(tab) and saved_steps(tab) == ["Step 1: C4/70/full D4/70/full"]
   tab.press("ctrl+z")
   expect tab.count(holes) == 0 and tab.is_disabled("Undo")
+}
+
+test "Undo in a take that has no key yet ends it, and takes back the change before it" {
+  set_time_limit(120s)
+  tab = open_with("Title: Bare")
+  tab.click("C4 at step 1")
+  count_in(tab)
+  wait(100ms)
+  expect is_recording(tab) and is_turning(tab)
+  tab.click("Undo")
+  expect not is_recording(tab) and is_stopped(tab) and tab.count(holes) == 0
+  tab.click("Redo")
+  expect not is_recording(tab) and is_stopped(tab) and saved_steps(tab) == ["Step 1: C4"]
+}
+
+test "an example that's loaded leaves a roll playing, but ends a take" {
+  set_time_limit(120s)
+  tab = open_with("Step 1: C4")
+  tab.click("Play the roll")
+  choose_example(tab, "Moths at the lamp")
+  tab.click("Load it")
+  wait(100ms)
+  expect tab.value("Title") == "Moths at the lamp" and is_turning(tab)
+
+  tab.click("Record")
+  wait(100ms)
+  expect tab.texts(css(".lamp")) == ["4"]
+  choose_example(tab, "Tin gamelan")
+  expect tab.value("Title") == "Tin gamelan" and tab.count(css("dialog")) == 0
+  expect not is_recording(tab) and is_stopped(tab)
 }
 
 test "when two tabs record at once, the first to play a key keeps going" {

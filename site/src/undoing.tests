@@ -71,6 +71,31 @@ test "Ctrl+Z in the title takes back its typing first, even if that changed noth
   expect tab.value("Title") == "Dusk"
 }
 
+test "each arrow in the Length field enters its length at once, as one change for Undo" {
+  set_time_limit(120s)
+  tab = open_in_chromium("Length: 4\nStep 4: C4")
+  tab.focus("Length")
+  for (key, length) in [("down", 3), ("up", 4), ("ctrl+z", 3)] {
+    tab.press(key)
+    expect lengths(tab) == ("{length}", length) and saved_steps(tab) == []
+  }
+
+  tab.press("ctrl+z")
+  expect lengths(tab) == ("4", 4) and saved_steps(tab) == ["Step 4: C4"]
+}
+
+test "a title that's deleted stays empty until it's left, and one Undo brings it back" {
+  set_time_limit(120s)
+  tab = open_in_chromium("Title: Gongs")
+  tab.press_in("Title", "end")
+  for _ in 0..5 { tab.press("backspace") }
+  expect tab.value("Title") == ""
+  tab.click("Save")
+  expect tab.value("Title") == "Untitled" and tab.downloads()[0].name == "Untitled.txt"
+  tab.click("Undo")
+  expect tab.value("Title") == "Gongs" and tab.is_disabled("Undo")
+}
+
 // What a person would say is on the chart. Each of its holes is a C4.
 data Sheet { title: Text, length: Int, steps: List<Int> }
 
