@@ -3,7 +3,6 @@
 import ./notation { has_no_roll, hole_in, is_allowed, lists, object_in, objects_on }
 import ./piano { Note, SoftPedal, StringId, Touch }
 import ./preparation { Preparation, Refusal }
-import ./recording { Landing }
 import ./roll { Hole, Length, Mark, Punch, Roll, Step, Tempo }
 import ./text_facts { is_one_line, is_word }
 import ./things { Kind, Thing }
@@ -15,19 +14,6 @@ pub data Chart {
   title: Text = "Untitled",
   preparation: Preparation = Preparation(),
   roll: Roll = Roll(),
-}
-
-// Recording changes no object, and no hole but the one that was played.
-pub fn Chart.record(edit self, landing: Landing, mark: Mark) {
-  spec played = Hole { step: landing.count % old @roll.length(), note: landing.note }
-  claim identical(@preparation, old @preparation) and @title == old @title
-  claim @roll.length() == old @roll.length() and @roll.tempo == old @roll.tempo
-  claim @roll.punch_at(played) == Punch.marked(mark)
-  claim every other: Hole {
-    other == played or @roll.punch_at(other) == (old @roll).punch_at(other)
-  }
-
-  @roll.punch(landing.hole(@roll.length()), :marked(mark))
 }
 
 pub type Problem =

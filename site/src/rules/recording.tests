@@ -1,6 +1,10 @@
+import ./roll { Length, Roll }
+
+// The step whose hole a key punches, if it's played at this time.
 fn step_at(time: Duration, tempo: Tempo, length: Length) -> Int? {
-  landing = try landing_at(time, tempo, 12)
-  landing.hole(length).step + 1
+  var blank = Chart { roll: Roll(length) }
+  record(edit blank, try count_at(time, tempo), 12, Mark { touch: 70, pedal: :up })
+  1 + try blank.roll.rows.find_where(row => row.has(12))
 }
 
 test step_at {

@@ -3,7 +3,7 @@
 import math { tau }
 import ../rules/piano { Note }
 import ../rules/preparation { Preparation }
-import ../rules/recording { Landing, count_in_steps }
+import ../rules/recording { StepCount, count_in_steps }
 import ../rules/roll { Hole, Mark, Punch, Roll, Step }
 import ../rules/things { Thing }
 import ../rules/voices
@@ -21,8 +21,9 @@ fn click() -> List<F32> {
   })
 }
 
-// A key that was pressed, with the pedal and the touch as they were at that moment.
-pub data Stroke { note: Note, mark: Mark }
+// A key that was pressed, with the pedal and the touch as they were at that moment. If it's being
+// recorded, it says where in the take it has been punched.
+pub data Stroke { note: Note, mark: Mark, recorded_at: StepCount? = none }
 
 // Takes are numbered, so that one which follows straight after another has its own count-in.
 pub type Motion = stopped | playing | recording(take_number: Int)
@@ -31,8 +32,6 @@ pub data Request {
   preparation: Preparation = Preparation(),
   hushes: Bool = false,
   strokes: List<Stroke> = [],
-  // Where those of them that are being recorded have been punched.
-  landings: List<Landing> = [],
   // A request goes at every frame, and a roll can be large, so it's sent only when it has changed.
   new_roll: Roll? = none,
   motion: Motion = :stopped,
@@ -58,10 +57,10 @@ pub type Player {
   keys_down: Map<Note, Int> = Map(),
   step: Step? = none,
   samples_to_next_step: F64 = 0.0,
-  // The next step's count, as in a Landing. It has no limit, and as a float it can't overflow.
-  count: F64 = 0.0,
+  // The next step's StepCount, except that it's negative in the count-in.
+  count: Int = 0,
   // Keys that were played ahead of their steps, which mustn't strike them again.
-  played_ahead: List<Landing> = [],
+  played_ahead: List<Stroke> = [],
   // What no string is playing: a click, or the end of a sound that has been hushed.
   tail: List<F32> = [],
 }
@@ -88,7 +87,7 @@ pub fn Player.answer(edit self, request: Request) -> Report {
   @latest = request
   if request.hushes { @hush() }
   if request.new_roll is some(changed) { @roll = changed }
-  @played_ahead.extend(request.landings)
+  @played_ahead.extend(request.strokes.filter(stroke => stroke.recorded_at is not none))
   for stroke in request.strokes { @strike(stroke) }
 
   Report {
@@ -105,12 +104,14 @@ pub fn Player.answer(edit self, request: Request) -> Report {
 
 fn Player.rewind(edit self, motion: Motion) {
   (@step, @samples_to_next_step) = (none, 0.0)
-  @count = if motion is :recording(_) { -F64(count_in_steps) } else { 0.0 }
+  @count = if motion is :recording(_) { -count_in_steps } else { 0 }
   @played_ahead.clear()
 }
 
 fn Player.take_time(self) -> Duration? {
-  Duration.from_float_seconds(@count * @roll.step_seconds() - @samples_to_next_step / sample_rate)
+  Duration.from_float_seconds(
+    F64(@count) * @roll.step_seconds() - @samples_to_next_step / sample_rate
+  )
 }
 
 // Stopping dead would click, so this keeps the next few milliseconds and fades them out.
@@ -145,8 +146,8 @@ pub fn Player.fill(edit self, edit block: [F32]) {
 
   // Nothing is struck in the count-in, and nor is a key that was played ahead of this step.
   claim before Instrument.strike(_, note, _, _) {
-    old @count >= 0.0
-      and not (old @played_ahead).any(key => F64(key.count) == old @count and key.note == note)
+    old @count >= 0
+      and not (old @played_ahead).any(key => key.recorded_at == old @count and key.note == note)
   }
 
   frames = block.size / 2
@@ -163,9 +164,11 @@ pub fn Player.fill(edit self, edit block: [F32]) {
 fn Player.turn_roll(edit self, frames: Int) {
   if @latest.motion == :stopped { return }
   if @samples_to_next_step <= 0.0 {
-    if @latest.motion is :recording(_) and @count.floor_mod(2.0) == 0.0 { @tail = click() }
-    if @count >= 0.0 { @play_step() }
-    @count += 1.0
+    if @latest.motion is :recording(_) and @count.floor_mod(2) == 0 { @tail = click() }
+    if @count >= 0 { @play_step() }
+
+    // No roll plays long enough to reach the cap, but this thread is proved never to panic.
+    @count.increment_capped()
     @samples_to_next_step += @roll.step_seconds() * sample_rate
   }
 
@@ -175,12 +178,12 @@ fn Player.turn_roll(edit self, frames: Int) {
 fn Player.play_step(edit self) {
   (step, count) = (@next_step(), copy @count)
   for (note, punch) in @roll.holes_at(step) {
-    if @played_ahead.any(key => F64(key.count) == count and key.note == note) { continue }
+    if @played_ahead.any(key => key.recorded_at == count and key.note == note) { continue }
     @strike(Stroke { note, mark: punch.mark_or(@latest.plain) })
   }
 
   @step = step
-  @played_ahead.retain(key => F64(key.count) > count)
+  @played_ahead.retain(key => key.recorded_at is some(at) and at > count)
 }
 
 // The roll may have been shortened since the last step.

@@ -159,10 +159,10 @@ test "a click gives each beat of a take, even on a roll of odd length, and moves
 }
 
 test "a key that's ahead of its step isn't struck again until the next time round" {
-  (note, times) = each<(Note, List<Int>)>((16, [1500]), (14, [500, 1500]))
+  (note, times) = each<(Note, List<Int>)>((16, [400, 1500]), (14, [500, 1500]))
   var player = Player()
   _ = after(edit player, 2400, taking("Length: 4"))
-  landings: List<Landing> = [Landing { count: 2, note: 16 }]
-  _ = player.answer(Request { ..taking("Length: 4\nStep 3: D4 E4/70/soft"), landings })
+  strokes: List<Stroke> = [Stroke { ..stroke(16, 70, :down), recorded_at: 2 }]
+  _ = player.answer(Request { ..taking("Length: 4\nStep 3: D4 E4/70/soft"), strokes })
   expect times_struck(edit player, note, 400, 2000) == times
 }

@@ -2,7 +2,7 @@
 import browser
 import sound
 import ../rules/piano { Note, SoftPedal, Touch }
-import ../rules/recording { Landing }
+import ../rules/recording { StepCount }
 import ../rules/roll { Mark, Punch, Roll }
 import ../sound/player { Motion, Player, Report, Request, Stroke }
 import ../sound/wire { sample_rate }
@@ -52,31 +52,33 @@ live mark = Mark { touch: @touch, pedal: @pedal }
 var has_begun = false
 var is_request_due = false
 var strokes: List<Stroke> = []
-var landings: List<Landing> = []
 var hushes = false
 var sent_roll = Roll()
 live is_roll_new = setup.punched != @sent_roll
 
-// A stroke may have to wait while the sound starts, so it takes its pedal and touch along.
+// The page sounds a note by itself, which is never recorded.
 pub fn strike(note: Note, punch: Punch = :plain) {
-  @strokes.push(Stroke { note, mark: punch.mark_or(@mark) })
-  @latest_note = note
+  send(Stroke { note, mark: punch.mark_or(@mark) })
+}
+
+// Someone has played a key. It goes by its event's time, since a busy page may hear of it late.
+pub fn play_key(note: Note, time_stamp: F64) {
+  recorded_at = count_at(time_stamp)
+  if recorded_at is some(count) { setup.record(count, note, @mark) }
+  send(Stroke { note, mark: @mark, recorded_at })
+}
+
+// A stroke may have to wait while the sound starts, so it takes its pedal and touch along.
+fn send(stroke: Stroke) {
+  @strokes.push(stroke)
+  @latest_note = stroke.note
   wake()
 }
 
-// Someone has played a key, as opposed to the page sounding a note itself. It goes by its event's
-// time, since a busy page may hear of it late.
-pub fn play_key(note: Note, time_stamp: F64) {
-  strike(note)
-  landing = landing_of(note, time_stamp) else return
-  @landings.push(landing)
-  setup.record(landing, @mark)
-}
-
-fn landing_of(note: Note, time_stamp: F64) -> Landing? {
+fn count_at(time_stamp: F64) -> StepCount? {
   if not @is_recording { return none }
   time = try Duration.from_float_seconds((time_stamp - try @step_one_at) / 1000.0)
-  recording.landing_at(time, setup.punched.tempo, note)
+  recording.count_at(time, setup.punched.tempo)
 }
 
 pub fn toggle_roll() {
@@ -136,7 +138,6 @@ fn next_request() -> Request {
     plain: @mark,
     hushes: replace(edit @hushes, false),
     strokes: replace(edit @strokes, []),
-    landings: replace(edit @landings, []),
     new_roll,
     motion: @motion,
   }

@@ -3,7 +3,8 @@ import storage
 import extra/undo
 import ../rules/chart { Chart }
 import ../rules/examples
-import ../rules/recording { Landing }
+import ../rules/piano { Note }
+import ../rules/recording { StepCount }
 import ../rules/roll { Mark }
 import ../rules/things { Thing }
 
@@ -99,11 +100,11 @@ pub fn begin_take() {
 
 pub fn end_take() { @take_number = none }
 
-pub fn record(landing: Landing, mark: Mark) {
+pub fn record(count: StepCount, note: Note, mark: Mark) {
   // If this finds another tab's work, that ends the take.
   @saved.read_again()
   if @take_number is none { return }
-  before = save(it => it.record(landing, mark)) else return
+  before = save(it => recording.record(edit it, count, note, mark)) else return
   if not @is_take_in_history { @history.record(before) }
   @is_take_in_history = true
 }
