@@ -2,10 +2,10 @@
 import widgets/dialog
 import widgets/toasts
 import widgets/tooltips
+import ./rules/recording
 import ./state/charts
 import ./state/commands
 import ./state/playing
-import ./state/setup
 import ./state/speakers { BrowserSpeakers, Speakers }
 import ./views/console { Controls, Pedal }
 import ./views/contents { Contents }
@@ -25,7 +25,7 @@ with Speakers = BrowserSpeakers {}
 claim before charts.load(loaded) { charts.may_replace_with(loaded) returned true }
 
 // A note that the page sounds itself is never recorded.
-claim never uses setup.record except [playing.play_key]
+claim never uses recording.record except [playing.play_key]
 claim never uses playing.play_key except [keyboard.play_letter, keyboard.PianoKey]
 
 fn press(event: KeyEvent) {

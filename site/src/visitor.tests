@@ -49,7 +49,8 @@ pub fn open_with(chart: Str) -> BrowserTab {
 }
 
 // For a test of what the browser does by itself, such as its own undo. The simulated browser has no
-// layout, so asking for a size moves the whole test to Chromium, and only there can the size be real.
+// layout, so asking for a size moves the whole test to Chromium, and only there can the size be
+// real.
 pub fn open_in_chromium(chart: Str) -> BrowserTab {
   tab = open_with(chart)
   expect tab.bounding_box(css("html")).width > 0.0

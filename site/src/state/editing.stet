@@ -8,6 +8,7 @@ import ../rules/piano { Note }
 import ../rules/things { Kind, Thing, Width }
 import ./playing
 import ./setup
+import ./transport
 
 // What the tray will supply next.
 pub var kind = Kind.bolt
@@ -80,7 +81,7 @@ pub fn listen_to(thing: Thing) {
 
 // While the roll is playing, an extra note would spoil its rhythm.
 fn sound(note: Note) {
-  if not playing.is_rolling { playing.strike(note) }
+  if not transport.is_rolling { playing.strike(note) }
 }
 
 pub fn add_to_latest_note() {

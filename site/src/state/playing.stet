@@ -2,40 +2,23 @@
 import browser
 import sound
 import ../rules/piano { Note, SoftPedal, Touch }
-import ../rules/recording { StepCount }
 import ../rules/roll { Mark, Punch, Roll }
-import ../sound/player { Motion, Player, Report, Request, Stroke }
+import ../sound/player { Player, Report, Request, Stroke }
 import ../sound/wire { sample_rate }
 import ./hand
 import ./setup
 import ./speakers
+import ./transport
 
 pub var report = Report {}
 pub var is_mute = false
 pub var latest_note: Note = 12
 
-// The roll turns for as long as a take lasts, and stops with it.
-var is_playing_back = false
-pub live is_recording = setup.take_number is not none
-pub live is_rolling = @is_playing_back or @is_recording
-
-live motion: Motion = if setup.take_number is some(number) {
-  :recording(number)
-} else if @is_playing_back {
-  :playing
-} else {
-  :stopped
-}
-
-// When this take's step 1 began or will begin, in milliseconds on the clock that events use. The
-// player keeps the time, so this is set again by each of its reports.
-var step_one_at: F64? = none
-
 pub live beats_to_go = count_down()
 
 fn count_down() -> Int? {
   time = try @report.take_time
-  if not @is_recording or time >= 0s { return none }
+  if not transport.is_recording or time >= 0s { return none }
   (-time.micros() * setup.punched.tempo).ceil_div(60_000_000)
 }
 
@@ -63,8 +46,7 @@ pub fn strike(note: Note, punch: Punch = :plain) {
 
 // Someone has played a key. It goes by its event's time, since a busy page may hear of it late.
 pub fn play_key(note: Note, time_stamp: F64) {
-  recorded_at = count_at(time_stamp)
-  if recorded_at is some(count) { setup.record(count, note, @mark) }
+  recorded_at = transport.record(note, @mark, time_stamp)
   send(Stroke { note, mark: @mark, recorded_at })
 }
 
@@ -75,32 +57,18 @@ fn send(stroke: Stroke) {
   wake()
 }
 
-fn count_at(time_stamp: F64) -> StepCount? {
-  if not @is_recording { return none }
-  time = try Duration.from_float_seconds((time_stamp - try @step_one_at) / 1000.0)
-  recording.count_at(time, setup.punched.tempo)
-}
-
 pub fn toggle_roll() {
-  if @is_rolling { stop_roll() } else { @is_playing_back = true }
+  transport.toggle_roll()
   wake()
 }
 
 pub fn toggle_recording() {
-  was_recording = copy @is_recording
-  stop_roll()
-  @step_one_at = none
-  if not was_recording { setup.begin_take() }
+  transport.toggle_recording()
   wake()
 }
 
-fn stop_roll() {
-  @is_playing_back = false
-  setup.end_take()
-}
-
 pub fn hush() {
-  stop_roll()
+  transport.stop()
   damp_strings()
 }
 
@@ -139,7 +107,7 @@ fn next_request() -> Request {
     hushes: replace(edit @hushes, false),
     strokes: replace(edit @strokes, []),
     new_roll,
-    motion: @motion,
+    motion: transport.motion,
   }
 }
 
@@ -147,8 +115,8 @@ fn next_request() -> Request {
 // request.
 fn hear(answer: Report, request: Request, asked_at: F64) {
   @report = answer
-  if request.motion == @motion and answer.take_time is some(time) {
-    @step_one_at = asked_at - 1000.0 * time.float_seconds()
+  if request.motion == transport.motion and answer.take_time is some(time) {
+    transport.keep_time(time, asked_at)
   }
 }
 
@@ -199,7 +167,7 @@ task watch {
 
 // A hidden tab gets no frames, but its roll plays on, and has to hear of these changes too.
 task send_changes {
-  restart on @pedal, @motion, setup.current
+  restart on @pedal, transport.motion, setup.current
 
   @is_request_due = true
 }

@@ -3,10 +3,8 @@ import storage
 import extra/undo
 import ../rules/chart { Chart }
 import ../rules/examples
-import ../rules/piano { Note }
-import ../rules/recording { StepCount }
-import ../rules/roll { Mark }
 import ../rules/things { Thing }
+import ./transport
 
 // Earlier charts are kept as text, which takes far less memory if the roll is full.
 var history = undo.History<Text>.new()
@@ -19,10 +17,13 @@ live saved = storage.slot(
   on.outside_change: give_way(),
 )
 
+// A tab that's frozen in the background may not hear of another's saves, so this looks for one.
+pub fn catch_up() { @saved.read_again() }
+
 // Another tab has changed the chart.
 fn give_way() {
   @history.clear()
-  end_take()
+  transport.end_take()
 }
 
 fn if_readable(text: Str) -> Text? {
@@ -50,13 +51,35 @@ pub fn select(thing: Thing?) { @last_selected = thing }
 
 // Whether the piano holds someone's own work, which neither `next` nor an example has.
 pub fn would_be_lost_to(next: Chart) -> Bool {
-  @saved.read_again()
+  catch_up()
   @current != next and not examples.all.has(@current)
 }
 
 pub fn change<E>(make_change: pure fn(edit Chart) fails E) fails E {
   @history.record(save(make_change) else return)
-  end_take()
+  transport.end_take()
+}
+
+// A run of changes that are each saved at once, but are all undone in one step.
+pub type Burst = retitling | recording(take_number: Int)
+
+// The burst that already has its step in the history.
+var open_burst: Burst? = none
+pub live is_retitling = @open_burst == :retitling
+
+pub fn change_in(burst: Burst, make_change: pure fn(edit Chart)) {
+  before = save(make_change) else return
+  if @open_burst != burst { @history.record(before) }
+  @open_burst = burst
+  if burst is not :recording(_) { transport.end_take() }
+}
+
+pub fn retitle(typed: Str) {
+  change_in(:retitling, it => it.title = chart.tidy_title(typed))
+}
+
+pub fn finish_title() {
+  if @is_retitling { @open_burst = none }
 }
 
 // Changes the newest chart, which another tab may have saved without this one hearing of it.
@@ -73,51 +96,15 @@ fn save<E>(make_change: pure fn(edit Chart) fails E) -> Text? fails E {
   })
 }
 
-// A title is saved at each letter, but undone in one step.
-pub var is_retitling = false
-
-pub fn retitle(typed: Str) {
-  before = save(it => it.title = chart.tidy_title(typed)) else return
-  if not @is_retitling { @history.record(before) }
-  @is_retitling = true
-  end_take()
-}
-
-pub fn finish_title() { @is_retitling = false }
-
-// A take is saved at each key, but undone in one step. Any other change ends it.
-pub var take_number: Int? = none
-var takes_begun = 0
-var is_take_in_history = false
-
-pub fn begin_take() {
-  // A save that this tab missed would otherwise end the take at its first key.
-  @saved.read_again()
-  @takes_begun += 1
-  @take_number = @takes_begun
-  @is_take_in_history = false
-}
-
-pub fn end_take() { @take_number = none }
-
-pub fn record(count: StepCount, note: Note, mark: Mark) {
-  // If this finds another tab's work, that ends the take.
-  @saved.read_again()
-  if @take_number is none { return }
-  before = save(it => recording.record(edit it, count, note, mark)) else return
-  if not @is_take_in_history { @history.record(before) }
-  @is_take_in_history = true
-}
-
 pub fn step_back() { restore((edit restored) => @history.undo(edit restored)) }
 pub fn step_forward() { restore((edit restored) => @history.redo(edit restored)) }
 
 fn restore(step: fn(edit Text) -> Bool) {
   // If this finds another tab's work, that clears the history.
-  @saved.read_again()
+  catch_up()
   var restored = copy @saved.value
   if not step(edit restored) { return }
-  end_take()
+  transport.end_take()
   if @selected is some(thing) {
     select(chart_in(restored).preparation.new_place_of(thing, @prepared) else thing)
   }

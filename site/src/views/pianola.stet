@@ -10,6 +10,7 @@ import ../rules/roll { Hole, Punch, Row, Step }
 import ../state/commands
 import ../state/playing
 import ../state/setup
+import ../state/transport
 import ./puncher { Puncher }
 
 // Tab stops at just this hole, and the arrow keys move on from it.
@@ -22,7 +23,7 @@ live playing_step = playing.report.step
 
 pub view PlayButton() {
   <button class="primary play" on.click={playing.toggle_roll()}>
-    if playing.is_rolling {
+    if transport.is_rolling {
       <Icon name={icons.square}/>"Stop the roll"
     } else {
       <Icon name={icons.play}/>"Play the roll"
@@ -34,7 +35,7 @@ pub view RecordButton() {
   <button
     class="record"
     aria-label="Record"
-    aria-pressed={playing.is_recording}
+    aria-pressed={transport.is_recording}
     on.click={playing.toggle_recording()}
   >
     <span class="lamp">
@@ -49,7 +50,7 @@ pub view Pianola() {
     <header>
       <h2>"The roll"</h2>
       <p>
-        if playing.is_recording {
+        if transport.is_recording {
           "Recording. Each key that you play punches a hole, until you stop the roll."
         } else if setup.punched.is_blank() {
           "It's blank. Punch some holes, and the piano can play itself."
@@ -159,7 +160,7 @@ task follow_playing_step {
 
 fn toggle(hole: Hole, punch: Punch) {
   setup.change(it => it.roll.toggle(hole, punch))
-  if setup.punched.punch_at(hole) is not none and not playing.is_rolling {
+  if setup.punched.punch_at(hole) is not none and not transport.is_rolling {
     playing.strike(hole.note, punch)
   }
 }
