@@ -1,10 +1,12 @@
 // A prepared piano. Its rules are in rules/, and its sound is made in sound/.
+import browser
 import widgets/dialog
 import widgets/toasts
 import widgets/tooltips
 import ./rules/recording
 import ./state/charts
 import ./state/commands
+import ./state/pedal
 import ./state/playing
 import ./state/speakers { BrowserSpeakers, Speakers }
 import ./views/console { Controls, Pedal }
@@ -29,7 +31,7 @@ claim never uses recording.record except [playing.play_key]
 claim never uses playing.play_key except [keyboard.play_letter, keyboard.PianoKey]
 
 fn press(event: KeyEvent) {
-  playing.hold_pedal(event.shift and not event.in_text_field)
+  pedal.follow_key(event)
   keyboard.play_letter(event)
   commands.press_on_page(event)
 }
@@ -38,9 +40,8 @@ view Page() {
   <main
     class="light"
     on.keydown={press(event)}
-    on.keyup={playing.hold_pedal(event.shift and not event.in_text_field)}
-    // Shift may have gone down in a field, a dialog or another window.
-    on.pointerdown={playing.hold_pedal(event.shift)}
+    on.keyup={pedal.follow_key(event)}
+    on.mount={pedal.follow_pointer_in(element)}
     on.pointerup={speakers.resume()}
   >
     <Masthead/>

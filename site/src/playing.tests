@@ -1,6 +1,6 @@
 import test_tabs { css, open_tab, role, wait }
 import ./state/speakers { Speakers }
-import ./visitor { NoSpeakers, moving_strings }
+import ./visitor { NoSpeakers, load_box, moving_strings }
 
 with test_tabs, Speakers = NoSpeakers {}
 
@@ -124,6 +124,15 @@ test "each click that plays a note has the pedal just if Shift is down, wherever
       if is_soft { tab.key_up("shift") }
     }
   }
+}
+
+test "Shift and a click in a dialog don't leave the pedal down" {
+  tab = open_tab("/")
+  tab.click("Load")
+  tab.key_down("shift")
+  tab.click(load_box)
+  tab.key_up("shift")
+  expect tab.attribute("Soft pedal", "aria-pressed") == "false"
 }
 
 test "Escape hushes while Shift holds the pedal down" {

@@ -1,11 +1,12 @@
 // Playing the piano, and what it's doing as a result.
 import browser
 import sound
-import ../rules/piano { Note, SoftPedal, Touch }
+import ../rules/piano { Note, Touch }
 import ../rules/roll { Mark, Punch, Roll }
 import ../sound/player { Player, Report, Request, Stroke }
 import ../sound/wire { sample_rate }
 import ./hand
+import ./pedal
 import ./setup
 import ./speakers
 import ./transport
@@ -24,13 +25,8 @@ fn count_down() -> Int? {
 
 pub var touch: Touch = 70
 
-// A click latches the pedal. Shift holds it down only for as long as the key is held.
-var is_pedal_latched = false
-var is_pedal_held = false
-pub live pedal = if @is_pedal_latched or @is_pedal_held { SoftPedal.down } else { SoftPedal.up }
-
 // How a key or a plain hole would be struck now.
-live mark = Mark { touch: @touch, pedal: @pedal }
+live mark = Mark { touch: @touch, pedal: pedal.position }
 
 var has_begun = false
 var is_request_due = false
@@ -79,16 +75,6 @@ pub fn damp_strings() {
 }
 
 pub fn set_touch(percent: Touch) { @touch = percent }
-pub fn toggle_pedal() { @is_pedal_latched = not @is_pedal_latched }
-pub fn hold_pedal(is_held: Bool) { @is_pedal_held = is_held }
-
-// A key that's let go in another window is never reported.
-task release_pedal {
-  loop {
-    await Window.wait_for(["blur"])
-    @is_pedal_held = false
-  }
-}
 
 fn wake() {
   speakers.switch_on()
@@ -167,7 +153,7 @@ task watch {
 
 // A hidden tab gets no frames, but its roll plays on, and has to hear of these changes too.
 task send_changes {
-  restart on @pedal, transport.motion, setup.current
+  restart on pedal.position, transport.motion, setup.current
 
   @is_request_due = true
 }

@@ -1,11 +1,12 @@
 // The pedal and the controls under the keyboard.
 import icons { Icon }
 import ../rules/piano
+import ../state/pedal
 import ../state/playing
 import ./pianola { PlayButton, RecordButton }
 
 pub view Pedal() {
-  live is_down = playing.pedal == :down
+  live is_down = pedal.position == :down
 
   // A browser makes no click while two fingers are down, so a finger works it as it lands. Any
   // click that follows doesn't count, and not every browser says whether a finger made that.
@@ -17,9 +18,9 @@ pub view Pedal() {
     aria-pressed={@is_down}
     on.pointerdown={
       @was_touched = event.touch
-      if event.touch { playing.toggle_pedal() }
+      if event.touch { pedal.toggle() }
     }
-    on.click={if event.click_count == 0 or not @was_touched { playing.toggle_pedal() }}
+    on.click={if event.click_count == 0 or not @was_touched { pedal.toggle() }}
     // A finger that rests here mustn't open a menu.
     on.contextmenu={if event.touch { event.prevent_default() }}
   >

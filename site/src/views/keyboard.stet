@@ -4,6 +4,7 @@ import ../rules/letters
 import ../rules/piano { Note }
 import ../rules/things { Kind }
 import ../rules/voices
+import ../state/pedal
 import ../state/playing
 import ../state/setup
 import ./objects { Emblem }
@@ -22,7 +23,7 @@ pub view Keyboard() {
 
 view PianoKey(note: Note) {
   live is_down = playing.report.keys_down.has(note)
-  live heard = voices.things_heard(setup.prepared, note, playing.pedal)
+  live heard = voices.things_heard(setup.prepared, note, pedal.position)
   live kinds = Kind.all.filter(kind => @heard.any(thing => thing.kind == kind))
 
   span = layout.key_span(note)
@@ -35,11 +36,7 @@ view PianoKey(note: Note) {
     style.width="{100.0 * span.width() / layout.width}%"
     aria-label="Play {piano.note_name(note)}"
     aria-description={@kinds.map(kind => kind.label).join(" and ")}
-    on.pointerdown={
-      // The page hears this press only afterward, which is too late for its note.
-      playing.hold_pedal(event.shift)
-      if event.button == 0 { playing.play_key(note, event.time_stamp) }
-    }
+    on.pointerdown={if event.button == 0 { playing.play_key(note, event.time_stamp) }}
     // Enter, Space and screen readers click without a pointer.
     on.click={if event.click_count == 0 { playing.play_key(note, event.time_stamp) }}
   >

@@ -1,6 +1,7 @@
 // The hammers, and the strings in the shapes that the sound's own model gives them.
 import ../rules/layout { bridge_y, distance_y, string_x }
 import ../rules/piano { Note, StringId }
+import ../state/pedal
 import ../state/playing
 
 // The strings below this one are wound with copper.
@@ -8,7 +9,7 @@ const first_steel = 21
 
 pub view Strings() {
   <svg viewBox="0 0 {layout.width} {layout.height}" aria-hidden="true">
-    <g class="hammers" class.shifted={playing.pedal == :down}>
+    <g class="hammers" class.shifted={pedal.position == :down}>
       for note in 0..piano.note_count { <Hammer note={note}/> }
     </g>
     for string in 0..piano.string_count { <OneString string={string}/> }
@@ -29,7 +30,7 @@ view Hammer(note: Note) {
 view OneString(string: StringId) {
   live shape = playing.report.shapes.get(string) else [0.0, 0.0]
   live reach = @shape.map(swing => swing.abs()).max() else 0.0
-  live is_missed = not piano.struck_strings(piano.note_of(string), playing.pedal).has(string)
+  live is_missed = not piano.struck_strings(piano.note_of(string), pedal.position).has(string)
 
   <path
     class="string"
