@@ -1,5 +1,4 @@
 // Keyboard shortcuts, apart from the letters that play notes.
-import browser
 import widgets/shortcuts { Command }
 import ../rules/letters
 import ../rules/nudges { Nudge }
@@ -11,18 +10,19 @@ import ./setup
 
 pub type PageAction = hush | undo | redo
 pub type ObjectAction = nudge(Nudge) | remove | copy_note
-
-const undo = Command { id: PageAction.undo, label: "Undo", keys: "mod+z" }
-const redo = Command { id: PageAction.redo, label: "Redo", keys: "mod+shift+z" }
+pub type FieldAction = undo | redo
 
 pub const for_page = [
   Command { id: PageAction.hush, label: "Hush, or cancel a drag", keys: "escape" },
-  undo,
-  redo,
+  Command { id: PageAction.undo, label: "Undo", keys: "mod+z" },
+  Command { id: PageAction.redo, label: "Redo", keys: "mod+shift+z" },
 ]
 
-// In a field, Ctrl+Y is Redo as well.
-const for_field = [undo, redo, Command { ..redo, keys: "mod+y" }]
+const for_field = [
+  Command { id: FieldAction.undo, label: "Undo", keys: "mod+z" },
+  Command { id: FieldAction.redo, label: "Redo", keys: "mod+shift+z" },
+  Command { id: FieldAction.redo, label: "Redo", keys: "mod+y" },
+]
 
 pub const for_object = [
   nudging(:left, "left"),
@@ -77,24 +77,10 @@ pub fn press_on_page(event: KeyEvent) {
   }
 }
 
-// Undo and Redo in the chart's own fields. Typing that hasn't reached the chart is the first thing
-// to be undone. Returns true if the field should now drop its text, and show the chart's.
-pub fn press_in_field(event: KeyEvent, has_unsaved_typing: Bool) -> Bool {
+// What a key does in one of the chart's own fields, if it isn't for typing.
+pub fn in_field(event: KeyEvent) -> FieldAction? {
   // The listener would leave these keys to the browser, if it knew that they were in a field.
-  match @listener.press(KeyEvent { ..event, in_text_field: false }, for_field) {
-    some(:undo) => if not has_unsaved_typing { setup.step_back() }
-    some(:redo) => setup.step_forward()
-    else => return false
-  }
-
-  true
-}
-
-// The browser keeps one history for all fields, so from anywhere on the page, its undo can put old
-// text in one of the chart's.
-pub fn refuse_browsers_undo(handle: EventHandle) {
-  input = browser.event_of(handle)?.as<InputEvent>() else return
-  if input.input_type is "historyUndo" | "historyRedo" { input.prevent_default() }
+  @listener.press(KeyEvent { ..event, in_text_field: false }, for_field)
 }
 
 pub fn press_on_object(event: KeyEvent, thing: Thing) {

@@ -7,7 +7,7 @@ header { display: flex; flex-wrap: wrap; align-items: center; gap: 0.3rem 1rem; 
 header p { flex: 1 0 17rem; margin: 0; color: var(--muted-foreground); }
 label { display: flex; align-items: center; gap: 0.5rem; white-space: nowrap; }
 input { width: 6.5rem; }
-input[type="number"] { width: 4.6rem; }
+input.length { width: 4.6rem; }
 
 /* The frame keeps its height, so that a new length moves nothing under the pointer. */
 .spool { position: relative; box-sizing: content-box; height: 26.5rem; overflow: auto; scroll-padding-top: 2rem; scrollbar-width: thin; border-block: 0.45rem solid #3a2a1c; border-radius: 0.4rem; background: linear-gradient(#dcc89f, #faf1da 7% 94%, #dcc89f); box-shadow: 0 8px 20px rgb(60 35 10 / 0.2); }

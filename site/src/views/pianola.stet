@@ -7,10 +7,10 @@ import ../rules/chart
 import ../rules/letters
 import ../rules/piano
 import ../rules/roll { Hole, Punch, Row, Step }
-import ../state/commands
 import ../state/playing
 import ../state/setup
 import ../state/transport
+import ./chart_field { ChartField }
 import ./puncher { Puncher }
 
 // Tab stops at just this hole, and the arrow keys move on from it.
@@ -101,20 +101,17 @@ view LengthField() {
     setup.change(it => it.roll.set_length(entered))
   }
 
-  <input
+  <ChartField
+    class="length"
     type="number"
     min="1"
     max={roll.max_length}
     value={@typed else "{@length}"}
+    has_unsaved_typing={@typed is not none}
     on.input={@typed = if value == "{@length}" { none } else { value }}
-    on.keydown={
-      if event.key == "Enter" { finish() }
-      if commands.press_in_field(event, @typed is not none) { @typed = none }
-    }
-    on.beforeinput={commands.refuse_browsers_undo(event.handle)}
-    // This alone wouldn't do, since the browser may take a number that was undone for no change.
-    on.change={finish()}
-    on.blur={finish()}
+    on.keydown={if event.key == "Enter" { finish() }}
+    on.finish={finish()}
+    on.revert={@typed = none}
   />
 }
 

@@ -5,8 +5,8 @@ import ../rules/chart
 import ../rules/layout { bridge_y, distance_y, string_x }
 import ../rules/piano
 import ../rules/things { Kind, Thing }
-import ../state/commands
 import ../state/setup
+import ./chart_field { ChartField }
 import ./objects { Emblem, Placed }
 
 pub data Row { kind: Kind, from: Text, to: Text, distance: Text }
@@ -45,21 +45,18 @@ view Title() {
     setup.finish_title()
   }
 
-  <input
+  <ChartField
     class="title"
     aria-label="Title"
     maxlength="40"
     value={@typed else setup.current.title}
+    has_unsaved_typing={@typed is not none and not setup.is_retitling}
     on.input={
       @typed = value
       setup.retitle(value)
     }
-    on.keydown={
-      if commands.press_in_field(event, @typed is not none and not setup.is_retitling) { finish() }
-    }
-    on.beforeinput={commands.refuse_browsers_undo(event.handle)}
-    on.change={finish()}
-    on.blur={finish()}
+    on.finish={finish()}
+    on.revert={finish()}
   />
 }
 
