@@ -33,7 +33,7 @@ claim never uses playing.play_key except [keyboard.play_letter, keyboard.PianoKe
 fn press(event: KeyEvent) {
   pedal.follow_key(event)
   keyboard.play_letter(event)
-  commands.press_on_page(event)
+  commands.press(event, :page)
 }
 
 view Page() {

@@ -131,6 +131,8 @@ fn only(kind: Kind) -> Text { css(".object[aria-label^='{kind.label}']") }
 test "every key for an object does the same while Shift holds the pedal down" {
   tab = open_with(trio)
   for command in commands.for_object {
+    // Shift is the pedal only by itself, and this one needs Ctrl.
+    if command.id == :copy_note { continue }
     var results = List<List<Text>>()
     for is_soft in [false, true] {
       tab.store(:local, "piano-chart", trio)

@@ -2,6 +2,8 @@
 import widgets/shortcuts { Command }
 import ../rules/letters
 import ../rules/nudges { Nudge }
+import ../rules/piano
+import ../rules/roll { Hole }
 import ../rules/things { Thing }
 import ./editing
 import ./hand
@@ -33,11 +35,9 @@ pub const for_object = [
   nudging(:wider, "="),
   Command { id: ObjectAction.remove, label: "Take it out", keys: "delete" },
   Command { id: ObjectAction.remove, label: "Take it out", keys: "backspace" },
+  // Tab selects each object that it passes, so the keyboard needs its own way to the menu of notes.
+  Command { id: ObjectAction.copy_note, label: "Copy its note to another", keys: "mod+c" },
 ]
-
-// Tab selects each object that it passes, so the keyboard needs its own way to the menu of notes.
-pub const for_object_or_note = for_object[..]
-  + [Command { id: ObjectAction.copy_note, label: "Copy its note to another", keys: "mod+c" }]
 
 fn nudging(nudge: Nudge, keys: shortcuts.Keys) -> Command<ObjectAction> {
   Command { id: :nudge(nudge), label: nudge.label, keys }
@@ -45,9 +45,51 @@ fn nudging(nudge: Nudge, keys: shortcuts.Keys) -> Command<ObjectAction> {
 
 var listener = shortcuts.Listener()
 
-fn command_for<T: Copy>(event: KeyEvent, commands: [Command<T>]) -> T? {
-  if letters.note_played_by(event) is not none { return none }
-  @listener.press(as_listed(event), commands)
+// What heard a key. One that's pressed on an object or a hole goes on to the page.
+pub type Place = page | object(Thing) | hole(Hole)
+
+pub fn press(event: KeyEvent, place: Place) {
+  // A key that plays a note does nothing else, whatever it types.
+  if letters.note_played_by(event) is not none { return }
+  match place {
+    :page => press_on_page(event)
+    :object(thing) => press_on_object(event, thing)
+    :hole(hole) => press_on_hole(event, hole)
+  }
+}
+
+fn press_on_page(event: KeyEvent) {
+  match @listener.press(as_listed(event), for_page) else return {
+    :hush if hand.is_dragging => hand.cancel()
+    :hush => {
+      playing.hush()
+      setup.select(none)
+    }
+    :undo => follow_selected(() => setup.step_back())
+    :redo => follow_selected(() => setup.step_forward())
+  }
+}
+
+fn press_on_object(event: KeyEvent, thing: Thing) {
+  match @listener.press(as_listed(event), for_object) else return {
+    :nudge(nudge) => follow_selected(() => editing.nudge(thing, nudge))
+    :remove => editing.remove(thing)
+    :copy_note => editing.offer_notes(thing)
+  }
+}
+
+fn press_on_hole(event: KeyEvent, hole: Hole) {
+  (down, across) = match event.key {
+    "ArrowUp" => (-1, 0)
+    "ArrowDown" => (1, 0)
+    "ArrowLeft" => (0, -1)
+    "ArrowRight" => (0, 1)
+    else => return
+  }
+
+  event.prevent_default()
+  step = (hole.step + down).floor_mod(setup.punched.length())
+  Window.focus("hole-{step}-{(hole.note + across).floor_mod(piano.note_count)}")
 }
 
 // By itself, Shift is the soft pedal, so it doesn't change what another key does. Some keyboards
@@ -65,35 +107,15 @@ fn as_listed(event: KeyEvent) -> KeyEvent {
   KeyEvent { ..event, key, shift: false }
 }
 
-pub fn press_on_page(event: KeyEvent) {
-  match command_for(event, for_page) else return {
-    :hush if hand.is_dragging => hand.cancel()
-    :hush => {
-      playing.hush()
-      setup.select(none)
-    }
-    :undo => follow_selected(() => setup.step_back())
-    :redo => follow_selected(() => setup.step_forward())
-  }
+// An object that moves gets a new button, which needs the focus if the keys are to go on working.
+fn follow_selected(command: fn()) {
+  before = copy setup.selected
+  command()
+  if setup.selected != before { editing.focus_selected() }
 }
 
 // What a key does in one of the chart's own fields, if it isn't for typing.
 pub fn in_field(event: KeyEvent) -> FieldAction? {
   // The listener would leave these keys to the browser, if it knew that they were in a field.
   @listener.press(KeyEvent { ..event, in_text_field: false }, for_field)
-}
-
-pub fn press_on_object(event: KeyEvent, thing: Thing) {
-  match command_for(event, for_object_or_note) else return {
-    :nudge(nudge) => follow_selected(() => editing.nudge(thing, nudge))
-    :remove => editing.remove(thing)
-    :copy_note => editing.offer_notes(thing)
-  }
-}
-
-// An object that moves gets a new button, which needs the focus if the keys are to go on working.
-fn follow_selected(command: fn()) {
-  before = copy setup.selected
-  command()
-  if setup.selected != before { editing.focus_selected() }
 }

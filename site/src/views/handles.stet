@@ -24,7 +24,7 @@ pub view Handles() {
         class="object"
         aria-label="{thing.kind.label} {thing.place_text()}"
         on.focus={setup.select(thing)}
-        on.keydown={commands.press_on_object(event, thing)}
+        on.keydown={commands.press(event, :object(thing))}
         on.grab={hand.grab(value, :moving(thing, hand.spot_of(value)))}
         on.click={if event.click_count == 0 { editing.listen_to(thing) }}
       ></Grip>

@@ -45,7 +45,7 @@ pub view Help(on.close) {
     <div class="columns">
       <div>
         <h3>"Keys for an object that you've picked"</h3>
-        <shortcuts.Sheet commands={commands.for_object_or_note}/>
+        <shortcuts.Sheet commands={commands.for_object}/>
       </div>
       <div>
         <h3>"Other keys"</h3>

@@ -4,9 +4,9 @@ import icons { Icon }
 import page
 import widgets/toasts
 import ../rules/chart
-import ../rules/letters
 import ../rules/piano
 import ../rules/roll { Hole, Punch, Row, Step }
+import ../state/commands
 import ../state/playing
 import ../state/setup
 import ../state/transport
@@ -80,7 +80,12 @@ pub view Pianola() {
     </header>
     <Puncher/>
     <div id="spool" class="spool" class.long={@is_long}>
-      <div class="roll" role="group" aria-label="Holes" on.keydown={move_focus(event)}>
+      <div
+        class="roll"
+        role="group"
+        aria-label="Holes"
+        on.keydown={commands.press(event, :hole(@focused))}
+      >
         <div id="note-names" class="step names" aria-hidden="true">
           <span></span>
           for note in 0..piano.note_count { <span>{piano.note_name(note)}</span> }
@@ -160,19 +165,4 @@ fn toggle(hole: Hole, punch: Punch) {
   if setup.punched.punch_at(hole) is not none and not transport.is_rolling {
     playing.strike(hole.note, punch)
   }
-}
-
-fn move_focus(event: KeyEvent) {
-  if letters.note_played_by(event) is not none { return }
-  (down, across) = match event.key {
-    "ArrowUp" => (-1, 0)
-    "ArrowDown" => (1, 0)
-    "ArrowLeft" => (0, -1)
-    "ArrowRight" => (0, 1)
-    else => return
-  }
-
-  event.prevent_default()
-  step = (@focused.step + down).floor_mod(@length)
-  Window.focus("hole-{step}-{(@focused.note + across).floor_mod(piano.note_count)}")
 }
