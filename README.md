@@ -128,7 +128,7 @@ still sounds if an object links it to a string that's struck.
   just one line is only tested.
 - Only tested: carrying the text in a file, a link or the browser's storage, and putting the chart
   that was read into the piano. So are the printed sheet, getting the title back, and a refusal's
-  wording and line number. site/test/copy_chart.py copies the sheet in Chromium, and loads it.
+  wording and line number. site/test/paste_sheet.py pastes the sheet's text in Chromium.
 
 **Loading asks before it replaces your work.** Empty it, Blank roll, a shorter length, a take and
 copying a note don't ask, and only Undo brings back what they remove.

@@ -6,12 +6,11 @@ ear. Times are counted in recorded samples, so a slow machine hears the same thi
 """
 import cmath
 import math
-import signal
 import sys
-import unittest
 
 sys.dont_write_bytecode = True
-from listening.browser import Browser, Tab
+from driver.browser import HERE
+from driver.script import LETTERS, PageTest, main
 
 RATE = 48_000
 MIDDLE_C = 261.63
@@ -35,16 +34,8 @@ def strength_at(sound, hertz):
     return 2 * abs(sum(sample * cmath.exp(turn * i) for i, sample in enumerate(sound))) / len(sound)
 
 
-class Listening(unittest.TestCase):
-    @classmethod
-    def setUpClass(cls):
-        cls.browser = Browser()
-        cls.addClassCleanup(cls.browser.close)
-
-    def open_with(self, chart):
-        self.tab = Tab(self.browser, chart)
-        self.addCleanup(self.tab.close)
-        return self.tab
+class Listening(PageTest):
+    prelude = (HERE / "rig.js").read_text()
 
     def now(self):
         return self.tab.run("microphone.left.length")
@@ -122,7 +113,8 @@ class Listening(unittest.TestCase):
     def test_a_gentle_note_stays_gentle_while_the_sound_is_starting(self):
         def loudness_after(keys):
             tab = self.open_with(BARE)
-            tab.run("microphone.isHeldBack = true; document.querySelector('[aria-label=Touch]').focus()")
+            tab.run("microphone.isHeldBack = true")
+            tab.focus("[aria-label=Touch]")
             for key in keys:
                 tab.press(key)
             tab.run("microphone.isHeldBack = false")
@@ -192,7 +184,7 @@ class Listening(unittest.TestCase):
         tab.press("q")
         again = step_one + round(3.75 * RATE)
         tab.wait_for(f"microphone.left.length > {again + RATE // 2}")
-        self.assertIn("Length: 4\nStep 2: C4/70/full\n", tab.run("localStorage['piano-chart']"))
+        self.assertIn("Length: 4\nStep 2: C4/70/full\n", tab.saved())
         sound = tab.run(f"microphone.left.slice({again - RATE // 10}, {again + RATE // 10})")
         self.assertGreater(loudness(between(sound, 0.1, 0.2)), 20 * loudness(between(sound, 0.0, 0.09)))
 
@@ -226,11 +218,11 @@ class Listening(unittest.TestCase):
 
     def test_every_key_at_once_is_loud_but_does_not_clip(self):
         tab = self.open_with(BARE)
-        tab.run("document.querySelector('[aria-label=Touch]').focus()")
+        tab.focus("[aria-label=Touch]")
         tab.press("End")
         tab.wait_for("document.activeElement.value == '100'")
         tab.run("microphone.isHeldBack = true")
-        for letter in "zsxdcvgbhnjmq2w3er5t6y7ui":
+        for letter in LETTERS:
             tab.press(letter)
         tab.run("microphone.isHeldBack = false")
         for ear in "left", "right":
@@ -240,5 +232,4 @@ class Listening(unittest.TestCase):
 
 
 if __name__ == "__main__":
-    signal.alarm(300)  # If Chromium hangs, this ends the script, and that ends Chromium.
-    unittest.main(failfast=True)
+    main()

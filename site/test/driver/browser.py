@@ -12,6 +12,9 @@ from pathlib import Path
 
 HERE = Path(__file__).parent
 
+# The chart that the page has saved, in JavaScript.
+SAVED = "localStorage['piano-chart']"
+
 
 class Site(http.server.SimpleHTTPRequestHandler):
     def __init__(self, *request):
@@ -30,6 +33,11 @@ def find_chromium():
         if shutil.which(name):
             return name
     raise RuntimeError("Chromium isn't on the PATH, or named by CHROME_PATH.")
+
+
+def code_of(key):
+    """Where a letter, a digit or a named key is on a US keyboard."""
+    return key if len(key) > 1 else f"Digit{key}" if key.isdigit() else f"Key{key.upper()}"
 
 
 class Browser:
@@ -89,15 +97,15 @@ class Browser:
 class Tab:
     """A new visitor's tab, with a chart already in the piano."""
 
-    def __init__(self, browser, chart):
+    def __init__(self, browser, chart, prelude=""):
         self.browser = browser
         self.visitor = browser.call("Target.createBrowserContext")
         target = browser.call("Target.createTarget", url="about:blank", **self.visitor)
         self.session = browser.call("Target.attachToTarget", flatten=True, **target)["sessionId"]
         self.is_shift_down = False
-        saving = f"localStorage.setItem('piano-chart', {json.dumps(chart)});"
+        saving = f"{SAVED} = {json.dumps(chart)};"
         self.call("Page.enable")
-        self.call("Page.addScriptToEvaluateOnNewDocument", source=(HERE / "rig.js").read_text() + saving)
+        self.call("Page.addScriptToEvaluateOnNewDocument", source=prelude + saving)
         self.call("Page.navigate", url=f"http://127.0.0.1:{browser.server.server_port}/")
 
         # The title is an example's until the page's script has read the saved chart.
@@ -117,6 +125,19 @@ class Tab:
             assert time.monotonic() < deadline, f"This never came true: {condition}"
             time.sleep(0.02)
 
+    def saved(self):
+        return self.run(SAVED)
+
+    def saved_lines(self, *starts):
+        """The saved chart's lines that begin with any of these words, with single spaces."""
+        return [" ".join(line.split()) for line in self.saved().splitlines() if line.startswith(starts)]
+
+    def saved_rows(self):
+        return self.saved_lines("Bolt", "Rubber", "Paper")
+
+    def focus(self, selector):
+        self.run(f"document.querySelector({json.dumps(selector)}).focus()")
+
     def click(self, label):
         place = self.run(f"""{{
           const button = [...document.querySelectorAll("button")]
@@ -130,9 +151,8 @@ class Tab:
                       modifiers=self.modifiers(), **place)
 
     def press(self, key, code=None):
-        code = code or (key if len(key) > 1 else f"Digit{key}" if key.isdigit() else f"Key{key.upper()}")
         for event in "keyDown", "keyUp":
-            self.key_event(event, key, code)
+            self.key_event(event, key, code or code_of(key))
 
     def hold_shift(self, is_down):
         self.is_shift_down = is_down
