@@ -192,8 +192,8 @@ roll. One Undo takes it back.**
 - Only tested, by measuring the samples: the strings are in tune, a bolt adds a low hum and overtones
   that aren't the note's, rubber shortens the note, and a piano that's packed with objects dies away.
 - Only tested: the way from a key to the speakers. The page's tests watch the same piano running
-  silently. site/test/listen.py records the built page in Chromium, to check the pitch, the pedal, the
-  roll, a take and its click, taking rubber out, Hush, the hall's echo and the limiter. It imitates a
+  silently. The listen_ scripts in site/test record the built page in Chromium, to check the pitch, the pedal, the
+  roll, a take and its click, taking rubber out, Hush, the hall's echo and the limiter. They imitate a
   hidden tab by holding back the frames.
 
 ## What it needs, and how fast it is
