@@ -1,6 +1,7 @@
 // The chart that records a setup. Its text has the same columns as the printed sheet, so a chart
 // that exists only on paper can be typed back in.
-import ./notation { has_no_roll, hole_in, is_allowed, lists, object_in, objects_on }
+import ./notation { hole_in, is_allowed, object_in, objects_on }
+import ./notation_facts { has_no_roll, is_line_of, lists }
 import ./piano { Note, SoftPedal, StringId, Touch }
 import ./preparation { Preparation, Refusal }
 import ./roll { Hole, Length, Mark, Punch, Roll, Step, Tempo }
@@ -59,10 +60,10 @@ pub fn write(chart: Chart) -> Text {
 
   title = tidy_title(chart.title)
   var text = "{heading}\nTitle: {title}\n\n"
-  proof notation.top_lists_nothing(title)
+  proof notation_facts.top_lists_nothing(title)
 
   names = column_names()
-  proof notation.lists_add_up(text, [], names, [])
+  proof notation_facts.lists_add_up(text, [], names, [])
   text.add(names)
 
   for done, thing in chart.preparation.things {
@@ -70,13 +71,13 @@ pub fn write(chart: Chart) -> Text {
     invariant lists(text, chart.preparation.things[..done]) and has_no_roll(text)
 
     next = row_for(thing)
-    proof notation.lists_add_up(text, chart.preparation.things[..done], next, [thing])
+    proof notation_facts.lists_add_up(text, chart.preparation.things[..done], next, [thing])
     text.add(next)
   }
 
   ending = roll_text(chart.roll)
-  proof notation.lists_add_up(text, chart.preparation.things, ending, [])
-  proof notation.roll_may_follow(text.bytes.line_list(), ending.bytes.line_list(), chart.roll)
+  proof notation_facts.lists_add_up(text, chart.preparation.things, ending, [])
+  proof notation_facts.roll_may_follow(text.bytes.line_list(), ending.bytes.line_list(), chart.roll)
   text + ending
 }
 
@@ -85,7 +86,7 @@ pub fn roll_text(punched: Roll) -> Text {
 
   if punched == Roll() { return "" }
   var text = "\nTempo: {punched.tempo}\nLength: {punched.length()}\n"
-  proof notation.settings_read_back(punched.tempo, punched.length())
+  proof notation_facts.settings_read_back(punched.tempo, punched.length())
   for step in 0..punched.length() {
     invariant lists(text, [])
     invariant notation.tempo_of(text.bytes.line_list()) == punched.tempo
@@ -97,7 +98,7 @@ pub fn roll_text(punched: Roll) -> Text {
     }
 
     next = step_text(punched, step)
-    proof notation.lists_add_up(text, [], next, [])
+    proof notation_facts.lists_add_up(text, [], next, [])
     text.add(next)
   }
 
@@ -126,7 +127,7 @@ fn step_text(punched: Roll, step: Step) -> Text {
   }
 
   if words.is_empty() { return "" }
-  proof notation.step_reads_back(step + 1, words)
+  proof notation_facts.step_reads_back(step + 1, words)
   "Step {step + 1}: {words.join(" ")}\n"
 }
 
@@ -168,7 +169,7 @@ fn row(kind: Str, from: Str, to: Str, distance: Str) -> Text {
   proved require is_word(kind) and is_word(from) and is_word(to)
   proved require kind.size < 8 and from.size < 8 and to.size < 8
   proved require is_one_line(distance) and distance.size > 0 and distance[distance.size - 1] > ' '
-  claim notation.is_line_of(result, [kind.bytes, from.bytes, to.bytes] + distance.word_list())
+  claim is_line_of(result, [kind.bytes, from.bytes, to.bytes] + distance.word_list())
   claim result[0] == kind[0]
 
   spec last_two = to.bytes.pad_end(8, ' ') + distance
@@ -240,7 +241,7 @@ fn length_in(lines: [Str]) -> Length {
       length == notation.length_of(lines[..index])
     }
 
-    proof notation.is_not_a_row(line.trim())
+    proof notation_facts.is_not_a_row(line.trim())
     if line.trim().strip_prefix("Length:") is some(number) {
       length = parse_length(number) else roll.max_length
     }
@@ -277,7 +278,7 @@ fn Chart.add_line(edit self, typed: Str) fails Problem {
       and preparation.are_apart(wanted))
 
   line = typed.trim()
-  proof notation.is_not_a_row(line)
+  proof notation_facts.is_not_a_row(line)
   words = line.words().list()
   if words.is_empty() or line == heading or words == columns { return }
   if line.strip_prefix("Title:") is some(title) {
