@@ -1,11 +1,12 @@
-import ./chart
+import ./reading
 import ./roll { Roll }
 import ./samples { Drop, prepared_by, thing }
 import ./things { Distance, Kind }
+import ./writing
 
 // The rows after copying the first row's note, or else the reason why that's refused.
 fn outcome(rows: [Text], to: Str) -> List<Text> {
-  before = chart.parse(rows.join("\n"))
+  before = reading.parse(rows.join("\n"))
   var after = copy before
   note = piano.note_named(to) else panic("no such note")
   copy_note(edit after, before.preparation.things[0], note) catch refusal {
@@ -13,7 +14,7 @@ fn outcome(rows: [Text], to: Str) -> List<Text> {
     return [refusal.reason()]
   }
 
-  chart.write(after).lines()[4..].map(line => line.words().list().join(" "))
+  writing.write(after).lines()[4..].map(line => line.words().list().join(" "))
 }
 
 test "a copy is at the same fraction of the same strings, rounded up on a half" {
@@ -65,7 +66,7 @@ test "a note that's already like the first is left just as it is" {
 }
 
 test "an object that has gone can't be copied, which would only empty the new note" {
-  var kept = chart.parse("Bolt G4.1 G4.3 35 cm")
+  var kept = reading.parse("Bolt G4.1 G4.3 35 cm")
   expect copy_note(edit kept, thing(:bolt, 36, 38, 42), 19) fails :refused(:not_in_piano)
 }
 

@@ -1,5 +1,6 @@
 // The setups that come with the piano.
 import ./chart { Chart }
+import ./reading
 
 const tin_gamelan: Str = embed "examples/tin-gamelan.txt"
 const under_the_pedal: Str = embed "examples/under-the-pedal.txt"
@@ -11,5 +12,5 @@ pub const all: List<Chart> =
   [tin_gamelan, under_the_pedal, moths, scrapyard_bells, knock_and_answer].map(checked)
 
 fn checked(text: Str) -> Chart {
-  chart.parse(text) catch _ { panic("an example's chart can't be read") }
+  reading.parse(text) catch _ { panic("an example's chart can't be read") }
 }

@@ -72,7 +72,7 @@ pub proof fn top_lists_nothing(title: [u8]) {
   lists_add_up(heading + "\n" + line + "\n", [], "\n", [])
 }
 
-proof fn tempo_reads_back(tempo: Int) {
+pub proof fn tempo_reads_back(tempo: Int) {
   require 40 <= tempo <= 220
 
   spec number = signed_decimal(tempo)
@@ -88,7 +88,7 @@ proof fn tempo_reads_back(tempo: Int) {
   is_not_a_row(line)
 }
 
-proof fn length_reads_back(length: Int) {
+pub proof fn length_reads_back(length: Int) {
   require 1 <= length <= 256
 
   spec number = signed_decimal(length)

@@ -1,4 +1,4 @@
-// Short ways for tests to write objects and preparations.
+// Short ways for tests to write objects, preparations and a chart.
 import ./nudges { Nudge }
 import ./piano { StringId }
 import ./preparation { Preparation }
@@ -43,3 +43,13 @@ pub fn Change.made_to(self, take prepared: Preparation) -> Preparation {
 
   prepared
 }
+
+pub const duet = """
+  Things in the Piano
+  Title: Duet
+
+  Object  From    To      Distance
+  Bolt    C4.1    C#4.2   40 cm
+  Paper   C3.2    C3.2    112 cm
+
+  """

@@ -1,8 +1,8 @@
-import ../rules/chart
 import ../rules/piano { SoftPedal, Touch }
+import ../rules/reading
 
 fn roll_of(text: Str) -> Roll {
-  chart.parse(text).roll catch _ { panic("a test's roll can't be read") }
+  reading.parse(text).roll catch _ { panic("a test's roll can't be read") }
 }
 
 const two_notes = roll_of("Step 1: C3\nStep 4: C4")

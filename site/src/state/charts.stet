@@ -5,6 +5,8 @@ import router
 import widgets/dialog
 import widgets/toasts
 import ../rules/chart { Chart }
+import ../rules/reading
+import ../rules/writing
 import ./playing
 import ./setup
 
@@ -46,13 +48,13 @@ pub fn text_in(file: File) -> Text? {
 }
 
 pub fn download() {
-  Files.download(File([chart.write(setup.current)], "{setup.current.title}.txt"))
+  Files.download(File([writing.write(setup.current)], "{setup.current.title}.txt"))
 }
 
 pub action copy_link() {
   skip if running
 
-  code = codec.base64_url(chart.write(setup.current))
+  code = codec.base64_url(writing.write(setup.current))
   if await Clipboard.write("{window.location.origin}{window.location.pathname}#chart={code}.end") {
     toasts.show("Copied a link to this chart.")
   } else {
@@ -78,5 +80,5 @@ task follow_link {
 // A link that has been cut short is refused, since the rows that are left might still be readable.
 fn chart_in(code: Str) -> Chart? {
   bytes = try codec.from_base64(try code.strip_suffix(".end"))
-  chart.parse(try bytes.utf8()) catch _ { return none }
+  reading.parse(try bytes.utf8()) catch _ { return none }
 }

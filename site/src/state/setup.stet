@@ -3,7 +3,9 @@ import storage
 import extra/undo
 import ../rules/chart { Chart }
 import ../rules/examples
+import ../rules/reading
 import ../rules/things { Thing }
+import ../rules/writing
 import ./transport
 
 // Earlier charts are kept as text, which takes far less memory if the roll is full.
@@ -11,7 +13,7 @@ var history = undo.History<Text>.new()
 
 live saved = storage.slot(
   "piano-chart",
-  chart.write(examples.all[0]),
+  writing.write(examples.all[0]),
   from_text: if_readable,
   to_text: as_it_is,
   on.outside_change: give_way(),
@@ -27,14 +29,14 @@ fn give_way() {
 }
 
 fn if_readable(text: Str) -> Text? {
-  _ = chart.parse(text) catch _ { return none }
+  _ = reading.parse(text) catch _ { return none }
   text
 }
 
 fn as_it_is(text: Text) -> Text { text }
 
 fn chart_in(text: Str) -> Chart {
-  chart.parse(text) catch _ { panic("only readable charts are kept") }
+  reading.parse(text) catch _ { panic("only readable charts are kept") }
 }
 
 pub live current = chart_in(@saved.value)
@@ -92,7 +94,7 @@ fn save<E>(make_change: pure fn(edit Chart) fails E) -> Text? fails E {
     var changed = copy newest
     make_change(edit changed)
     if changed == newest { return none }
-    some(replace(edit text, chart.write(changed)))
+    some(replace(edit text, writing.write(changed)))
   })
 }
 

@@ -2,7 +2,7 @@
 import storage
 import uploads
 import widgets/dialog
-import ../rules/chart
+import ../rules/reading
 import ../state/charts
 
 pub view Loader(on.close) {
@@ -28,13 +28,13 @@ pub view Loader(on.close) {
       return
     }
 
-    @opened = chart.with_line_feeds(contents)
+    @opened = reading.with_line_feeds(contents)
     await submit()
   }
 
   fn submit() {
     rows = copy @text
-    offered = chart.parse(rows) catch unreadable {
+    offered = reading.parse(rows) catch unreadable {
       @problem = unreadable.reason()
       return
     }

@@ -3,9 +3,11 @@ import browser
 import icons { Icon }
 import page
 import widgets/toasts
-import ../rules/chart
 import ../rules/piano
+import ../rules/reading
 import ../rules/roll { Hole, Punch, Row, Step }
+import ../rules/unreadable
+import ../rules/writing
 import ../state/commands
 import ../state/playing
 import ../state/setup
@@ -101,8 +103,8 @@ view LengthField() {
   var typed: Text? = none
 
   fn finish() {
-    entered = chart.parse_length(@typed.take() else return)
-      else return toasts.show(chart.Problem.not_a_length.reason(), kind: :warning)
+    entered = reading.parse_length(@typed.take() else return)
+      else return toasts.show(unreadable.Problem.not_a_length.reason(), kind: :warning)
     setup.change(it => it.roll.set_length(entered))
   }
 
@@ -136,7 +138,7 @@ view StepRow(step: Step, row: Row) {
         data-touch={mark?.touch}
         tabindex={if @focused == hole { 0 } else { -1 }}
         aria-label="{piano.note_name(note)} at step {step + 1}"
-        aria-description={mark.map(own => "Touch {own.touch}, {chart.pedal_word(own.pedal)}")}
+        aria-description={mark.map(own => "Touch {own.touch}, {writing.pedal_word(own.pedal)}")}
         aria-pressed={row.has(note)}
         on.focus={@last_focused = hole}
         on.click={toggle(hole, puncher.punch)}

@@ -1,10 +1,10 @@
 // The chart, as a sheet of paper. It's all that the page prints.
 import fields
 import extra/data_table
-import ../rules/chart
 import ../rules/layout { bridge_y, distance_y, string_x }
 import ../rules/piano
 import ../rules/things { Kind, Thing }
+import ../rules/writing
 import ../state/setup
 import ./chart_field { ChartField }
 import ./objects { Emblem, Placed }
@@ -105,6 +105,6 @@ view Rows() {
 // These have no heading, so that they can be copied along with the table and loaded.
 view RollLines() {
   <div class="roll-lines">
-    for i, line in chart.roll_text(setup.punched).trim().lines() key i { <div>{line}</div> }
+    for i, line in writing.roll_text(setup.punched).trim().lines() key i { <div>{line}</div> }
   </div>
 }

@@ -1,50 +1,9 @@
-import ./samples { Drop, prepared_by, thing }
-
-const duet = """
-  Things in the Piano
-  Title: Duet
-
-  Object  From    To      Distance
-  Bolt    C4.1    C#4.2   40 cm
-  Paper   C3.2    C3.2    112 cm
-
-  """
+import ./samples { Drop, duet, prepared_by, thing }
+import ./writing { write }
 
 fn complaint(text: Str) -> Text {
   _ = parse(text) catch unreadable { return unreadable.reason() }
   "none"
-}
-
-test "a chart is a table that a person can read" {
-  preparation = Preparation.of([thing(:bolt, 36, 40, 40), thing(:paper, 1, 1, 112)])
-  expect write(Chart { title: "Duet", preparation }) == duet
-  expect parse(duet) == Chart { title: "Duet", preparation }
-}
-
-test "every object that there can be comes back with its kind, strings and position" {
-  set_time_limit(120s)
-  kind = each(Kind.bolt, Kind.rubber, Kind.paper)
-  for first in 0..75 {
-    for last in first..min(first + 9, 75) {
-      for distance in 16..=things.farthest(last) {
-        chart = Chart { preparation: Preparation.of([thing(kind, first, last, distance)]) }
-        expect parse(write(chart)) == chart
-      }
-    }
-  }
-}
-
-test "any setup comes back whole, whatever its title" (
-  title: Text,
-  drops: List<Drop>,
-  punched: Roll,
-) {
-  chart = Chart { title: tidy_title(title), preparation: prepared_by(drops), roll: punched }
-  expect parse(write(chart)) == chart
-}
-
-test "a title can't smuggle in a row" {
-  expect parse(write(Chart { title: "x\nBolt C4.1 C4.3 40 cm" })).preparation.things.is_empty()
 }
 
 test "rows that are typed or copied by hand need no heading" {
@@ -107,11 +66,6 @@ test "the length may stand anywhere, and the last one counts" {
   expect parse(text).roll.length() == 20 and parse(text).roll.holes_at(19) == [(12, :plain)]
 }
 
-test "a roll with no holes keeps its length" {
-  chart = Chart { roll: Roll(each(1, 48, 256)) }
-  expect parse(write(chart)) == chart
-}
-
 expect parse(each("Tempo: 39", "Tempo: fast")) fails :line(1, :not_a_tempo)
 expect parse(each("Step 0: C4", "Step 1: C9", "Step 1 C4")) fails :line(1, :not_a_step)
 expect parse(each("Step 17: C4", "Step 17:", "Step 257: C4")) fails :line(1, :past_the_end(16))
@@ -125,16 +79,6 @@ expect complaint("Length: 20\nStep 20: C4\nLength: 19")
   == "Line 2: That's past the roll's end, since its length is 19."
 
 expect complaint("Step 20: C4\nLength: 300") == "Line 2: The length should be from 1 to 256 steps."
-
-test "a marked hole is written with its touch and its pedal" {
-  var punched = Roll(48)
-  punched.punch(Hole { step: 2, note: 19 }, :plain)
-  punched.punch(Hole { step: 2, note: 16 }, :marked(Mark { touch: 40, pedal: :up }))
-  punched.punch(Hole { step: 2, note: 12 }, :marked(Mark { touch: 85, pedal: :down }))
-  text = write(Chart { roll: punched })
-  expect text.ends_with("Distance\n\nTempo: 120\nLength: 48\nStep 3: C4/85/soft E4/40/full G4\n")
-  expect parse(text).roll == punched
-}
 
 test "if a step names a note twice, the last counts" {
   loaded = parse("Step 1: C4/10/soft D4 C4 E4\nStep 1: d4/100/FULL").roll
