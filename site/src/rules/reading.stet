@@ -69,7 +69,7 @@ fn length_in(lines: [Str]) -> Length {
 
     proof notation_facts.is_not_a_row(line.trim())
     if line.trim().strip_prefix("Length:") is some(number) {
-      length = parse_length(number) else roll.max_length
+      length = roll.parse_length(number) else roll.max_length
     }
   }
 
@@ -113,7 +113,7 @@ fn add_line(edit chart: Chart, typed: Str) fails Problem {
   } else if line.strip_prefix("Tempo:") is some(tempo) {
     chart.roll.tempo = parse_tempo(tempo) else fail Problem.not_a_tempo
   } else if line.strip_prefix("Length:") is some(length) {
-    if parse_length(length) is none { fail Problem.not_a_length }
+    if roll.parse_length(length) is none { fail Problem.not_a_length }
   } else if line.strip_prefix("Step ") is some(step) {
     punch_step(edit chart.roll, step)
   } else {
@@ -146,8 +146,6 @@ fn parse_tempo(text: Str) -> Tempo? {
 
   Tempo.of(try text.trim().to_int())
 }
-
-pub fn parse_length(text: Str) -> Length? { Length.of(try text.trim().to_int()) }
 
 // Reads a step's number and its holes, as in "3: C4/85/soft G4".
 fn punch_step(edit punched: Roll, text: Str) fails Problem {

@@ -9,6 +9,10 @@ pub const fastest = 220
 pub type Length = Int where 1 <= it <= max_length
 pub type Step = Int where 0 <= it < max_length
 
+// A length is typed in the same way, and refused in the same words, in its field and in a chart.
+pub fn parse_length(text: Str) -> Length? { Length.of(try text.trim().to_int()) }
+pub const length_advice: Text = "The length should be from 1 to {max_length} steps."
+
 // In beats a minute, with two steps to a beat.
 pub type Tempo = Int where slowest <= it <= fastest
 

@@ -37,7 +37,7 @@ pub fn Problem.reason(self) -> Text {
     :off_the_string(farthest) => "Those strings have room from {things.nearest} to {farthest} cm."
     :refused(refusal) => refusal.reason()
     :not_a_tempo => "The tempo should be from {roll.slowest} to {roll.fastest}."
-    :not_a_length => "The length should be from 1 to {roll.max_length} steps."
+    :not_a_length => roll.length_advice
     :not_a_step => "A step should look like “Step 3: C4 G4”."
     :not_a_mark(word) => "“{word}” should look like “C4/85/soft” or “C4/85/full”, with a touch from {piano.softest} to {piano.hardest}."
     :past_the_end(length) => "That's past the roll's end, since its length is {length}."

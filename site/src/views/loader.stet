@@ -28,6 +28,8 @@ pub view Loader(on.close) {
       return
     }
 
+    // The box turns every line ending into LF. `parse` wouldn't mind, but `set_text` compares the
+    // box's text with this, and would take the difference for an edit.
     @opened = reading.with_line_feeds(contents)
     await submit()
   }

@@ -4,9 +4,7 @@ import icons { Icon }
 import page
 import widgets/toasts
 import ../rules/piano
-import ../rules/reading
 import ../rules/roll { Hole, Punch, Row, Step }
-import ../rules/unreadable
 import ../rules/writing
 import ../state/commands
 import ../state/playing
@@ -103,8 +101,8 @@ view LengthField() {
   var typed: Text? = none
 
   fn finish() {
-    entered = reading.parse_length(@typed.take() else return)
-      else return toasts.show(unreadable.Problem.not_a_length.reason(), kind: :warning)
+    entered = roll.parse_length(@typed.take() else return)
+      else return toasts.show(roll.length_advice, kind: :warning)
     setup.change(it => it.roll.set_length(entered))
   }
 
