@@ -33,7 +33,7 @@ test "anything but another note's name changes nothing, and is explained" {
   before = objects(tab)
   tab.focus(bolt)
   tab.press("ctrl+c")
-  for letter in name.chars { tab.press("{letter}") }
+  for character in name.chars { tab.press("{character}") }
   tab.press("enter")
   expect objects(tab) == before and tab.is_disabled("Undo")
   expect tab.has_text(
@@ -58,9 +58,14 @@ const names = "C3 C#3 D3 D#3 E3 F3 F#3 G3 G#3 A3 A#3 B3 C4 C#4 D4 D#4 E4 F4 F#4 
 // The keys for a name, in either case and at any speed. Option and AltGr may give the #.
 fn keys_for(name: Str, edit dice: random.Rng) -> Text {
   var keys = ""
-  for letter in (if dice.below(2) == 0 { name.lower_ascii() } else { "{name}" }).chars {
-    modifiers = if letter == '#' { ["", "shift+", "alt+", "ctrl+alt+"][dice.below(4)] } else { "" }
-    keys.add(" {modifiers}{letter}{if dice.below(3) == 0 { " pause" } else { "" }}")
+  for character in (if dice.below(2) == 0 { name.lower_ascii() } else { "{name}" }).chars {
+    modifiers = if character == '#' {
+      ["", "shift+", "alt+", "ctrl+alt+"][dice.below(4)]
+    } else {
+      ""
+    }
+
+    keys.add(" {modifiers}{character}{if dice.below(3) == 0 { " pause" } else { "" }}")
   }
 
   keys

@@ -73,9 +73,9 @@ test "a long roll follows the playing step in its own frame, and the page stays 
   frame = tab.bounding_box(css(".spool"))
   wait(125ms)
   for turn in 0..43 {
-    (row, names) = (tab.bounding_box(css(".playing")), tab.bounding_box(css(".names")))
+    (step, names) = (tab.bounding_box(css(".playing")), tab.bounding_box(css(".names")))
     expect tab.texts(css(".playing")) == ["{turn % 40 + 1}"]
-    expect names.y + names.height <= row.y + 1.0 and row.y + row.height < frame.y + frame.height
+    expect names.y + names.height <= step.y + 1.0 and step.y + step.height < frame.y + frame.height
     expect tab.bounding_box(css(".spool")) == frame and names.overlaps(frame)
     wait(250ms)
   }

@@ -14,14 +14,14 @@ pub const hammer_distance = 10
 pub const longest_string = 120
 pub const shortest_string = 60
 
-pub type Length = Int where shortest_string <= it <= longest_string
+pub type StringLength = Int where shortest_string <= it <= longest_string
 
-const lengths: List<Length> = [
+const lengths: List<StringLength> = [
   120, 120, 119, 118, 116, 113, 109, 104, 98, 92, 86, 81, 78,
   75, 73, 71, 69, 67, 66, 65, 64, 63, 62, 61, 60,
 ]
 
-const letters: List<Text> = ["C", "C#", "D", "D#", "E", "F", "F#", "G", "G#", "A", "A#", "B"]
+const pitch_names: List<Text> = ["C", "C#", "D", "D#", "E", "F", "F#", "G", "G#", "A", "A#", "B"]
 
 pub type SoftPedal = up | down
 
@@ -33,7 +33,7 @@ pub type Touch = Int where softest <= it <= hardest
 pub fn note_of(string: StringId) -> Note { string / 3 }
 pub fn first_string(note: Note) -> StringId { note * 3 }
 pub fn last_string(note: Note) -> StringId { note * 3 + 2 }
-pub fn length_of(string: StringId) -> Length { lengths[note_of(string)] }
+pub fn length_of(string: StringId) -> StringLength { lengths[note_of(string)] }
 
 // The soft pedal slides every hammer toward the bass, so that it misses its note's third string.
 pub fn struck_strings(note: Note, pedal: SoftPedal) -> List<StringId> {
@@ -61,7 +61,7 @@ pub fn is_black(note: Note) -> Bool { note % 12 is 1 | 3 | 6 | 8 | 10 }
 pub fn note_name(note: Note) -> Text {
   claim result == note_spelling(note)
 
-  "{letters[note % 12]}{3 + note / 12}"
+  "{pitch_names[note % 12]}{3 + note / 12}"
 }
 
 // Middle C's strings are C4.1, C4.2 and C4.3.
@@ -92,7 +92,7 @@ pub fn string_named(name: Str) -> StringId? {
 }
 
 pub spec fn note_spelling(note: Int) -> [u8] {
-  if 0 <= note < note_count { letters[note % 12].bytes + ["345"[note / 12]] } else { [] }
+  if 0 <= note < note_count { pitch_names[note % 12].bytes + ["345"[note / 12]] } else { [] }
 }
 
 pub spec fn string_spelling(string: Int) -> [u8] {

@@ -54,7 +54,7 @@ expect parse(each("Bolt C4.1 C4.3 40 in", "Bolt C4.1 C4.3 4.5 cm", "hello")) fai
 test "a chart with no length has 16 steps" {
   loaded = parse("Tempo: 90\nStep 16: C3 c#4").roll
   expect loaded.tempo == 90 and loaded.holes_at(15) == [(0, :plain), (13, :plain)]
-  expect loaded.rows.map(row => row.size) == List.filled(15, 0) + [2]
+  expect loaded.chords.map(chord => chord.size) == List.filled(15, 0) + [2]
 }
 
 test "the length may stand anywhere, and the last one counts" {

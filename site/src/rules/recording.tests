@@ -4,7 +4,7 @@ import ./roll { Length, Roll }
 fn step_at(time: Duration, tempo: Tempo, length: Length) -> Int? {
   var blank = Chart { roll: Roll(length) }
   record(edit blank, try count_at(time, tempo), 12, Mark { touch: 70, pedal: :up })
-  1 + try blank.roll.rows.find_where(row => row.has(12))
+  1 + try blank.roll.chords.find_where(chord => chord.has(12))
 }
 
 test step_at {

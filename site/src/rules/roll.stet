@@ -27,19 +27,21 @@ pub fn Punch.mark_or(self, plain: Mark) -> Mark {
   if self is :marked(own) { own } else { plain }
 }
 
-// The holes at one step.
-pub type Row = Map<Note, Punch>
+// The holes at one step, which are struck together.
+pub type Chord = Map<Note, Punch>
 
-pub type Roll { pub tempo: Tempo = 120, pub readonly rows: List<Row> }
-  claim 1 <= @rows.size <= max_length
+pub type Roll { pub tempo: Tempo = 120, pub readonly chords: List<Chord> }
+  claim 1 <= @chords.size <= max_length
 
-pub fn Roll.new(length: Length = usual_length) -> Roll { Roll { rows: List.filled(length, Map()) } }
+pub fn Roll.new(length: Length = usual_length) -> Roll {
+  Roll { chords: List.filled(length, Map()) }
+}
 
-pub fn Roll.length(self) -> Length { @rows.size }
-pub fn Roll.is_blank(self) -> Bool { @rows.all(row => row.is_empty()) }
+pub fn Roll.length(self) -> Length { @chords.size }
+pub fn Roll.is_blank(self) -> Bool { @chords.all(chord => chord.is_empty()) }
 
 pub fn Roll.punch_at(self, hole: Hole) -> Punch? {
-  if hole.step < @rows.size { @rows[hole.step].get(hole.note) } else { none }
+  if hole.step < @chords.size { @chords[hole.step].get(hole.note) } else { none }
 }
 
 // Shortening the roll removes its later holes.
@@ -49,14 +51,14 @@ pub fn Roll.set_length(edit self, length: Length) {
     @punch_at(hole) == if hole.step < length { (old self).punch_at(hole) } else { none }
   }
 
-  if length < @rows.size {
-    @rows.truncate(length)
+  if length < @chords.size {
+    @chords.truncate(length)
   } else {
-    @rows.grow_by(length - @rows.size, Map())
+    @chords.grow_by(length - @chords.size, Map())
   }
 }
 
-pub fn Roll.blank(edit self) { @rows.fill(Map()) }
+pub fn Roll.blank(edit self) { @chords.fill(Map()) }
 
 // Past the roll's end, which another tab may just have moved, there's no paper to punch.
 pub fn Roll.punch(edit self, hole: Hole, punch: Punch) {
@@ -70,13 +72,13 @@ pub fn Roll.punch(edit self, hole: Hole, punch: Punch) {
       }
   }
 
-  if hole.step < @rows.size { @rows[hole.step][hole.note] = punch }
+  if hole.step < @chords.size { @chords[hole.step][hole.note] = punch }
 }
 
 // Punches a hole, or fills it if it's already just like that.
 pub fn Roll.toggle(edit self, hole: Hole, punch: Punch) {
   if @punch_at(hole) == punch {
-    @rows[hole.step].swap_remove(hole.note)
+    @chords[hole.step].swap_remove(hole.note)
   } else {
     @punch(hole, punch)
   }

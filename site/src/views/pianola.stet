@@ -4,7 +4,7 @@ import icons { Icon }
 import page
 import widgets/toasts
 import ../rules/piano
-import ../rules/roll { Hole, Punch, Row, Step }
+import ../rules/roll { Hole, Punch, Chord, Step }
 import ../rules/writing
 import ../state/commands
 import ../state/playing
@@ -90,7 +90,7 @@ pub view Pianola() {
           <span></span>
           for note in 0..piano.note_count { <span>{piano.note_name(note)}</span> }
         </div>
-        for step, row in setup.punched.rows key step { <StepRow step={step} row={row}/> }
+        for step, chord in setup.punched.chords key step { <RollStep step={step} chord={chord}/> }
       </div>
     </div>
   </section>
@@ -120,14 +120,14 @@ view LengthField() {
   />
 }
 
-view StepRow(step: Step, row: Row) {
+view RollStep(step: Step, chord: Chord) {
   live is_playing = @playing_step == step
 
   <div id="step-{step}" class="step" class.playing={@is_playing}>
     <span aria-hidden="true">"{step + 1}"</span>
     for note in 0..piano.note_count {
       hole = Hole { step, note }
-      mark = if row.get(note) is some(:marked(own)) { some(own) } else { none }
+      mark = if chord.get(note) is some(:marked(own)) { some(own) } else { none }
       <button
         id="hole-{step}-{note}"
         class="plain hole"
@@ -137,7 +137,7 @@ view StepRow(step: Step, row: Row) {
         tabindex={if @focused == hole { 0 } else { -1 }}
         aria-label="{piano.note_name(note)} at step {step + 1}"
         aria-description={mark.map(own => "Touch {own.touch}, {writing.pedal_word(own.pedal)}")}
-        aria-pressed={row.has(note)}
+        aria-pressed={chord.has(note)}
         on.focus={@last_focused = hole}
         on.click={toggle(hole, puncher.punch)}
       ></button>
@@ -152,11 +152,11 @@ task follow_playing_step {
   run while @is_long
   restart on @playing_step
 
-  row = page.rect("#step-{@playing_step else return}") else return
+  step_box = page.rect("#step-{@playing_step else return}") else return
   names = page.rect("#note-names") else panic("the roll is always drawn")
   frame = document.element("div#spool")
-  below_names = row.y - (names.y + names.height)
-  room = F64(frame.client_height) - names.height - row.height
+  below_names = step_box.y - (names.y + names.height)
+  room = F64(frame.client_height) - names.height - step_box.height
   if not (-1.0 <= below_names <= room) { frame.scroll_top += below_names }
 }
 
