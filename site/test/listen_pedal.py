@@ -1,10 +1,13 @@
 #!/usr/bin/env python3
 """Listens to the soft pedal, latched and held."""
 import sys
+from pathlib import Path
 
 sys.dont_write_bytecode = True
 from driver.listening import TWO_STRINGS_DEAD, ListeningTest
 from driver.script import main
+
+README = Path(__file__).resolve().parents[2] / "README.md"
 
 
 class ThePedal(ListeningTest):
@@ -18,6 +21,21 @@ class ThePedal(ListeningTest):
         tab.click("Soft pedal")
         since = self.now()
         tab.press("q")
+        self.expect_ringing(since)
+
+    def test_the_readmes_chart_knocks_with_the_pedal_down_and_rings_with_it_up(self):
+        tab = self.open_with("Step 1: C3")
+        self.paste_in_load(tab, README.read_text(encoding="utf-8").split("```\n")[1])
+        tab.wait_for("document.querySelector('dialog') == null")
+        self.assertEqual(tab.saved_rows(), ["Rubber C4.1 C4.2 30 cm", "Bolt C4.3 C4.3 42 cm"])
+        tab.click("Soft pedal")
+        tab.press("q")
+        self.expect_a_knock()
+        self.wait_for_silence()
+
+        tab.click("Soft pedal")
+        since = self.now()
+        tab.click("Play the roll")
         self.expect_ringing(since)
 
     def test_the_soft_pedal_is_heard_while_shift_is_held(self):

@@ -13,15 +13,6 @@ class PastingTheSheet(PageTest):
         tab.run("getSelection().selectAllChildren(document.querySelector('.chart table'))")
         return tab.run("getSelection().toString()")
 
-    def load(self, tab, text):
-        tab.click("Load")
-        tab.wait_for("document.activeElement.matches('textarea')")
-        tab.call("Input.insertText", text=text)
-        tab.run("document.activeElement.form.requestSubmit()")
-        tab.wait_for("document.querySelectorAll('dialog[open], dialog .alert').length == 2")
-        self.assertIsNone(tab.run("document.querySelector('dialog .alert')?.textContent"))
-        tab.click("Load it")
-
     def test_a_selected_row_is_one_line(self):
         selected = self.table_text(self.open_with("Bolt C4.1 C4.3 40 cm"))
         self.assertEqual(selected.strip().splitlines()[-1].split(), ["Bolt", "C4.1", "C4.3", "40", "cm"])
@@ -35,7 +26,7 @@ class PastingTheSheet(PageTest):
             source.call("Emulation.setDeviceMetricsOverride", width=width, height=800,
                         deviceScaleFactor=1, mobile=False)
             tab = self.open_with("Title: Untitled")
-            self.load(tab, self.table_text(source))
+            self.paste_in_load(tab, self.table_text(source))
             tab.wait_for(f"{OBJECTS}.length == 48")
             self.assertEqual(tab.run(OBJECTS), source.run(OBJECTS))
 
@@ -51,7 +42,7 @@ class PastingTheSheet(PageTest):
                 document.querySelector('.chart .footnote'), 0);
               getSelection().toString()""")
             tab = self.open_with("Title: Untitled")
-            self.load(tab, selected)
+            self.paste_in_load(tab, selected)
             tab.wait_for("document.querySelector('.roll-lines') != null")
             self.assertEqual(tab.saved().split("Distance\n")[1], f"{objects}\n{roll}")
 

@@ -25,6 +25,15 @@ class PageTest(unittest.TestCase):
         self.addCleanup(self.tab.close)
         return self.tab
 
+    def paste_in_load(self, tab, text):
+        tab.click("Load")
+        tab.wait_for("document.activeElement.matches('textarea')")
+        tab.call("Input.insertText", text=text)
+        tab.run("document.activeElement.form.requestSubmit()")
+        tab.wait_for("document.querySelectorAll('dialog[open], dialog .alert').length == 2")
+        self.assertIsNone(tab.run("document.querySelector('dialog .alert')?.textContent"))
+        tab.click("Load it")
+
 
 def main():
     signal.alarm(300)  # If Chromium hangs, this ends the script, and that ends Chromium.
